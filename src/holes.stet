@@ -1,0 +1,90 @@
+// Holes, their labels, and rectangles of them. Everything here is as seen from the component side,
+// where the strips run from left to right and row 0 is at the top.
+
+pub data Hole { row: Int, column: Int }
+
+pub fn Hole.plus(self, offset: Hole) -> Hole {
+  Hole { row: @row + offset.row, column: @column + offset.column }
+}
+
+// A rotation, clockwise.
+pub table Turn   | degrees: Int {
+  unturned       | 0
+  quarter        | 90
+  half           | 180
+  three_quarters | 270
+}
+
+// Rotates the hole about the one at row 0 and column 0.
+pub fn Hole.turned(self, turn: Turn) -> Hole {
+  match turn {
+    :unturned => self
+    :quarter => Hole { row: @column, column: -@row }
+    :half => Hole { row: -@row, column: -@column }
+    :three_quarters => Hole { row: -@column, column: @row }
+  }
+}
+
+// Strips are lettered like a spreadsheet's columns: A to Z, then AA, AB and so on.
+pub fn row_label(row: Size) -> Text {
+  var label = "", rest = row
+  loop {
+    label.insert(0, "{Char(u8(65 + rest % 26))}")
+    if rest < 26 { return label }
+    rest = rest / 26 - 1
+  }
+}
+
+pub fn column_label(column: Size) -> Text { "{column + 1}" }
+
+pub fn Hole.label(self) -> Text { row_label(@row) + column_label(@column) }
+
+// A rectangle of holes, which includes all four of its edges.
+pub data Area { top: Int, left: Int, bottom: Int, right: Int }
+
+// The smallest area that holds both holes.
+pub fn Area.between(a: Hole, b: Hole) -> Area {
+  Area {
+    top: min(a.row, b.row),
+    left: min(a.column, b.column),
+    bottom: max(a.row, b.row),
+    right: max(a.column, b.column),
+  }
+}
+
+pub fn Area.rows(self) -> Int { @bottom - @top + 1 }
+pub fn Area.columns(self) -> Int { @right - @left + 1 }
+pub fn Area.first(self) -> Hole { Hole { row: @top, column: @left } }
+pub fn Area.last(self) -> Hole { Hole { row: @bottom, column: @right } }
+
+pub fn Area.has(self, hole: Hole) -> Bool {
+  @top <= hole.row <= @bottom and @left <= hole.column <= @right
+}
+
+pub fn Area.overlaps(self, other: Area) -> Bool {
+  max(@top, other.top) <= min(@bottom, other.bottom)
+    and max(@left, other.left) <= min(@right, other.right)
+}
+
+// The smallest area that holds both.
+pub fn Area.including(self, other: Area) -> Area {
+  Area {
+    top: min(@top, other.top),
+    left: min(@left, other.left),
+    bottom: max(@bottom, other.bottom),
+    right: max(@right, other.right),
+  }
+}
+
+pub fn Area.plus(self, offset: Hole) -> Area {
+  Area {
+    top: @top + offset.row,
+    left: @left + offset.column,
+    bottom: @bottom + offset.row,
+    right: @right + offset.column,
+  }
+}
+
+pub fn Area.turned(self, turn: Turn) -> Area {
+  Area.between(@first().turned(turn), @last().turned(turn))
+}
