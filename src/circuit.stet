@@ -1,0 +1,255 @@
+// A circuit, and the text file that describes one. README.md gives the format.
+import ./holes { Area, Hole }
+import ./parts { Flexible, Kind, Length, Part, Pin, Rigid, Shape }
+
+pub data BoardSize { rows: Int, columns: Int }
+
+// Pins have to be joined if, and only if, they name the same net.
+pub data Circuit { title: Text = "", largest_board: BoardSize? = none, parts: List<Part> = [] }
+
+// `line` is none for a mistake in the file as a whole.
+pub data InvalidCircuit { line: Int?, reason: Text }
+
+data Mistake { reason: Text }
+
+fn mistake(reason: Str) -> Mistake { Mistake { reason } }
+
+pub fn parse(text: Str) -> Circuit {
+  lines = text.trim_prefix("\u{feff}").lines()
+  var circuit = Circuit {}
+
+  // Nets are read last, so that they can name parts further down the file.
+  for is_reading_nets in [false, true] {
+    for index, line in lines {
+      words = words_before_comment(line)
+      keyword = words.first() else continue
+      if (keyword == "net") != is_reading_nets { continue }
+      circuit.read_line(keyword, words[1..]) catch e {
+        fail InvalidCircuit { line: index + 1, reason: e.reason }
+      }
+    }
+  }
+
+  if circuit.parts.is_empty() {
+    fail InvalidCircuit { line: none, reason: "there are no parts" }
+  }
+
+  circuit
+}
+
+// A comment starts with a word, so that a pin can be called RESET#.
+fn words_before_comment(line: Str) -> List<Str> {
+  var words = List<Str>()
+  for word in line.words() {
+    if word.starts_with("#") { break }
+    words.push(word)
+  }
+
+  words
+}
+
+// An SVG file has no way to hold a control character, or either of these two.
+fn is_drawable(char: Char) -> Bool {
+  not char.is_unsafe_to_print() and Int(char) is not 0xfffe | 0xffff
+}
+
+fn Circuit.read_line(edit self, keyword: Str, words: [Str]) {
+  if not words.all(word => word.char_list().all(is_drawable)) {
+    fail mistake("there's a character here that can't be printed")
+  }
+
+  match keyword {
+    "title" => {
+      if not @title.is_empty() { fail mistake("there's a title already") }
+      @title = words.join(" ")
+    }
+    "board" => {
+      if @largest_board is not none { fail mistake("there's a board size already") }
+      @largest_board = parse_board_size(words)
+        else fail mistake("expected board STRIPSxHOLES, such as board 24x37")
+    }
+    "part" => @add_part(words)
+    "net" => @add_net(words)
+    else => fail mistake("expected title, board, part or net, but found {keyword}")
+  }
+}
+
+fn parse_board_size(words: [Str]) -> BoardSize? {
+  [size] = words else return none
+  (strips, holes_along) = size.cut('x')
+  rows = try strips.to_int()
+  columns = try (try holes_along).to_int()
+  if rows >= 1 and columns >= 1 { BoardSize { rows, columns } } else { none }
+}
+
+fn Circuit.add_net(edit self, words: [Str]) {
+  if words.size < 2 { fail mistake("expected net NAME PART.PIN ...") }
+  net = words[0]
+  if net.has('.') and @parts.any(part => part.name == net.cut('.').0) {
+    fail mistake("a net needs a name before its pins, but this one starts with {net}")
+  }
+
+  for word in words[1..] {
+    (part_name, some(pin_name)) =
+      word.cut('.') else fail mistake("expected PART.PIN, but found {word}")
+    edit part = @parts.first_where(part => part.name == part_name)
+      else fail mistake("there's no part {part_name}")
+    index = part.pins.find_where(pin => pin.name == pin_name) else fail mistake(
+      "{part_name} has no pin {pin_name}, only {part.pins.map(pin => pin.name).join(" ")}"
+    )
+
+    if part.pins[index].net is some(other) { fail mistake("{word} is in net {other} already") }
+    part.pins[index].net = net
+  }
+}
+
+fn Circuit.add_part(edit self, words: [Str]) {
+  [name, kind_name, ..] = words else fail mistake("expected part NAME KIND SETTING=VALUE ...")
+  if name.has('.') { fail mistake("a part's name can't have a dot in it") }
+  if @parts.any(part => part.name == name) { fail mistake("there's a part {name} already") }
+  kind = Kind.from_name(kind_name)
+    else fail mistake("{kind_name} isn't one of {Kind.all.map(kind => kind.name).join(", ")}")
+
+  var settings = parse_settings(words[2..])
+  value = settings.swap_remove("value") else ""
+  (names, shape) = parse_pattern(kind, edit settings)
+  if settings.keys().first() is some(unused) {
+    fail mistake("a {kind.name} has no setting {unused}")
+  }
+
+  if Set.of(names).size != names.size { fail mistake("two of {name}'s pins have the same name") }
+  @parts.push(Part { name, kind, value, pins: names.map(pin => Pin { name: pin }), shape })
+}
+
+type Settings = Map<Text, Text>
+
+fn parse_settings(words: [Str]) -> Settings {
+  var settings = Settings()
+  for word in words {
+    (key, some(value)) = word.cut('=') else fail mistake("expected SETTING=VALUE, but found {word}")
+    if settings.has(key) { fail mistake("{key} is set twice") }
+    settings[key] = value
+  }
+
+  settings
+}
+
+// Returns the names of the pins and the part's shape, and removes the settings that it has used.
+fn parse_pattern(kind: Kind, edit settings: Settings) -> (List<Text>, Shape) {
+  match kind {
+    :resistor => parse_flexible(edit settings, "1,2", "3..8", "3x1", is_axial: true)
+    :diode => parse_flexible(edit settings, "A,K", "3..8", "2x1", is_axial: true)
+    :capacitor => parse_flexible(edit settings, "1,2", "1..3", "2x1", is_axial: false)
+    :electrolytic => parse_flexible(edit settings, "+,-", "1..2", "2x2", is_axial: false)
+    :led => parse_flexible(edit settings, "A,K", "1..2", "2x2", is_axial: false)
+    :transistor => {
+      names = parse_pin_names(required_pins(edit settings))
+      if names.size != 3 { fail mistake("a transistor has 3 pins") }
+      (names, :rigid(parts.transistor_pattern()))
+    }
+    :dip => {
+      names = parse_pin_names(required_pins(edit settings))
+      if names.size % 2 != 0 { fail mistake("a dip has an even number of pins") }
+      span = parse_length(settings.swap_remove("span") else "3")
+      (names, :rigid(parts.dip_pattern(to_length(names.size / 2), span)))
+    }
+    :header | :custom => parse_grid(required_pins(edit settings))
+  }
+}
+
+fn required_pins(edit settings: Settings) -> Text {
+  settings.swap_remove("pins") else fail mistake("this kind of part needs a setting pins=")
+}
+
+// `pins`, `span` and `body` are the settings that apply unless the file has its own.
+fn parse_flexible(
+  edit settings: Settings,
+  pins: Str,
+  span: Str,
+  body: Str,
+  is_axial: Bool,
+) -> (List<Text>, Shape) {
+  names = parse_pin_names(settings.swap_remove("pins") else pins)
+  if names.size != 2 { fail mistake("this kind of part has 2 pins") }
+
+  range = settings.swap_remove("span") else span
+  (low, high) = range.cut_text("..")
+  (min_span, max_span) = (parse_length(low), parse_length(high else low))
+  if min_span > max_span { fail mistake("span={range} runs backward") }
+
+  size = settings.swap_remove("body") else body
+  (length, some(width)) =
+    size.cut('x') else fail mistake("expected body=LENGTHxWIDTH, such as body=3x1")
+  flexible = Flexible {
+    min_span,
+    max_span,
+    length: parse_length(length),
+    width: parse_length(width),
+    is_axial,
+  }
+
+  if flexible.stands_at(min_span) and min_span <= flexible.width / 2 {
+    fail mistake("at a span of {min_span} this part would stand on both of its holes")
+  }
+
+  (names, :flexible(flexible))
+}
+
+// Reads a picture of a part from above, such as `A,.,B;.,.,.`, where a dot is body with no pin.
+fn parse_grid(pattern: Str) -> (List<Text>, Shape) {
+  rows = if pattern.has(';') {
+    pattern.split(';').map(row => split_names(row))
+  } else {
+    [parse_names(pattern)]
+  }
+
+  var names = List<Text>(), pins = List<Hole>()
+  for row, cells in rows {
+    if cells.size != rows[0].size { fail mistake("the rows of pins={pattern} differ in length") }
+    for column, cell in cells {
+      if cell == "." { continue }
+      names.push(cell)
+      pins.push(Hole { row, column })
+    }
+  }
+
+  if pins.is_empty() { fail mistake("a part needs at least one pin") }
+  body = Area {
+    top: 0,
+    left: 0,
+    bottom: to_length(rows.size) - 1,
+    right: to_length(rows[0].size) - 1,
+  }
+
+  (names, :rigid(Rigid { pins, body }))
+}
+
+fn parse_pin_names(text: Str) -> List<Text> {
+  names = parse_names(text)
+  if names.has(".") or text.has(';') {
+    fail mistake("only a header or a custom part has rows or gaps")
+  }
+
+  names
+}
+
+// Reads a list of names, or a count of pins that are numbered from 1.
+fn parse_names(text: Str) -> List<Text> {
+  count = text.to_int() else return split_names(text)
+  if not 1 <= count <= 2 * parts.max_length { fail mistake("a part can't have {count} pins") }
+  List.filled_by(count, index => "{index + 1}")
+}
+
+fn split_names(text: Str) -> List<Text> {
+  names: List<Text> = text.split(',').map(name => "{name}")
+  if names.has("") { fail mistake("a pin's name is missing") }
+  names
+}
+
+fn parse_length(text: Str) -> Length {
+  to_length(text.to_int() else fail mistake("expected a number of holes, but found \"{text}\""))
+}
+
+fn to_length(count: Int) -> Length {
+  Length.of(count) else fail mistake("a length is 1 to {parts.max_length} holes, not {count}")
+}

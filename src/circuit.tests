@@ -1,0 +1,88 @@
+const sample = """
+  title A small test  # with a comment
+  board 10x20
+  net IN R1.1 J1.RESET#
+  part R1 resistor value=4k7 span=2..5
+  part J1 header pins=RESET#,GND
+  part U1 dip pins=4 span=6
+  part K1 custom pins=.,.,.;A,.,B
+  part C1 electrolytic body=3x3 span=2
+  part Q1 transistor pins=E,B,C
+  net GND J1.GND C1.-
+  net GND K1.B
+  """
+
+fn refusal(text: Str) -> Text {
+  _ = parse(text) catch e { return "{e.line else 0}: {e.reason}" }
+  "accepted"
+}
+
+test "reads the title, the board size and the parts" {
+  circuit = parse(sample)
+  expect circuit.title == "A small test"
+  expect circuit.largest_board == BoardSize { rows: 10, columns: 20 }
+  expect circuit.parts[0] == Part {
+    name: "R1",
+    kind: :resistor,
+    value: "4k7",
+    pins: [Pin { name: "1", net: "IN" }, Pin { name: "2" }],
+    shape: :flexible(Flexible { min_span: 2, max_span: 5, length: 3, width: 1, is_axial: true }),
+  }
+
+  expect circuit.parts[2].shape == :rigid(parts.dip_pattern(2, 6))
+  expect circuit.parts[3].shape == :rigid(Rigid {
+    pins: [Hole { row: 1, column: 0 }, Hole { row: 1, column: 2 }],
+    body: Area { top: 0, left: 0, bottom: 1, right: 2 },
+  })
+}
+
+test "a net can come before its parts, and go on over several lines" {
+  nets = parse(sample).parts.map(part => part.pins.map(pin => pin.net else "-").join(" "))
+  expect nets == ["IN -", "IN GND", "- - - -", "- GND", "- GND", "- - -"]
+}
+
+test "a file from Windows reads the same" {
+  expect parse("\u{feff}" + sample.replace("\n", "\r\n")) == parse(sample)
+}
+
+expect refusal("# nothing") == "0: there are no parts"
+
+test "each mistake is reported with its line" {
+  (line, reason) = each(
+    ("wire R1.1", "expected title, board, part or net, but found wire"),
+    ("title a\u{1}b", "there's a character here that can't be printed"),
+    ("board 0x5", "expected board STRIPSxHOLES, such as board 24x37"),
+    ("part R1 diode", "there's a part R1 already"),
+    ("part A.B diode", "a part's name can't have a dot in it"),
+    ("part X resistor spam=3", "a resistor has no setting spam"),
+    ("part X resistor span=3 span=4", "span is set twice"),
+    ("part X resistor span=5..3", "span=5..3 runs backward"),
+    ("part X resistor span=0..3", "a length is 1 to 200 holes, not 0"),
+    ("part X resistor body=3x201", "a length is 1 to 200 holes, not 201"),
+    (
+      "part X resistor span=1..5 body=4x2",
+      "at a span of 1 this part would stand on both of its holes",
+    ),
+    ("part X led pins=3", "this kind of part has 2 pins"),
+    ("part X dip", "this kind of part needs a setting pins="),
+    ("part X dip pins=7", "a dip has an even number of pins"),
+    ("part X dip pins=A,.", "only a header or a custom part has rows or gaps"),
+    ("part X header pins=0", "a part can't have 0 pins"),
+    ("part X header pins=A,A", "two of X's pins have the same name"),
+    ("part X header pins=A,,B", "a pin's name is missing"),
+    ("part X custom pins=A,B;C", "the rows of pins=A,B;C differ in length"),
+    ("part X custom pins=.,.", "a part needs at least one pin"),
+    ("net B R2.1", "there's no part R2"),
+    ("net B R1.3", "R1 has no pin 3, only 1 2"),
+    ("net B R1.1", "R1.1 is in net A already"),
+    ("net R1.1 R1.2", "a net needs a name before its pins, but this one starts with R1.1"),
+  )
+  expect refusal("part R1 resistor\nnet A R1.1\n{line}") == "3: {reason}"
+}
+
+test "a damaged file is read or refused, and never panics" (position: u16, new_byte: u8?) {
+  var bytes = copy sample.bytes
+  index = Int(position) % bytes.size
+  if new_byte is some(byte) { bytes[index] = byte } else { bytes.truncate(index) }
+  _ = refusal(bytes.utf8_lossy())
+}
