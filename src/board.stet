@@ -1,0 +1,101 @@
+// A finished board, and the tracing of what its copper and jumpers join.
+import ./holes { Area, Hole }
+import ./parts { Pose }
+
+// A wire on the component side, which runs straight across the strips.
+pub data Jumper { column: Int, top: Int, bottom: Int }
+
+pub fn Jumper.upper_end(self) -> Hole { Hole { row: @top, column: @column } }
+pub fn Jumper.lower_end(self) -> Hole { Hole { row: @bottom, column: @column } }
+pub fn Jumper.area(self) -> Area { Area.between(@upper_end(), @lower_end()) }
+
+// A drill removes the copper around the hole. A knife cuts between it and the next hole along.
+pub type Tool = drill | knife
+pub data Cut { hole: Hole, tool: Tool }
+
+// `poses` has one for each of the circuit's parts, in order.
+pub data Board {
+  rows: Int,
+  columns: Int,
+  poses: List<Pose>,
+  jumpers: List<Jumper>,
+  cuts: List<Cut>,
+}
+
+// Whether unbroken copper runs between two holes. This counts a drilled hole as part of the copper
+// to its left, which does no harm, because no lead may go there.
+pub spec fn on_one_piece(cuts: [Cut], a: Hole, b: Hole) -> Bool {
+  a.row == b.row and every cut in cuts {
+    not (cut.hole.row == a.row
+      and min(a.column, b.column) <= cut.hole.column < max(a.column, b.column))
+  }
+}
+
+// Whether current can flow between two holes: either without the last jumper, or through it in one
+// direction or the other.
+pub spec fn are_joined(cuts: [Cut], jumpers: [Jumper], a: Hole, b: Hole) -> Bool {
+  last = jumpers.last() else return on_one_piece(cuts, a, b)
+  rest = jumpers[..jumpers.size - 1]
+  are_joined(cuts, rest, a, b)
+    or (are_joined(cuts, rest, a, last.upper_end()) and are_joined(cuts, rest, last.lower_end(), b))
+    or (are_joined(cuts, rest, a, last.lower_end()) and are_joined(cuts, rest, last.upper_end(), b))
+}
+
+// A piece of copper, named by its strip and by the cut at its left end, if there is one.
+pub data Piece { row: Int, cut_column: Int? }
+
+fn piece_at(cuts: [Cut], hole: Hole) -> Piece {
+  claim is_piece_at(cuts, hole, result)
+
+  var nearest: Int? = none
+  for done, cut in cuts {
+    invariant is_piece_at(cuts[..done], hole, Piece { row: hole.row, cut_column: nearest })
+
+    if cut.hole.row != hole.row or cut.hole.column >= hole.column { continue }
+    nearest = max(nearest else cut.hole.column, cut.hole.column)
+  }
+
+  Piece { row: hole.row, cut_column: nearest }
+}
+
+spec fn is_piece_at(cuts: [Cut], hole: Hole, piece: Piece) -> Bool {
+  piece.row == hole.row and match piece.cut_column {
+    none => every cut in cuts {
+      not (cut.hole.row == hole.row and cut.hole.column < hole.column)
+    }
+    some(column) => column < hole.column
+      and (any cut in cuts { cut.hole.row == hole.row and cut.hole.column == column })
+      and every cut in cuts {
+        not (cut.hole.row == hole.row and column < cut.hole.column < hole.column)
+      }
+  }
+}
+
+// Returns a piece for each probe, which is the same for two probes exactly when they're joined.
+pub fn trace(cuts: [Cut], jumpers: [Jumper], probes: [Hole]) -> List<Piece> {
+  claim result.size == probes.size
+  claim every i in 0..probes.size {
+    every j in 0..probes.size {
+      (result[i] == result[j]) == are_joined(cuts, jumpers, probes[i], probes[j])
+    }
+  }
+
+  points =
+    probes + jumpers.map(jumper => jumper.upper_end()) + jumpers.map(jumper => jumper.lower_end())
+  var pieces = points.map(point => piece_at(cuts, point))
+  for done in 0..jumpers.size {
+    invariant pieces.size == points.size
+    invariant every i in 0..points.size {
+      every j in 0..points.size {
+        (pieces[i] == pieces[j]) == are_joined(cuts, jumpers[..done], points[i], points[j])
+      }
+    }
+
+    upper = pieces[probes.size + done]
+    lower = pieces[probes.size + jumpers.size + done]
+    pieces = pieces.map(piece => if piece == lower { upper } else { piece })
+  }
+
+  pieces.truncate(probes.size)
+  pieces
+}
