@@ -1,6 +1,6 @@
 // A finished board, and the tracing of what its copper and jumpers join.
 import ./holes { Area, Hole }
-import ./parts { Pose }
+import ./parts { Footprint, Pose }
 
 // A wire on the component side, which runs straight across the strips.
 pub data Jumper { column: Int, top: Int, bottom: Int }
@@ -8,6 +8,10 @@ pub data Jumper { column: Int, top: Int, bottom: Int }
 pub fn Jumper.upper_end(self) -> Hole { Hole { row: @top, column: @column } }
 pub fn Jumper.lower_end(self) -> Hole { Hole { row: @bottom, column: @column } }
 pub fn Jumper.area(self) -> Area { Area.between(@upper_end(), @lower_end()) }
+
+pub fn Jumper.footprint(self) -> Footprint {
+  Footprint { leads: [@upper_end(), @lower_end()], body: @area(), reach: @area() }
+}
 
 // A drill removes the copper around the hole. A knife cuts between it and the next hole along.
 pub type Tool = drill | knife
@@ -72,7 +76,7 @@ spec fn is_piece_at(cuts: [Cut], hole: Hole, piece: Piece) -> Bool {
 }
 
 // Returns a piece for each probe, which is the same for two probes exactly when they're joined.
-pub fn trace(cuts: [Cut], jumpers: [Jumper], probes: [Hole]) -> List<Piece> {
+pub fn trace_copper(cuts: [Cut], jumpers: [Jumper], probes: [Hole]) -> List<Piece> {
   claim result.size == probes.size
   claim every i in 0..probes.size {
     every j in 0..probes.size {

@@ -1,7 +1,7 @@
 fn at(row: Int, column: Int) -> Hole { Hole { row, column } }
 
 fn beeps(cuts: [Cut], jumpers: [Jumper], a: Hole, b: Hole) -> Bool {
-  pieces = trace(cuts, jumpers, [a, b])
+  pieces = trace_copper(cuts, jumpers, [a, b])
   pieces[0] == pieces[1]
 }
 

@@ -81,6 +81,8 @@ pub fn Part.spans(self) -> (Int, Int) {
   }
 }
 
+pub fn Part.can_take(self, pose: Pose) -> Bool { @spans().0 <= pose.span <= @spans().1 }
+
 // Pin 1 is at the top left, and the rest follow counterclockwise.
 pub fn dip_pattern(pins_per_side: Length, span: Length) -> Rigid {
   down = List.filled_by(pins_per_side, row => Hole { row, column: 0 })

@@ -1,0 +1,128 @@
+// The inspection of a finished board. Nothing is drawn or reported except from a Layout, and only
+// `inspect` makes one, so the search that proposes a board doesn't have to be trusted.
+import ./board { Board, are_joined, trace_copper }
+import ./circuit { Circuit }
+import ./holes { Area, Hole }
+import ./parts { Footprint, Part, Pin }
+
+// A pin, and the hole that it's in.
+pub data Terminal { part: Text, pin: Pin, hole: Hole }
+
+// A way in which a board that can be built isn't the one that was asked for.
+pub type Fault = split(net: Text) | shorted(Terminal, Terminal) | too_large
+
+pub type Layout {
+  pub readonly circuit: Circuit,
+  pub readonly board: Board,
+  pub readonly footprints: List<Footprint>,
+  pub readonly terminals: List<Terminal>,
+  pub readonly faults: List<Fault>,
+}
+  // The footprints are those of the circuit's own parts, at spans that those parts allow.
+  claim @footprints.size == @circuit.parts.size == @board.poses.size
+  claim every i, part in @circuit.parts {
+    part.can_take(@board.poses[i]) and @footprints[i] == part.footprint(@board.poses[i])
+  }
+  // Every pin is a terminal, in the hole that its footprint gives it.
+  claim @terminals.map(terminal => terminal.pin) == @circuit.parts.flat_map(part => part.pins)
+  claim @terminals.map(terminal => terminal.hole)
+    == @footprints.flat_map(footprint => footprint.leads)
+  claim is_buildable(@board, @footprints)
+  claim @faults.is_empty() == (joins_as_requested(@board, @terminals) and fits(@circuit, @board))
+
+pub fn Layout.is_complete(self) -> Bool { @faults.is_empty() }
+
+pub spec fn joins_as_requested(board: Board, terminals: [Terminal]) -> Bool {
+  every i in 0..terminals.size {
+    every j in 0..i { is_right(board, terminals[j], terminals[i]) }
+  }
+}
+
+// Two pins are joined if they name the same net, and not otherwise.
+spec fn is_right(board: Board, a: Terminal, b: Terminal) -> Bool {
+  are_joined(board.cuts, board.jumpers, a.hole, b.hole)
+    == (a.pin.net is not none and a.pin.net == b.pin.net)
+}
+
+fn fits(circuit: Circuit, board: Board) -> Bool {
+  largest = circuit.largest_board else return true
+  board.rows <= largest.rows and board.columns <= largest.columns
+}
+
+// Returns none for a board that nobody could build.
+pub fn inspect(take circuit: Circuit, take board: Board) -> Layout? {
+  claim if result is some(layout) { layout.circuit == old circuit and layout.board == old board }
+
+  if board.poses.size != circuit.parts.size { return none }
+  if any i, part in circuit.parts { not part.can_take(board.poses[i]) } { return none }
+  footprints = List.filled_by(circuit.parts.size, i => circuit.parts[i].footprint(board.poses[i]))
+  terminals = terminals_of(circuit.parts, footprints)
+  if not is_buildable(board, footprints) { return none }
+  var faults = wiring_faults(board, terminals)
+  if not fits(circuit, board) { faults.push(:too_large) }
+  Layout { circuit, board, footprints, terminals, faults }
+}
+
+fn terminals_of(parts: [Part], footprints: [Footprint]) -> List<Terminal> {
+  claim result.map(terminal => terminal.pin) == parts.flat_map(part => part.pins)
+  claim result.map(terminal => terminal.hole) == footprints.flat_map(footprint => footprint.leads)
+
+  owners: List<Text> = parts.flat_map(part => part.pins.map(_ => part.name))
+  pins = parts.flat_map(part => part.pins)
+  leads = footprints.flat_map(footprint => footprint.leads)
+  if pins.size != leads.size { panic("each part has as many leads as pins") }
+  List.filled_by(pins.size, i => Terminal { part: owners[i], pin: pins[i], hole: leads[i] })
+}
+
+fn wiring_faults(board: Board, terminals: [Terminal]) -> List<Fault> {
+  claim result.is_empty() == joins_as_requested(board, terminals)
+
+  pieces = trace_copper(board.cuts, board.jumpers, terminals.map(terminal => terminal.hole))
+  var faults = List<Fault>()
+  for i, later in terminals {
+    invariant faults.is_empty() == joins_as_requested(board, terminals[..i])
+
+    for j, earlier in terminals[..i] {
+      invariant faults.is_empty()
+        == (joins_as_requested(board, terminals[..i])
+          and every k in 0..j { is_right(board, terminals[k], later) })
+
+      is_joined = pieces[j] == pieces[i]
+      if earlier.pin.net is some(net) and later.pin.net == net {
+        if not is_joined { faults.push_unique(:split(net)) }
+      } else if is_joined {
+        faults.push(:shorted(earlier, later))
+      }
+    }
+  }
+
+  faults
+}
+
+pub fn is_buildable(board: Board, footprints: [Footprint]) -> Bool {
+  items = footprints + board.jumpers.map(jumper => jumper.footprint())
+  leads = items.flat_map(item => item.leads)
+  whole = Area { top: 0, left: 0, bottom: board.rows - 1, right: board.columns - 1 }
+  is_on_board = items.all(
+    item => whole.has(item.bounds().first()) and whole.has(item.bounds().last())
+  )
+    and leads.all(lead => whole.has(lead))
+    and board.cuts.all(cut => whole.has(cut.hole))
+  has_own_holes = every i in 0..leads.size {
+    every j in 0..i { leads[i] != leads[j] }
+  }
+
+  has_copper = board.cuts.all(cut => cut.tool != :drill or not leads.has(cut.hole))
+  has_room = every i in 0..items.size {
+    every j in 0..i { not touch(items[i], items[j]) }
+  }
+
+  is_on_board and has_own_holes and has_copper and has_room
+}
+
+fn touch(a: Footprint, b: Footprint) -> Bool {
+  a.body.overlaps(b.body)
+    or a.body.overlaps(b.reach)
+    or a.reach.overlaps(b.body)
+    or a.reach.overlaps(b.reach)
+}

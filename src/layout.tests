@@ -1,0 +1,80 @@
+import ./board { Cut, Jumper }
+import ./circuit { BoardSize, parse }
+import ./parts { Pose }
+
+fn at(row: Int, column: Int) -> Hole { Hole { row, column } }
+
+fn sample_circuit() -> Circuit {
+  parse("""
+    part J1 header pins=IN,SPARE,OUT
+    part R1 resistor span=3..4
+    net IN J1.IN R1.1
+    net OUT J1.OUT R1.2
+    """)
+}
+
+// The header is in column 1, the resistor is on strip A, and a jumper is in column 7.
+fn sample_board() -> Board {
+  Board {
+    rows: 3,
+    columns: 7,
+    poses: [Pose { origin: at(0, 0), turn: :quarter }, Pose { origin: at(0, 1), span: 4 }],
+    jumpers: [Jumper { column: 6, top: 0, bottom: 2 }],
+    cuts: [Cut { hole: at(0, 3), tool: :drill }],
+  }
+}
+
+fn faults_of(take board: Board) -> List<Fault>? { inspect(sample_circuit(), board)?.faults }
+
+test "a board that's right is complete" { expect faults_of(sample_board()) == some([]) }
+
+test "a missing jumper splits a net" {
+  expect faults_of(Board { ..sample_board(), jumpers: [] }) == some([:split("OUT")])
+}
+
+test "a missing cut shorts two nets" {
+  faults = faults_of(Board { ..sample_board(), cuts: [] }) else panic("it can be built")
+  expect faults.size == 4 and faults.all(fault => fault is :shorted(_, _))
+}
+
+test "a pin in no net mustn't be joined to anything" {
+  var board = sample_board()
+  board.jumpers.push(Jumper { column: 2, top: 1, bottom: 2 })
+  faults = faults_of(board) else panic("it can be built")
+  expect faults.size == 2 and faults.all(fault => fault is :shorted(a, _) and a.pin.name == "SPARE")
+}
+
+test "a board has to fit both ways" {
+  (rows, columns, is_complete) = each((3, 7, true), (2, 7, false), (3, 6, false), (7, 3, false))
+  limited = Circuit { ..sample_circuit(), largest_board: BoardSize { rows, columns } }
+  expect inspect(limited, sample_board())?.is_complete() == is_complete
+}
+
+type Damage =
+  | shared_hole
+  | wire_over_body
+  | wires_overlap
+  | bodies_overlap
+  | drilled_lead
+  | overstretched
+  | off_the_board
+  | part_missing
+  | jumper_in_one_hole
+
+test "a board that can't be built is refused" {
+  var board = Board { ..sample_board(), rows: 5 }
+  match each(Damage.all) {
+    :shared_hole => board.jumpers.push(Jumper { column: 6, top: 2, bottom: 4 })
+    :wire_over_body => board.jumpers.push(Jumper { column: 3, top: 0, bottom: 1 })
+    :wires_overlap => board.jumpers.push(Jumper { column: 6, top: 1, bottom: 3 })
+    :bodies_overlap =>
+      board.poses = [Pose { origin: at(1, 2) }, Pose { origin: at(0, 3), turn: :quarter, span: 3 }]
+    :drilled_lead => board.cuts.push(Cut { hole: at(2, 6), tool: :drill })
+    :overstretched => board.poses[1] = Pose { origin: at(4, 0), span: 5 }
+    :off_the_board => board.columns = 6
+    :part_missing => board.poses.truncate(1)
+    :jumper_in_one_hole => board.jumpers.push(Jumper { column: 3, top: 3, bottom: 3 })
+  }
+
+  expect faults_of(board) is none
+}
