@@ -9,6 +9,10 @@ pub fn Jumper.upper_end(self) -> Hole { Hole { row: @top, column: @column } }
 pub fn Jumper.lower_end(self) -> Hole { Hole { row: @bottom, column: @column } }
 pub fn Jumper.area(self) -> Area { Area.between(@upper_end(), @lower_end()) }
 
+pub fn Jumper.plus(self, offset: Hole) -> Jumper {
+  Jumper { column: @column + offset.column, top: @top + offset.row, bottom: @bottom + offset.row }
+}
+
 pub fn Jumper.footprint(self) -> Footprint {
   Footprint { leads: [@upper_end(), @lower_end()], body: @area(), reach: @area() }
 }
