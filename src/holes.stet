@@ -61,6 +61,8 @@ pub fn Area.has(self, hole: Hole) -> Bool {
   @top <= hole.row <= @bottom and @left <= hole.column <= @right
 }
 
+pub fn Area.contains(self, other: Area) -> Bool { @has(other.first()) and @has(other.last()) }
+
 pub fn Area.overlaps(self, other: Area) -> Bool {
   max(@top, other.top) <= min(@bottom, other.bottom)
     and max(@left, other.left) <= min(@right, other.right)
@@ -74,6 +76,10 @@ pub fn Area.including(self, other: Area) -> Area {
     bottom: max(@bottom, other.bottom),
     right: max(@right, other.right),
   }
+}
+
+pub fn Area.grown(self, rows: Int, columns: Int) -> Area {
+  Area { top: @top - rows, left: @left - columns, bottom: @bottom + rows, right: @right + columns }
 }
 
 pub fn Area.plus(self, offset: Hole) -> Area {
