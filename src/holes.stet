@@ -7,6 +7,10 @@ pub fn Hole.plus(self, offset: Hole) -> Hole {
   Hole { row: @row + offset.row, column: @column + offset.column }
 }
 
+pub fn Hole.minus(self, offset: Hole) -> Hole {
+  Hole { row: @row - offset.row, column: @column - offset.column }
+}
+
 // A rotation, clockwise.
 pub table Turn   | degrees: Int {
   unturned       | 0

@@ -1,11 +1,10 @@
 // What the search weighs against what. The unit is a hole's length of copper that's in use.
 
-pub const hole = 12  // for each hole of the board
-pub const edge = 12  // for each strip and each column, which favours a square board
+pub const hole = 12         // for each hole of the board
+pub const excess_hole = 36  // for each hole beyond the largest board allowed
+pub const edge = 12         // for each strip and each column, which favours a square board
 pub const jumper = 50
 pub const wire = 3  // for each hole that a jumper or a stretched lead passes over
 pub const drilled_cut = 12
 pub const knife_cut = 90
 pub const standing = 20  // for an axial part that stands on end
-
-pub fn of_board(rows: Int, columns: Int) -> Int { rows * columns * hole + (rows + columns) * edge }

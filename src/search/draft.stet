@@ -175,7 +175,7 @@ pub fn Draft.prune(edit self, netlist: Netlist) -> Survey {
 // The cost of all but the split nets.
 pub fn Draft.cost(self, netlist: Netlist, survey: Survey) -> Int {
   bounds = @bounds(netlist) else return 0
-  var total = costs.of_board(bounds.rows(), bounds.columns()) + survey.copper_length
+  var total = netlist.board_cost(bounds) + survey.copper_length
   for cut in survey.cuts {
     total += match cut.tool {
       :drill => costs.drilled_cut

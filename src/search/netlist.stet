@@ -4,8 +4,18 @@ import ../holes { Area, Hole, Turn }
 import ../parts { Footprint, Part, Pose }
 import ./costs
 
-// One way to fit a part, with its origin at row 0 and column 0.
-pub data Stance { pose: Pose, footprint: Footprint, bounds: Area, cost: Int }
+// How far along its strip a pin's copper comes out from under the part. Leftward is negative.
+pub type Exit = Int
+
+// One way to fit a part, with its origin at row 0 and column 0. `exits` has a list for each pin.
+pub data Stance {
+  pose: Pose,
+  footprint: Footprint,
+  bounds: Area,
+  exits: List<List<Exit>>,
+  cost: Int,
+  knife_cost: Int,
+}
 
 // `nets` has the net of each pin.
 pub data Component { nets: List<Int>, stances: List<Stance> }
@@ -47,10 +57,43 @@ fn stances_of(part: Part) -> List<Stance> {
     for turn in Turn.all {
       pose = Pose { origin: Hole { row: 0, column: 0 }, turn, span }
       footprint = part.footprint(pose)
+      exits = footprint.leads.map(lead => exits_of(footprint, lead))
+      side_by_side =
+        footprint.leads.count(lead => footprint.leads.has(Hole { ..lead, column: lead.column + 1 }))
       cost = span * costs.wire + if is_standing { costs.standing } else { 0 }
-      stances.push(Stance { pose, footprint, bounds: footprint.bounds(), cost })
+      stances.push(Stance {
+        pose,
+        footprint,
+        bounds: footprint.bounds(),
+        exits,
+        cost,
+        knife_cost: side_by_side * costs.knife_cut,
+      })
     }
   }
 
   stances
+}
+
+// A pin has no exit on a side where another of the part's pins is in the way.
+fn exits_of(footprint: Footprint, pin: Hole) -> List<Exit> {
+  bounds = footprint.bounds()
+  var exits = List<Exit>()
+  if not footprint.leads.any(lead => lead.row == pin.row and lead.column < pin.column) {
+    exits.push(bounds.left - 1 - pin.column)
+  }
+
+  if not footprint.leads.any(lead => lead.row == pin.row and lead.column > pin.column) {
+    exits.push(bounds.right + 1 - pin.column)
+  }
+
+  exits
+}
+
+pub fn Netlist.board_cost(self, board: Area) -> Int {
+  (rows, columns) = (board.rows(), board.columns())
+  cost = rows * columns * costs.hole + (rows + columns) * costs.edge
+  largest = @largest_board else return cost
+  excess = max(rows - largest.rows, 0) * columns + max(columns - largest.columns, 0) * rows
+  cost + excess * costs.excess_hole
 }

@@ -1,0 +1,164 @@
+// Puts parts on a grid one at a time, each where it looks cheapest, and wires them up.
+import random { Rng }
+import ../holes { Area, Hole }
+import ./costs
+import ./draft { Draft, Spot }
+import ./grid { Grid }
+import ./netlist { Component, Exit, Netlist, Stance }
+import ./routing { Router }
+
+// How far to look for a way to a pin, and the cost of a pin to which none was found.
+const max_route_cost = 260
+const cut_off_cost = 400
+
+// The most that's added at random to a spot's cost, so that a second try can differ from the first.
+const noise = 30
+
+pub type Builder { pub rng: Rng, router: Router = Router(), spots_tried: Int = 0 }
+
+pub fn Builder.new(take rng: Rng) -> Builder { Builder { rng } }
+
+// A measure of the work done so far, which is the same on every machine.
+pub fn Builder.work(self) -> Int { @router.visits + @spots_tried }
+
+// Places every part of the circuit. Each one gets a canvas with room for it on every side.
+pub fn Builder.first_draft(edit self, netlist: Netlist) -> Draft {
+  var draft = Draft.empty(netlist)
+  while @next_component(netlist, draft) is some(component) {
+    shape = netlist.components[component].stances[0].bounds
+    margin = max(shape.rows(), shape.columns()) + 4
+    var grid = Grid(netlist, draft, (draft.bounds(netlist) else shape).grown(margin, margin))
+    if not @place(edit grid, netlist, component) { panic("there's room in the margin") }
+    draft = grid.draft
+  }
+
+  draft
+}
+
+// Places the parts that the draft lacks, and joins what it can of the nets that are split. Returns
+// none if the canvas has no room for one of the parts.
+pub fn Builder.complete(edit self, netlist: Netlist, draft: Draft, canvas: Area) -> Draft? {
+  var grid = Grid(netlist, draft, canvas)
+  while @next_component(netlist, grid.draft) is some(component) {
+    if not @place(edit grid, netlist, component) { return none }
+  }
+
+  var nets = List.filled_by(netlist.members.size, net => net)
+  @rng.shuffle(edit nets)
+  for net in nets { _ = @router.connect(edit grid, net) }
+  grid.draft
+}
+
+// Prefers a part that has many pins, and many of them in nets that are on the board already.
+fn Builder.next_component(edit self, netlist: Netlist, draft: Draft) -> Int? {
+  var best: Int? = none, best_urgency = -1
+  for index, component in netlist.components {
+    if draft.spots[index] is not none { continue }
+    var urgency = 4 * component.nets.size + @rng.below(24)
+    for net in component.nets {
+      members = netlist.members[net]
+      if members.any(member => draft.spots[member] is not none) { urgency += 40 / members.size }
+    }
+
+    if urgency > best_urgency { (best, best_urgency) = (index, urgency) }
+  }
+
+  best
+}
+
+fn Builder.place(edit self, edit grid: Grid, netlist: Netlist, component: Int) -> Bool {
+  spot = @best_spot(grid, netlist, component) else return false
+  grid.add_part(netlist, component, spot)
+  var nets = netlist.components[component].nets
+  @rng.shuffle(edit nets)
+  for net in nets { _ = @router.connect(edit grid, net) }
+  true
+}
+
+// What a pin has to reach: nothing, or free copper for a part that comes later, or its net.
+type Need = nothing | way_out | net(cost_map: List<i32>)
+
+fn Builder.need_of(edit self, grid: Grid, netlist: Netlist, net: Int) -> Need {
+  if netlist.members[net].size == 1 { return :nothing }
+  if grid.leads[net].is_empty() { return :way_out }
+  :net(@router.cost_map(grid, net, max_route_cost))
+}
+
+fn Builder.best_spot(edit self, grid: Grid, netlist: Netlist, index: Int) -> Spot? {
+  component = netlist.components[index]
+  needs = component.nets.map(net => @need_of(grid, netlist, net))
+
+  // Each hole is tried for one pin, the anchor, whose own cost rules most holes out at once.
+  anchor = needs.find_where(need => need is :net(_)) else 0
+  var best: Spot? = none, best_cost = Int.max_value()
+  for cell, state in grid.cells {
+    if state.is_covered or not state.admits(component.nets[anchor]) { continue }
+    if needs[anchor] is :net(map) and min(Int(map[cell]), cut_off_cost) >= best_cost { continue }
+
+    hole = grid.hole_at(cell)
+    @spots_tried += component.stances.size
+    for number, stance in component.stances {
+      origin = hole.minus(stance.footprint.leads[anchor])
+      var cost = estimate(grid, netlist, component, stance, origin, needs, best_cost) else continue
+      spot = Spot { stance: number, origin }
+      if not grid.has_room(netlist, index, spot) { continue }
+      cost += @rng.below(noise)
+      if cost < best_cost { (best, best_cost) = (spot, cost) }
+    }
+  }
+
+  best
+}
+
+// Returns none if the part would be off the canvas, or would cost `limit` or more.
+inline fn estimate(
+  grid: Grid,
+  netlist: Netlist,
+  component: Component,
+  stance: Stance,
+  origin: Hole,
+  needs: [Need],
+  limit: Int,
+) -> Int? {
+  bounds = stance.bounds.plus(origin)
+  if not grid.canvas.contains(bounds) { return none }
+  var cost = stance.cost + stance.knife_cost
+  if grid.used is some(used) and not used.contains(bounds) {
+    cost += netlist.board_cost(used.including(bounds)) - netlist.board_cost(used)
+  }
+
+  for pin, offset in stance.footprint.leads {
+    if cost >= limit { return none }
+    cell = grid.cell_at(offset.plus(origin))
+    if grid.cells[cell].is_covered { return none }
+    cost += pin_cost(grid, component.nets[pin], needs[pin], cell, stance.exits[pin])
+  }
+
+  if cost < limit { cost } else { none }
+}
+
+inline fn pin_cost(grid: Grid, net: Int, need: Need, cell: Int, exits: [Exit]) -> Int {
+  match need {
+    :nothing => 0
+    :way_out => if exits.any(exit => grid.cells[cell + exit].admits(net)) {
+      0
+    } else {
+      cut_off_cost
+    }
+    :net(map) => {
+      var cheapest = cut_off_cost
+      for exit in exits {
+        // A path that arrives from under the part will be blocked by it, and have to go round.
+        detour = if map[cell + exit - exit.sign()] < map[cell + exit] {
+          2 * costs.jumper
+        } else {
+          0
+        }
+
+        cheapest = min(cheapest, Int(map[cell + exit]) + exit.abs() + detour)
+      }
+
+      cheapest
+    }
+  }
+}
