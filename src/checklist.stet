@@ -1,0 +1,116 @@
+// A layout in words: whether it's complete, and the steps to build it, by hole labels.
+import ./board { Cut, Piece, trace_copper }
+import ./holes { Hole, column_label, row_label }
+import ./layout { Fault, Layout, Terminal }
+
+pub data Section { heading: Text, steps: List<Text> }
+
+pub fn title(layout: Layout) -> Text {
+  if layout.circuit.title.is_empty() { "Stripboard layout" } else { layout.circuit.title }
+}
+
+pub fn verdict(layout: Layout) -> Text {
+  if layout.is_complete() {
+    "COMPLETE: the traced connections match the requested ones."
+  } else {
+    "INCOMPLETE: don't build this as it stands."
+  }
+}
+
+pub fn board_summary(layout: Layout) -> Text {
+  board = layout.board
+  strips = "{board.rows.with_noun("strip", "strips")} (A to {row_label(board.rows - 1)})"
+  length = "{board.columns.with_noun("hole", "holes")} (1 to {column_label(board.columns - 1)})"
+  "{strips} of {length}, {board.cuts.size.with_noun("cut", "cuts")}, {board.jumpers.size.with_noun("jumper", "jumpers")}"
+}
+
+pub fn problems(layout: Layout) -> List<Text> {
+  layout.faults.map(fault => describe(layout, fault))
+}
+
+fn describe(layout: Layout, fault: Fault) -> Text {
+  match fault {
+    :split(net) => {
+      members = layout.terminals.filter(terminal => terminal.pin.net == net)
+      pieces =
+        trace_copper(layout.board.cuts, layout.board.jumpers, members.map(member => member.hole))
+      var groups = Map<Piece, List<Text>>()
+      for index, member in members {
+        groups.get_or_insert(pieces[index], []).push(pin_at_hole(member))
+      }
+
+      "Net {net} is in {groups.size} pieces: {groups.values().map(group => group.join(", ")).join(" | ")}"
+    }
+    :shorted(a, b) => "{pin_at_hole(a)} is shorted to {pin_at_hole(b)}"
+    :too_large => "No layout was found that fits the board size given. This one is larger."
+  }
+}
+
+fn pin_at_hole(terminal: Terminal) -> Text {
+  "{terminal.part}.{terminal.pin.name} at {terminal.hole.label()}"
+}
+
+// In the order of the work. A section with no steps is left out.
+pub fn sections(layout: Layout) -> List<Section> {
+  jumpers: List<Text> = layout.board.jumpers.map(
+    jumper => "{jumper.upper_end().label()} to {jumper.lower_end().label()}"
+  )
+  [
+    Section { heading: "Cut the strips", steps: layout.board.cuts.map(cut_step) },
+    Section { heading: "Solder the jumpers", steps: jumpers },
+    Section {
+      heading: "Solder the parts",
+      steps: List.filled_by(layout.footprints.size, index => part_step(layout, index)),
+    },
+    Section {
+      heading: "Check that each net beeps through, and to no other",
+      steps: net_steps(layout),
+    },
+  ].filter(section => not section.steps.is_empty())
+}
+
+fn cut_step(cut: Cut) -> Text {
+  next = Hole { ..cut.hole, column: cut.hole.column + 1 }
+  match cut.tool {
+    :drill => "Drill out {cut.hole.label()}"
+    :knife => "Knife between {cut.hole.label()} and {next.label()}"
+  }
+}
+
+fn part_step(layout: Layout, index: Int) -> Text {
+  part = layout.circuit.parts[index]
+  leads = layout.footprints[index].leads
+  var notes = [part.value, "{part.kind.name}"].filter(note => not note.is_empty())
+  if part.shape is :flexible(flexible) and flexible.stands_at(layout.board.poses[index].span) {
+    notes.push("standing on {leads[0].label()}")
+  }
+
+  pins: List<Text> = List.filled_by(leads.size, pin => "{part.pins[pin].name}={leads[pin].label()}")
+  "{part.name} ({notes.join(", ")}): {pins.join(" ")}"
+}
+
+fn net_steps(layout: Layout) -> List<Text> {
+  var labels = Map<Text, List<Text>>()
+  for terminal in layout.terminals {
+    if terminal.pin.net is some(net) { labels.get_or_insert(net, []).push(terminal.hole.label()) }
+  }
+
+  labels.map((net, holes_of_net) => "{net}: {holes_of_net.join(" ")}")
+}
+
+// What the command prints, and the top of the checklist.
+pub fn summary(layout: Layout) -> Text {
+  var text = "{title(layout)}\n{board_summary(layout)}\n{verdict(layout)}\n"
+  for problem in problems(layout) { text.add("- {problem}\n") }
+  text
+}
+
+pub fn text(layout: Layout) -> Text {
+  var text = summary(layout)
+  for section in sections(layout) {
+    text.add("\n{section.heading}\n")
+    for step in section.steps { text.add("[ ] {step}\n") }
+  }
+
+  text
+}

@@ -1,0 +1,37 @@
+import ./samples { sample_layout }
+
+test "a checklist has every cut, jumper, lead and net" {
+  expect text(sample_layout(has_jumpers: true)) == """
+    Lamp <&> switch
+    4 strips (A to D) of 7 holes (1 to 7), 2 cuts, 2 jumpers
+    COMPLETE: the traced connections match the requested ones.
+
+    Cut the strips
+    [ ] Drill out A4
+    [ ] Knife between C3 and C4
+
+    Solder the jumpers
+    [ ] A7 to D7
+    [ ] C2 to D2
+
+    Solder the parts
+    [ ] J1 (header): IN=A1 SPARE=B1 OUT=C1
+    [ ] R1 (1k, resistor): 1=A2 2=A6
+    [ ] D1 (diode, standing on C4): A=C4 K=C3
+
+    Check that each net beeps through, and to no other
+    [ ] IN: A1 A2
+    [ ] OUT: C1 A6 C3
+
+    """
+}
+
+test "an incomplete layout says what's missing" {
+  expect summary(sample_layout(has_jumpers: false)) == """
+    Lamp <&> switch
+    4 strips (A to D) of 7 holes (1 to 7), 2 cuts, 0 jumpers
+    INCOMPLETE: don't build this as it stands.
+    - Net OUT is in 2 pieces: J1.OUT at C1, D1.K at C3 | R1.2 at A6
+
+    """
+}
