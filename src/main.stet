@@ -7,12 +7,17 @@ import ./circuit { Circuit, InvalidCircuit }
 import ./layout { Layout }
 import ./search/planner
 
+const steps_per_effort = 50
+
+type Effort = Int where 0 <= it <= 1_000_000
+
 // Lays out a circuit on stripboard, and saves pictures of both sides and a checklist. Exits with 0
 // if the layout is complete, 1 if it's incomplete, 2 for bad input and 3 if it couldn't be saved.
 data Options {
   circuit: cli.File,
-  out: cli.File,  // the folder to save in
-  seed: Int = 1,  // another number gives another layout
+  out: cli.File,        // the folder to save in
+  effort: Effort = 10,  // how long to look for a smaller board
+  seed: Int = 1,        // another number gives another layout
 }
 
 Options is cli.Cli { circuit as "CIRCUIT", out as "-o --out FOLDER" }
@@ -44,7 +49,7 @@ fn run(options: Options) -> Layout {
     fail Failure.bad_input("the output would overwrite the circuit")
   }
 
-  layout = planner.plan(requested, options.seed)
+  layout = planner.plan(requested, options.seed, options.effort * steps_per_effort)
   save(options.out.path(), layout) catch e { fail Failure.not_saved("{e}") }
   layout
 }

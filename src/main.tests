@@ -18,7 +18,7 @@ fn saved(path: Str) -> Text { read_file(path) else panic("{path} wasn't saved") 
 
 test "a complete layout is saved, and exits with 0" with scenarios {
   with_tool(() => {
-    result = run_command("pair --out new/folder")
+    result = run_command("pair --out new/folder --effort 1")
     expect result.exit_code == 0 and result.stderr == ""
     expect result.stdout.contains("\nCOMPLETE: ")
     expect saved("new/folder/checklist.txt").starts_with(result.stdout)
@@ -27,7 +27,7 @@ test "a complete layout is saved, and exits with 0" with scenarios {
 
 test "an incomplete layout is saved as such, and exits with 1" with scenarios {
   with_tool(() => {
-    result = run_command("boxed_in --out o")
+    result = run_command("boxed_in --out o --effort 0")
     expect result.exit_code == 1
     expect result.stdout.contains("\nINCOMPLETE: ")
       and result.stdout.contains("Net M is in 2 pieces")
@@ -42,6 +42,7 @@ test "bad input exits with 2, and saves nothing" with scenarios {
     expect run_command("x --out o")
       == CommandResult { exit_code: 2, stderr: "stripboard: \"x\": no such file or folder\n" }
     expect run_command("pair").exit_code == 2
+    expect run_command("pair --out o --effort=-1").exit_code == 2
     expect read_file("o/checklist.txt") is none
   })
 }
@@ -59,7 +60,7 @@ test "the circuit is never overwritten" with scenarios {
 
 test "a folder that can't be made exits with 3" with scenarios {
   with_tool(() => {
-    result = run_command("pair --out typo")
+    result = run_command("pair --out typo --effort 0")
     expect result.exit_code == 3 and result.stdout == ""
   })
 }

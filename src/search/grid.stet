@@ -35,7 +35,8 @@ pub type Grid {
   groups: UnionFind,
 }
 
-// Leaves out whatever is off the canvas, or clashes with something earlier in the draft.
+// Leaves out whatever is off the canvas, or clashes. A large part wins over a small one, and any
+// part over a jumper.
 pub fn Grid.new(netlist: Netlist, draft: Draft, canvas: Area) -> Grid {
   stride = canvas.columns() + 2
   var grid = Grid {
@@ -51,8 +52,8 @@ pub fn Grid.new(netlist: Netlist, draft: Draft, canvas: Area) -> Grid {
     grid.cells[row * stride + 1..(row + 1) * stride - 1].fill(Cell {})
   }
 
-  for component, placed in draft.spots {
-    if placed is some(spot) and grid.has_room(netlist, component, spot) {
+  for component in netlist.largest_first {
+    if draft.spots[component] is some(spot) and grid.has_room(netlist, component, spot) {
       grid.put_part(netlist, component, spot)
     }
   }

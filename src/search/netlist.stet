@@ -24,6 +24,8 @@ pub data Netlist {
   components: List<Component>,
   // The component of each pin in a net. A pin that's joined to nothing has a net to itself.
   members: List<List<Int>>,
+  // The indexes of the components.
+  largest_first: List<Int>,
   largest_board: BoardSize?,
 }
 
@@ -46,7 +48,12 @@ pub fn Netlist.new(circuit: Circuit) -> Netlist {
     components.push(Component { nets, stances: stances_of(part) })
   }
 
-  Netlist { components, members, largest_board: circuit.largest_board }
+  largest_first = List.filled_by(components.size, index => index).sorted_by(index => {
+    bounds = components[index].stances[0].bounds
+    -bounds.rows() * bounds.columns()
+  })
+
+  Netlist { components, members, largest_first, largest_board: circuit.largest_board }
 }
 
 fn stances_of(part: Part) -> List<Stance> {
@@ -90,10 +97,15 @@ fn exits_of(footprint: Footprint, pin: Hole) -> List<Exit> {
   exits
 }
 
+// How many strips and how many columns the board has beyond those that are allowed.
+pub fn Netlist.excess(self, board: Area) -> (Int, Int) {
+  largest = @largest_board else return (0, 0)
+  (max(board.rows() - largest.rows, 0), max(board.columns() - largest.columns, 0))
+}
+
 pub fn Netlist.board_cost(self, board: Area) -> Int {
-  (rows, columns) = (board.rows(), board.columns())
-  cost = rows * columns * costs.hole + (rows + columns) * costs.edge
-  largest = @largest_board else return cost
-  excess = max(rows - largest.rows, 0) * columns + max(columns - largest.columns, 0) * rows
-  cost + excess * costs.excess_hole
+  (extra_rows, extra_columns) = @excess(board)
+  board.rows() * board.columns() * costs.hole
+    + (board.rows() + board.columns()) * costs.edge
+    + (extra_rows + extra_columns) * @members.size * costs.excess_line
 }

@@ -8,18 +8,23 @@ import ./netlist { Component, Exit, Netlist, Stance }
 import ./routing { Router }
 
 // How far to look for a way to a pin, and the cost of a pin to which none was found.
-const max_route_cost = 260
+const max_route_cost = 150
 const cut_off_cost = 400
 
 // The most that's added at random to a spot's cost, so that a second try can differ from the first.
-const noise = 30
+const noise = 12
 
-pub type Builder { pub rng: Rng, router: Router = Router(), spots_tried: Int = 0 }
+pub type Builder {
+  pub rng: Rng,
+  router: Router = Router(),
+  cells_scanned: Int = 0,
+  spots_tried: Int = 0,
+}
 
 pub fn Builder.new(take rng: Rng) -> Builder { Builder { rng } }
 
 // A measure of the work done so far, which is the same on every machine.
-pub fn Builder.work(self) -> Int { @router.visits + @spots_tried }
+pub fn Builder.work(self) -> Int { @router.visits + @cells_scanned + @spots_tried }
 
 // Places every part of the circuit. Each one gets a canvas with room for it on every side.
 pub fn Builder.first_draft(edit self, netlist: Netlist) -> Draft {
@@ -39,6 +44,7 @@ pub fn Builder.first_draft(edit self, netlist: Netlist) -> Draft {
 // none if the canvas has no room for one of the parts.
 pub fn Builder.complete(edit self, netlist: Netlist, draft: Draft, canvas: Area) -> Draft? {
   var grid = Grid(netlist, draft, canvas)
+  @cells_scanned += grid.cells.size
   while @next_component(netlist, grid.draft) is some(component) {
     if not @place(edit grid, netlist, component) { return none }
   }

@@ -4,7 +4,7 @@ const blinker: Str = embed "../../examples/blinker.txt"
 
 test "a pair of parts is placed so that the strips alone join them" {
   layout =
-    plan(parse("part J1 header pins=2\npart C1 capacitor\nnet A J1.1 C1.1\nnet B J1.2 C1.2"), 1)
+    plan(parse("part J1 header pins=2\npart C1 capacitor\nnet A J1.1 C1.1\nnet B J1.2 C1.2"), 1, 5)
   expect layout.is_complete() and layout.board.jumpers.is_empty() and layout.board.cuts.is_empty()
 }
 
@@ -12,10 +12,37 @@ test "a pin that can't be reached leaves the layout incomplete" {
   layout = plan(
     parse("part K1 custom pins=1,2,3;4,5,6;7,8,9\npart J1 header pins=1\nnet MIDDLE K1.5 J1.1"),
     1,
+    5,
   )
   expect layout.faults == [:split("MIDDLE")]
 }
 
 test "every part is placed, and nothing is shorted" (seed: u8) {
-  expect not plan(parse(blinker), seed).faults.any(fault => fault is :shorted(_, _))
+  expect not plan(parse(blinker), seed, 0).faults.any(fault => fault is :shorted(_, _))
+}
+
+fn area(layout: Layout) -> Int { layout.board.rows * layout.board.columns }
+
+test "searching gives a complete board that's smaller than the first draft" {
+  layout = plan(parse(blinker), 1, 15)
+  expect layout.is_complete() and area(layout) <= 110
+  expect area(layout) < area(plan(parse(blinker), 1, 0))
+}
+
+test "the same seed gives the same board" {
+  expect plan(parse(blinker), 7, 2).board == plan(parse(blinker), 7, 2).board
+}
+
+test "the board takes the shape that's allowed" {
+  set_time_limit(120s)
+
+  // Left alone it has 11 columns or more. It can't have under 7 strips: three nets go round the
+  // chip.
+  (rows, columns) = each((7, 40), (30, 10))
+  layout = plan(parse("board {rows}x{columns}\n{blinker}"), 1, 150)
+  expect layout.is_complete() and layout.board.rows <= rows and layout.board.columns <= columns
+}
+
+test "a board that's too small leaves the layout incomplete" {
+  expect plan(parse("board 3x3\n{blinker}"), 1, 5).faults == [:too_large]
 }
