@@ -5,6 +5,7 @@ import system
 import ./checklist
 import ./circuit { Circuit, InvalidCircuit }
 import ./layout { Layout }
+import ./pictures/copper_side
 import ./search/planner
 
 const steps_per_effort = 50
@@ -31,26 +32,40 @@ fn read_circuit(path: Path) -> Circuit {
   }
 }
 
-fn save(folder: Path, layout: Layout) {
+table Output  | file_name: Str {
+  copper_side | "copper-side.svg"
+  checklist   | "checklist.txt"
+}
+
+fn Output.path(self, folder: Path) -> Path { "{folder}/{@file_name}" }
+
+fn Output.contents(self, layout: Layout) -> Text {
+  match self {
+    :copper_side => copper_side.svg(layout)
+    :checklist => checklist.text(layout)
+  }
+}
+
+// This comes before the search, so that nobody waits for a layout that has nowhere to go.
+fn prepare_folder(folder: Path, input: Path) {
   io.make_folders(folder)
-  io.save("{folder}/checklist.txt", checklist.text(layout))
+  for output in Output.all {
+    if io.is_same_file(input, output.path(folder)) {
+      fail Failure.bad_input("the output would overwrite the circuit")
+    }
+  }
+}
+
+fn save(folder: Path, layout: Layout) {
+  for output in Output.all { io.save(output.path(folder), output.contents(layout)) }
 }
 
 fn run(options: Options) -> Layout {
-  requested = read_circuit(options.circuit.path())
-  is_in_the_way = io.is_same_file(
-    options.circuit.path(),
-    "{options.out.path()}/checklist.txt",
-  ) catch e {
-    fail Failure.not_saved("{e}")
-  }
-
-  if is_in_the_way {
-    fail Failure.bad_input("the output would overwrite the circuit")
-  }
-
+  (input, folder) = (options.circuit.path(), options.out.path())
+  requested = read_circuit(input)
+  prepare_folder(folder, input) catch io.Error(e) { fail Failure.not_saved("{e}") }
   layout = planner.plan(requested, options.seed, options.effort * steps_per_effort)
-  save(options.out.path(), layout) catch e { fail Failure.not_saved("{e}") }
+  save(folder, layout) catch e { fail Failure.not_saved("{e}") }
   layout
 }
 
