@@ -1,5 +1,5 @@
 // A layout in words: whether it's complete, and the steps to build it, by hole labels.
-import ./board { Cut, Piece, trace_copper }
+import ./board { Cut, Jumper, Piece, trace_copper }
 import ./holes { Hole, column_label, row_label }
 import ./layout { Fault, Layout, Terminal }
 
@@ -50,23 +50,27 @@ fn pin_at_hole(terminal: Terminal) -> Text {
   "{terminal.part}.{terminal.pin.name} at {terminal.hole.label()}"
 }
 
-// In the order of the work. A section with no steps is left out.
+// In the order of the work.
 pub fn sections(layout: Layout) -> List<Section> {
-  jumpers: List<Text> = layout.board.jumpers.map(
-    jumper => "{jumper.upper_end().label()} to {jumper.lower_end().label()}"
+  section("Cut the strips", layout.board.cuts.map(cut_step))
+    + soldering_sections(layout)
+    + section("Check that each net's holes are joined", net_steps(layout))
+}
+
+pub fn soldering_sections(layout: Layout) -> List<Section> {
+  section("Solder the jumpers", layout.board.jumpers.map(jumper_step)) + section(
+    "Solder the parts",
+    List.filled_by(layout.footprints.size, index => part_step(layout, index)),
   )
-  [
-    Section { heading: "Cut the strips", steps: layout.board.cuts.map(cut_step) },
-    Section { heading: "Solder the jumpers", steps: jumpers },
-    Section {
-      heading: "Solder the parts",
-      steps: List.filled_by(layout.footprints.size, index => part_step(layout, index)),
-    },
-    Section {
-      heading: "Check that each net beeps through, and to no other",
-      steps: net_steps(layout),
-    },
-  ].filter(section => not section.steps.is_empty())
+}
+
+// A section with no steps is left out.
+fn section(heading: Str, take steps: List<Text>) -> List<Section> {
+  if steps.is_empty() { [] } else { [Section { heading, steps }] }
+}
+
+fn jumper_step(jumper: Jumper) -> Text {
+  "{jumper.upper_end().label()} to {jumper.lower_end().label()}"
 }
 
 fn cut_step(cut: Cut) -> Text {
@@ -107,9 +111,9 @@ pub fn summary(layout: Layout) -> Text {
 
 pub fn text(layout: Layout) -> Text {
   var text = summary(layout)
-  for section in sections(layout) {
-    text.add("\n{section.heading}\n")
-    for step in section.steps { text.add("[ ] {step}\n") }
+  for stage in sections(layout) {
+    text.add("\n{stage.heading}\n")
+    for step in stage.steps { text.add("[ ] {step}\n") }
   }
 
   text

@@ -19,7 +19,7 @@ test "a checklist has every cut, jumper, lead and net" {
     [ ] R1 (1k, resistor): 1=A2 2=A6
     [ ] D1 (diode, standing on C4): A=C4 K=C3
 
-    Check that each net beeps through, and to no other
+    Check that each net's holes are joined
     [ ] IN: A1 A2
     [ ] OUT: C1 A6 C3
 

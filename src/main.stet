@@ -5,6 +5,7 @@ import system
 import ./checklist
 import ./circuit { Circuit, InvalidCircuit }
 import ./layout { Layout }
+import ./pictures/component_side
 import ./pictures/copper_side
 import ./search/planner
 
@@ -32,15 +33,17 @@ fn read_circuit(path: Path) -> Circuit {
   }
 }
 
-table Output  | file_name: Str {
-  copper_side | "copper-side.svg"
-  checklist   | "checklist.txt"
+table Output     | file_name: Str {
+  component_side | "component-side.svg"
+  copper_side    | "copper-side.svg"
+  checklist      | "checklist.txt"
 }
 
 fn Output.path(self, folder: Path) -> Path { "{folder}/{@file_name}" }
 
 fn Output.contents(self, layout: Layout) -> Text {
   match self {
+    :component_side => component_side.svg(layout)
     :copper_side => copper_side.svg(layout)
     :checklist => checklist.text(layout)
   }

@@ -32,6 +32,7 @@ test "an incomplete layout is saved as such, and exits with 1" with scenarios {
     expect result.stdout.contains("\nINCOMPLETE: ")
       and result.stdout.contains("Net M is in 2 pieces")
     expect saved("o/checklist.txt").starts_with(result.stdout)
+    expect saved("o/component-side.svg").contains("INCOMPLETE")
     expect saved("o/copper-side.svg").contains("INCOMPLETE")
   })
 }

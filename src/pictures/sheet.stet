@@ -16,8 +16,8 @@ const max_line_chars = 58
 const min_column_lines = 48
 
 pub table Side | title: Str       | hint: Str {
-  component    | "Component side" | "Seen from above. The copper and its cuts are underneath."
-  copper       | "Copper side"    | "Mirrored: turn the board over left to right, so that strip A stays at the top."
+  component    | "Component side" | "Seen from above. Blue lines are jumpers, and red marks are cuts on the other side."
+  copper       | "Copper side"    | "Mirrored: turn the board over left to right, keeping strip A at the top. Cut at red, solder at silver."
 }
 
 // One side of a board, whose top left corner is at 0, 0.

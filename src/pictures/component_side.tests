@@ -1,0 +1,45 @@
+import ../circuit { parse }
+import ../samples { sample_layout }
+import ./copper_side
+import ./reading { circle_labels, content, elements, group, label_at, number }
+
+test "leads and jumpers are where the checklist has them" {
+  picture = svg(sample_layout(has_jumpers: true))
+  expect label_at(picture, 16, 16) == "A1"
+  expect circle_labels(picture, "leads").join(" ") == "A1 B1 C1 A2 A6 C4 C3"
+  expect circle_labels(picture, "jumpers").join(" ") == "A7 D7 C2 D2"
+  expect elements(group(picture, "leads"), "text").map(text => content(text))
+    == ["IN", "SPARE", "OUT", "A", "K"]
+}
+
+test "a hole has the same label on both sides of the board" {
+  layout = sample_layout(has_jumpers: true)
+  (above, below) = (svg(layout), copper_side.svg(layout))
+  circles = elements(group(above, "holes"), "circle")
+  expect circles.size == 4 * 7
+  for circle in circles {
+    (x, y) = (number(circle, "cx"), number(circle, "cy"))
+    expect label_at(above, x, y) == content(circle)
+    expect label_at(below, 7 * pitch - x, y) == content(circle)
+  }
+}
+
+test "an incomplete layout says so" {
+  expect svg(sample_layout(has_jumpers: false)).contains("INCOMPLETE")
+}
+
+test "a diode's band is at its cathode, whichever pin that is" {
+  (pins, is_near_first_lead) = each(("A,K", false), ("K,A", true))
+  diode = parse("part D1 diode pins={pins}").parts[0]
+  drawing = body(View { side: :component, rows: 1, columns: 5 }, diode, Pose {
+    origin: Hole { row: 0, column: 0 },
+    span: 4,
+  })
+
+  band = drawing.xml()
+      .replace("'", "\"")
+      .cut_text("class=\"band\"").1
+      .map(rest => number(rest, "x"))
+    else panic("there's a band")
+  expect (band < 2 * pitch) == is_near_first_lead
+}
