@@ -59,7 +59,11 @@ fn prepare_folder(folder: Path, input: Path) {
   }
 }
 
+// Cuts from one layout would ruin a board that has the parts of another. So runs take turns, and
+// the old files all go before the first new one comes.
 fn save(folder: Path, layout: Layout) {
+  _lock = io.lock("{folder}/")
+  for output in Output.all { io.remove(output.path(folder)) }
   for output in Output.all { io.save(output.path(folder), output.contents(layout)) }
 }
 

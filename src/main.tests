@@ -1,5 +1,5 @@
 // These tests run the real main on a simulated machine.
-import server/scenarios { CommandResult, read_file, run_command }
+import server/scenarios { CommandResult, check_concurrent, read_file, run_command }
 
 const pair = "part J1 header pins=2\npart C1 capacitor\nnet A J1.1 C1.1\nnet B J1.2 C1.2\n"
 const boxed_in = "part K1 custom pins=1,2,3;4,5,6;7,8,9\npart J1 header pins=1\nnet M K1.5 J1.1\n"
@@ -7,6 +7,8 @@ const boxed_in = "part K1 custom pins=1,2,3;4,5,6;7,8,9\npart J1 header pins=1\n
 fn with_tool(scene: fn()) {
   files = [
     ("pair", pair),
+    ("old", "title Old\npart R1 resistor"),
+    ("new", "title New\npart D1 led"),
     ("boxed_in", boxed_in),
     ("typo", "\npart R1 resistor\nnet A R2.1"),
     ("own/checklist.txt", pair),
@@ -18,10 +20,10 @@ fn saved(path: Str) -> Text { read_file(path) else panic("{path} wasn't saved") 
 
 test "a complete layout is saved, and exits with 0" with scenarios {
   with_tool(() => {
-    result = run_command("pair --out new/folder --effort 1")
+    result = run_command("pair --out made/here --effort 1")
     expect result.exit_code == 0 and result.stderr == ""
     expect result.stdout.contains("\nCOMPLETE: ")
-    expect saved("new/folder/checklist.txt").starts_with(result.stdout)
+    expect saved("made/here/checklist.txt").starts_with(result.stdout)
   })
 }
 
@@ -64,5 +66,19 @@ test "a folder that can't be made exits with 3" with scenarios {
   with_tool(() => {
     result = run_command("pair --out typo --effort 0")
     expect result.exit_code == 3 and result.stdout == ""
+  })
+}
+
+test "two runs into one folder leave the files of just one" with scenarios {
+  with_tool(() => check_concurrent("old --out o --effort 0", "new --out o --effort 0"))
+}
+
+test "whatever fails, a folder never has files from two layouts" with scenarios {
+  with_tool(() => {
+    expect run_command("old --out o --effort 0").exit_code == 0
+    result = simulate(() => run_command("new --out o --effort 0"))
+    files = Output.all.filter_map(output => read_file("o/{output.file_name}"))
+    expect files.all(file => file.contains("Old")) or files.all(file => file.contains("New"))
+    if result.exit_code == 0 { expect files.count(file => file.contains("New")) == 3 }
   })
 }
