@@ -1,10 +1,13 @@
 #!/bin/sh
-# Runs the built program, $PROGRAM, in an empty folder.
+# Runs the built program, $PROGRAM, on each example. It starts in an empty folder.
 set -eu
 
-printf 'part J1 header pins=2\npart C1 capacitor\nnet A J1.1 C1.1\nnet B J1.2 C1.2\n' > pair.txt
-"$PROGRAM" pair.txt --out pair > printed
-grep -q '^COMPLETE' printed
-grep -q 'C1 (capacitor)' pair/checklist.txt
+for circuit in "$(dirname "$0")"/../examples/*.txt; do
+  "$PROGRAM" "$circuit" --out board > printed
+  grep -q '^COMPLETE' printed
+  grep -q '^Solder the parts' board/checklist.txt
+  python3 -c 'import sys, xml.dom.minidom as xml; [xml.parse(name) for name in sys.argv[1:]]' \
+    board/component-side.svg board/copper-side.svg
+done
 
 "$PROGRAM" --help | grep -q usage
