@@ -102,6 +102,13 @@ fn Grid.has_room_for_link(self, link: Link) -> Bool {
 }
 
 fn Grid.is_clear(self, area: Area) -> Bool {
+  // The corners come first, since they settle most clashes of a large body without a scan.
+  for row in [area.top, area.bottom] {
+    for column in [area.left, area.right] {
+      if @cells[@cell_at(Hole { row, column })].is_covered { return false }
+    }
+  }
+
   for row in area.top..area.bottom + 1 {
     start = @cell_at(Hole { row, column: area.left })
     if @cells[start..start + area.columns()].any(cell => cell.is_covered) { return false }

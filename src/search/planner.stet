@@ -13,7 +13,7 @@ import ./placing { Builder }
 const chain_count = 4
 const round_count = 40
 
-// A round ends early if its steps take more work than this on average, as they do on a huge board.
+// Steps are skipped once they've taken more work than this on average, as they do on a huge board.
 const max_work_per_step = 250_000
 
 // In the units of costs.stet.
@@ -37,12 +37,18 @@ fn Candidate.new(netlist: Netlist, take draft: Draft) -> Candidate {
 // Lower is better.
 fn Candidate.rank(self) -> (Int, Bool, Int) { (@split_nets.size, @is_oversize, @cost) }
 
-type Chain { builder: Builder, current: Candidate, best: Candidate, split_cost: F64 = 500.0 }
+type Chain {
+  builder: Builder,
+  current: Candidate,
+  best: Candidate,
+  work_limit: Int,
+  split_cost: F64 = 500.0,
+}
 
 fn Chain.new(netlist: Netlist, seed: Int, index: Int) -> Chain {
   var builder = Builder(random.stream(seed, index))
   first = Candidate(netlist, builder.first_draft(netlist))
-  Chain { builder, current: first, best: first }
+  Chain { work_limit: builder.work(), builder, current: first, best: first }
 }
 
 // A missing connection costs more and more until the chain has mended it. Then it slowly gets
@@ -66,9 +72,9 @@ fn Chain.step(edit self, netlist: Netlist, temperature: F64) {
 }
 
 fn Chain.run_round(edit self, netlist: Netlist, steps: Int, temperature: F64) {
-  work_limit = @builder.work() + steps * max_work_per_step
+  @work_limit += steps * max_work_per_step
   for _ in 0..steps {
-    if @builder.work() > work_limit { return }
+    if @builder.work() > @work_limit { return }
     @step(netlist, temperature)
   }
 }

@@ -1,0 +1,47 @@
+#!/bin/sh
+# A circuit of 109 parts, which is about as large as anyone builds on stripboard, has to come out
+# complete and compact.
+set -eu
+
+{
+  echo "part J1 header pins=VCC,GND,IN,OUT"
+  echo "net VCC J1.VCC"; echo "net GND J1.GND"; echo "net S0 J1.IN"; echo "net S12 J1.OUT"
+  for i in 0 1 2 3 4 5 6 7 8 9 10 11; do
+    cat <<STAGE
+part U$i dip pins=8
+part RA$i resistor
+part RB$i resistor
+part RC$i resistor
+part RD$i resistor
+part RE$i resistor
+part CA$i capacitor
+part CB$i capacitor
+part CC$i capacitor
+net VCC U$i.8 CC$i.1
+net GND U$i.4 CB$i.2 CC$i.2
+net REF U$i.3 RE$i.2
+net S$i RA$i.1
+net A$i U$i.1 RB$i.1 CA$i.1 RC$i.1
+net B$i U$i.2 RA$i.2 RB$i.2 CA$i.2
+net C$i U$i.5 RC$i.2 CB$i.1
+net D$i U$i.6 RD$i.1 RE$i.1
+net S$((i + 1)) U$i.7 RD$i.2
+STAGE
+  done
+} > amplifier.txt
+
+"$PROGRAM" amplifier.txt --out amplifier --effort 2 > printed
+grep -q '^COMPLETE' printed
+holes=$(($(sed -n '2s/^\([0-9]*\) strips.* of \([0-9]*\) holes.*/\1 * \2/p' printed)))
+[ "$holes" -le 2200 ] || { echo "the board has $holes holes"; exit 1; }
+
+# The largest sizes that a part may have.
+cat > huge.txt <<CIRCUIT
+part U1 dip pins=400 span=200
+part C1 capacitor span=1..200 body=200x200
+part R1 resistor span=1..200
+net A U1.1 C1.1 R1.1
+net B U1.2 R1.2
+CIRCUIT
+"$PROGRAM" huge.txt --out huge --effort 1 > printed
+grep -q '^COMPLETE' printed
