@@ -49,6 +49,53 @@ pub spec fn are_joined(cuts: [Cut], jumpers: [Jumper], a: Hole, b: Hole) -> Bool
     or (are_joined(cuts, rest, a, last.lower_end()) and are_joined(cuts, rest, last.upper_end(), b))
 }
 
+// One step that current can take: along a piece of copper, or through a jumper.
+pub spec fn is_step(cuts: [Cut], jumpers: [Jumper], a: Hole, b: Hole) -> Bool {
+  on_one_piece(cuts, a, b) or any jumper in jumpers {
+    (a == jumper.upper_end() and b == jumper.lower_end())
+      or (a == jumper.lower_end() and b == jumper.upper_end())
+  }
+}
+
+// No short hides from `are_joined`, however roundabout its path.
+pub proof fn every_path_is_seen(cuts: [Cut], jumpers: [Jumper], path: [Hole]) {
+  require path.size >= 1, every i in 1..path.size { is_step(cuts, jumpers, path[i - 1], path[i]) }
+  claim are_joined(cuts, jumpers, path[0], path[path.size - 1])
+
+  if path.size == 1 {
+    step_joins(cuts, jumpers, path[0], path[0])
+  } else {
+    every_path_is_seen(cuts, jumpers, path[..path.size - 1])
+    step_joins(cuts, jumpers, path[path.size - 2], path[path.size - 1])
+    joining_is_transitive(cuts, jumpers)
+  }
+}
+
+proof fn step_joins(cuts: [Cut], jumpers: [Jumper], a: Hole, b: Hole) {
+  claim if is_step(cuts, jumpers, a, b) { are_joined(cuts, jumpers, a, b) }
+
+  if jumpers.size > 0 {
+    rest = jumpers[..jumpers.size - 1]
+    step_joins(cuts, rest, a, b)
+    step_joins(cuts, rest, a, a)
+    step_joins(cuts, rest, b, b)
+  }
+}
+
+proof fn joining_is_transitive(cuts: [Cut], jumpers: [Jumper]) {
+  claim every a: Hole {
+    every b: Hole {
+      every c: Hole {
+        if are_joined(cuts, jumpers, a, b) and are_joined(cuts, jumpers, b, c) {
+          are_joined(cuts, jumpers, a, c)
+        }
+      }
+    }
+  }
+
+  if jumpers.size > 0 { joining_is_transitive(cuts, jumpers[..jumpers.size - 1]) }
+}
+
 // A piece of copper, named by its strip and by the cut at its left end, if there is one.
 pub data Piece { row: Int, cut_column: Int? }
 

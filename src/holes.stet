@@ -29,6 +29,12 @@ pub fn Hole.turned(self, turn: Turn) -> Hole {
   }
 }
 
+// Turning never mirrors a pattern of pins: what's clockwise stays clockwise.
+pub proof fn turning_keeps_handedness(a: Hole, b: Hole, turn: Turn) {
+  claim a.turned(turn).row * b.turned(turn).column - a.turned(turn).column * b.turned(turn).row
+    == a.row * b.column - a.column * b.row
+}
+
 // Strips are lettered like a spreadsheet's columns: A to Z, then AA, AB and so on.
 pub fn row_label(row: Size) -> Text {
   var label = "", rest = row

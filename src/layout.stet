@@ -126,3 +126,11 @@ fn touch(a: Footprint, b: Footprint) -> Bool {
     or a.reach.overlaps(b.body)
     or a.reach.overlaps(b.reach)
 }
+
+// The harm that `is_buildable` is there to prevent, stated without its helpers.
+pub proof fn nothing_collides(layout: Layout, first: Size, second: Size, hole: Hole) {
+  require first < second < layout.footprints.size
+
+  spec (a, b) = (layout.footprints[first], layout.footprints[second])
+  claim not (a.body.has(hole) and b.body.has(hole))
+}
