@@ -65,6 +65,7 @@ pub proof fn every_path_is_seen(cuts: [Cut], jumpers: [Jumper], path: [Hole]) {
   if path.size == 1 {
     step_joins(cuts, jumpers, path[0], path[0])
   } else {
+    // All but the last step is seen, and so is the last.
     every_path_is_seen(cuts, jumpers, path[..path.size - 1])
     step_joins(cuts, jumpers, path[path.size - 2], path[path.size - 1])
     joining_is_transitive(cuts, jumpers)
@@ -103,9 +104,7 @@ fn piece_at(cuts: [Cut], hole: Hole) -> Piece {
   claim is_piece_at(cuts, hole, result)
 
   var nearest: Int? = none
-  for done, cut in cuts {
-    invariant is_piece_at(cuts[..done], hole, Piece { row: hole.row, cut_column: nearest })
-
+  for cut in cuts {
     if cut.hole.row != hole.row or cut.hole.column >= hole.column { continue }
     nearest = max(nearest else cut.hole.column, cut.hole.column)
   }

@@ -80,8 +80,6 @@ fn wiring_faults(board: Board, terminals: [Terminal]) -> List<Fault> {
   pieces = trace_copper(board.cuts, board.jumpers, terminals.map(terminal => terminal.hole))
   var faults = List<Fault>()
   for i, later in terminals {
-    invariant faults.is_empty() == joins_as_requested(board, terminals[..i])
-
     for j, earlier in terminals[..i] {
       invariant faults.is_empty()
         == (joins_as_requested(board, terminals[..i])
