@@ -19,3 +19,19 @@
    mirrored.
 5. A hole has the same label in both pictures and in the checklist, and no other hole has that label.
 6. The pictures and the checklist in a folder all show the same board.
+
+## Other rules
+- The same circuit, seed and effort give the same layout. `--effort 0` doesn't search at all, and is
+  often incomplete.
+- A cut drills out a free hole. A knife cut between two holes is only used where two pins of one part
+  sit side by side on a strip.
+- A pin with another of its part's pins on both sides, whichever way the part is turned, can't be
+  reached, as in the middle of a 3 by 3 grid. A net that needs it is reported as incomplete.
+- If no layout is found that fits `board`, a larger one is drawn and reported as incomplete. Having
+  every connection comes before fitting. `board` isn't tried the other way round.
+- The board has no margin, and a connector may end up anywhere on it, facing any way.
+- A body takes up every hole whose square it reaches into. Height isn't considered.
+- A pin may be named only once in all the nets. Names are case-sensitive.
+- A diode's band is drawn at the pin called `K`, and left out if there's none.
+- A run that fails while saving may leave some files missing, since the old ones are removed first.
+- The command refuses to overwrite the circuit file.
