@@ -2,8 +2,10 @@
 // `inspect` makes one, so the search that proposes a board doesn't have to be trusted.
 import ./board { Board, are_joined, trace_copper }
 import ./circuit { Circuit }
-import ./holes { Area, Hole }
+import ./clearance { is_buildable }
+import ./holes { Hole }
 import ./parts { Footprint, Part, Pin }
+import ./rules { can_be_built }
 
 // A pin, and the hole that it's in.
 pub data Terminal { part: Text, pin: Pin, hole: Hole }
@@ -27,8 +29,9 @@ pub type Layout {
   claim @terminals.map(terminal => terminal.pin) == @circuit.parts.flat_map(part => part.pins)
   claim @terminals.map(terminal => terminal.hole)
     == @footprints.flat_map(footprint => footprint.leads)
-  claim is_buildable(@board, @footprints)
-  claim @faults.is_empty() == (joins_as_requested(@board, @terminals) and fits(@circuit, @board))
+  claim can_be_built(@board, @footprints)
+  claim @faults.is_empty()
+    == (joins_as_requested(@board, @terminals) and is_within_limit(@circuit, @board))
 
 pub fn Layout.is_complete(self) -> Bool { @faults.is_empty() }
 
@@ -44,7 +47,17 @@ spec fn is_right(board: Board, a: Terminal, b: Terminal) -> Bool {
     == (a.pin.net is not none and a.pin.net == b.pin.net)
 }
 
+// The board has no more strips than were allowed, and none longer.
+pub spec fn is_within_limit(circuit: Circuit, board: Board) -> Bool {
+  match circuit.largest_board {
+    none => true
+    some(limit) => not (board.rows > limit.rows or board.columns > limit.columns)
+  }
+}
+
 fn fits(circuit: Circuit, board: Board) -> Bool {
+  claim result == is_within_limit(circuit, board)
+
   largest = circuit.largest_board else return true
   board.rows <= largest.rows and board.columns <= largest.columns
 }
@@ -97,38 +110,31 @@ fn wiring_faults(board: Board, terminals: [Terminal]) -> List<Fault> {
   faults
 }
 
-pub fn is_buildable(board: Board, footprints: [Footprint]) -> Bool {
-  items = footprints + board.jumpers.map(jumper => jumper.footprint())
-  leads = items.flat_map(item => item.leads)
-  whole = Area { top: 0, left: 0, bottom: board.rows - 1, right: board.columns - 1 }
-  is_on_board = items.all(
-    item => whole.has(item.bounds().first()) and whole.has(item.bounds().last())
-  )
-    and leads.all(lead => whole.has(lead))
-    and board.cuts.all(cut => whole.has(cut.hole))
-  has_own_holes = every i in 0..leads.size {
-    every j in 0..i { leads[i] != leads[j] }
-  }
-
-  has_copper = board.cuts.all(cut => cut.tool != :drill or not leads.has(cut.hole))
-  has_room = every i in 0..items.size {
-    every j in 0..i { not touch(items[i], items[j]) }
-  }
-
-  is_on_board and has_own_holes and has_copper and has_room
-}
-
-fn touch(a: Footprint, b: Footprint) -> Bool {
-  a.body.overlaps(b.body)
-    or a.body.overlaps(b.reach)
-    or a.reach.overlaps(b.body)
-    or a.reach.overlaps(b.reach)
-}
-
-// The harm that `is_buildable` is there to prevent, stated without its helpers.
+// The harms that `can_be_built` is there to prevent, said of two things at a time.
 pub proof fn nothing_collides(layout: Layout, first: Size, second: Size, hole: Hole) {
   require first < second < layout.footprints.size
 
   spec (a, b) = (layout.footprints[first], layout.footprints[second])
   claim not (a.body.has(hole) and b.body.has(hole))
+  claim not (a.reach.has(hole) and (b.reach.has(hole) or b.body.has(hole)))
+  claim not (a.body.has(hole) and b.reach.has(hole))
+  prove rules.things_over(hole, layout.footprints, layout.board.jumpers) <= 1
+}
+
+pub proof fn every_pin_has_its_own_hole(layout: Layout, index: Size) {
+  require index < layout.terminals.size
+
+  spec hole = layout.terminals[index].hole
+  claim every other, terminal in layout.terminals { other == index or terminal.hole != hole }
+  claim every jumper in layout.board.jumpers {
+    jumper.upper_end() != hole and jumper.lower_end() != hole
+  }
+
+  claim rules.is_on(layout.board, hole) and not rules.is_drilled(layout.board.cuts, hole)
+
+  clearance.leads_add_up(layout.footprints)
+  prove layout.terminals.map(terminal => terminal.hole)[index] == hole
+  prove rules.leads_in(hole, layout.footprints, layout.board.jumpers)
+    <= rules.room_in(hole, layout.board)
+  prove layout.terminals.map(terminal => terminal.hole).count_of(hole) == 1
 }

@@ -60,6 +60,10 @@ type Damage =
   | off_the_board
   | part_missing
   | jumper_in_one_hole
+  | cut_off_the_board
+  | knife_at_the_edge
+  | understretched
+  | pin_drilled_out
 
 test "a board that can't be built is refused" {
   var board = Board { ..sample_board(), rows: 5 }
@@ -74,7 +78,24 @@ test "a board that can't be built is refused" {
     :off_the_board => board.columns = 6
     :part_missing => board.poses.truncate(1)
     :jumper_in_one_hole => board.jumpers.push(Jumper { column: 3, top: 3, bottom: 3 })
+    :cut_off_the_board =>
+      board.cuts.push(Cut { hole: each(at(5, 0), at(1, 7), at(1, -1)), tool: :drill })
+    :knife_at_the_edge => board.cuts.push(Cut { hole: at(1, 6), tool: :knife })
+    :understretched => board.poses[1] = Pose { origin: at(4, 0), span: 2 }
+    :pin_drilled_out => board.cuts.push(Cut { hole: at(1, 0), tool: :drill })
   }
 
   expect faults_of(board) is none
+}
+
+// The first resistor is on strip C, with its body in column 5 and its leads bare on either side.
+test "bare leads may pass beside another part's, but not across them" {
+  resistors = parse("part R1 resistor span=8 body=1x1\npart R2 resistor span=8 body=1x1")
+  (column, can_be_built) = each((2, false), (4, false), (8, false), (9, true))
+  poses: List<Pose> = [
+    Pose { origin: at(2, 0), span: 8 },
+    Pose { origin: at(0, column), turn: :quarter, span: 8 },
+  ]
+  board = Board { rows: 9, columns: 10, poses, jumpers: [], cuts: [] }
+  expect (inspect(resistors, board) is not none) == can_be_built
 }
