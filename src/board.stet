@@ -31,7 +31,7 @@ pub data Board {
 }
 
 // Whether unbroken copper runs between two holes. This counts a drilled hole as part of the copper
-// to its left, which does no harm, because no lead may go there.
+// to its left, which does no harm, because no lead may go there. current.stet proves that.
 pub spec fn on_one_piece(cuts: [Cut], a: Hole, b: Hole) -> Bool {
   a.row == b.row and every cut in cuts {
     not (cut.hole.row == a.row
@@ -95,6 +95,16 @@ proof fn joining_is_transitive(cuts: [Cut], jumpers: [Jumper]) {
   }
 
   if jumpers.size > 0 { joining_is_transitive(cuts, jumpers[..jumpers.size - 1]) }
+}
+
+pub proof fn joining_goes_both_ways(cuts: [Cut], jumpers: [Jumper]) {
+  claim every a: Hole {
+    every b: Hole {
+      are_joined(cuts, jumpers, a, b) == are_joined(cuts, jumpers, b, a)
+    }
+  }
+
+  if jumpers.size > 0 { joining_goes_both_ways(cuts, jumpers[..jumpers.size - 1]) }
 }
 
 // A piece of copper, named by its strip and by the cut at its left end, if there is one.

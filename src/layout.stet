@@ -1,8 +1,9 @@
 // The inspection of a finished board. Nothing is drawn or reported except from a Layout, and only
 // `inspect` makes one, so the search that proposes a board doesn't have to be trusted.
-import ./board { Board, are_joined, trace_copper }
+import ./board { Board, are_joined, joining_goes_both_ways, trace_copper }
 import ./circuit { Circuit }
 import ./clearance { is_buildable }
+import ./current { is_path, route }
 import ./holes { Hole }
 import ./parts { Footprint, Part, Pin }
 import ./rules { can_be_built }
@@ -137,4 +138,47 @@ pub proof fn every_pin_has_its_own_hole(layout: Layout, index: Size) {
   prove rules.leads_in(hole, layout.footprints, layout.board.jumpers)
     <= rules.room_in(hole, layout.board)
   prove layout.terminals.map(terminal => terminal.hole).count_of(hole) == 1
+}
+
+// Rule 1 of NOTES.md, about real copper and wire. First, no connection is left out.
+pub proof fn a_net_has_a_path(layout: Layout, first: Size, second: Size) {
+  require layout.is_complete(), first < second < layout.terminals.size
+
+  spec (board, a, b) = (layout.board, layout.terminals[first], layout.terminals[second])
+  claim if a.pin.net is some(net) and b.pin.net == net {
+    is_path(board, route(board, board.jumpers.size, a.hole, b.hole), a.hole, b.hole)
+  }
+
+  every_pin_has_its_own_hole(layout, first)
+  every_pin_has_its_own_hole(layout, second)
+  every_jumper_is_on_copper(layout)
+  if are_joined(board.cuts, board.jumpers, a.hole, b.hole) {
+    current.a_join_is_a_path(board, a.hole, b.hole)
+  }
+}
+
+// Second, nothing is shorted.
+pub proof fn a_path_stays_in_its_net(layout: Layout, first: Size, second: Size, path: [Hole]) {
+  require layout.is_complete(), first < layout.terminals.size, second < layout.terminals.size
+
+  spec (a, b) = (layout.terminals[first], layout.terminals[second])
+  claim if first != second and is_path(layout.board, path, a.hole, b.hole) {
+    a.pin.net is some(net) and b.pin.net == net
+  }
+
+  if is_path(layout.board, path, a.hole, b.hole) {
+    current.a_path_is_a_join(layout.board, path, a.hole, b.hole)
+    joining_goes_both_ways(layout.board.cuts, layout.board.jumpers)
+    prove if first < second { is_right(layout.board, a, b) }
+    prove if second < first { is_right(layout.board, b, a) }
+  }
+}
+
+proof fn every_jumper_is_on_copper(layout: Layout) {
+  claim current.jumpers_are_on_copper(layout.board)
+
+  prove every jumper in layout.board.jumpers {
+    rules.leads_in(jumper.upper_end(), layout.footprints, layout.board.jumpers) >= 1
+      and rules.leads_in(jumper.lower_end(), layout.footprints, layout.board.jumpers) >= 1
+  }
 }
