@@ -21,6 +21,10 @@ pub table Turn   | degrees: Int {
 
 // Rotates the hole about the one at row 0 and column 0.
 pub fn Hole.turned(self, turn: Turn) -> Hole {
+  // SVG's rotate() does this to a body that's drawn, so the body stays with its leads.
+  claim result.column == @column * cosine(turn.degrees) - @row * sine(turn.degrees)
+  claim result.row == @column * sine(turn.degrees) + @row * cosine(turn.degrees)
+
   match turn {
     :unturned => self
     :quarter => Hole { row: @column, column: -@row }
@@ -28,6 +32,17 @@ pub fn Hole.turned(self, turn: Turn) -> Hole {
     :three_quarters => Hole { row: -@column, column: @row }
   }
 }
+
+// For whole quarter turns only.
+spec fn sine(degrees: Int) -> Int {
+  match degrees.floor_mod(360) {
+    90 => 1
+    270 => -1
+    else => 0
+  }
+}
+
+spec fn cosine(degrees: Int) -> Int { sine(degrees + 90) }
 
 // Turning never mirrors a pattern of pins: what's clockwise stays clockwise.
 pub proof fn turning_keeps_handedness(a: Hole, b: Hole, turn: Turn) {

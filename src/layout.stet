@@ -4,6 +4,7 @@ import ./board { Board, are_joined, joining_goes_both_ways, trace_copper }
 import ./circuit { Circuit }
 import ./clearance { is_buildable }
 import ./current { is_path, route }
+import ./fitting { goes_in_as_it_is }
 import ./holes { Hole }
 import ./parts { Footprint, Part, Pin }
 import ./rules { can_be_built }
@@ -26,6 +27,7 @@ pub type Layout {
   claim every i, part in @circuit.parts {
     part.can_take(@board.poses[i]) and @footprints[i] == part.footprint(@board.poses[i])
   }
+  claim every i, part in @circuit.parts { goes_in_as_it_is(part, @footprints[i]) }
   // Every pin is a terminal, in the hole that its footprint gives it.
   claim @terminals.map(terminal => terminal.pin) == @circuit.parts.flat_map(part => part.pins)
   claim @terminals.map(terminal => terminal.hole)

@@ -1,5 +1,6 @@
 // Parts, and the holes that one takes up in each position that it can have.
 import ./holes { Area, Hole, Turn }
+import ./fitting { goes_in_as_it_is, is_span_allowed }
 
 pub const max_length = 200
 
@@ -30,7 +31,7 @@ pub data Flexible {
 }
 
 // Pins in a fixed pattern, all within the body.
-pub data Rigid { pins: List<Hole>, body: Area }
+pub data Rigid { pins: List<Hole>, body: Area } where every pin in pins { body.has(pin) }
 
 pub type Shape = flexible(Flexible) | rigid(Rigid)
 pub data Part { name: Text, kind: Kind, value: Text, pins: List<Pin>, shape: Shape }
@@ -61,6 +62,8 @@ fn Flexible.footprint(self, span: Int) -> Footprint {
 }
 
 pub fn Part.footprint(self, pose: Pose) -> Footprint {
+  claim if is_span_allowed(self, pose.span) { goes_in_as_it_is(self, result) }
+
   unturned = match @shape {
     :flexible(flexible) => flexible.footprint(pose.span)
     :rigid(rigid) => Footprint { leads: rigid.pins, body: rigid.body, reach: rigid.body }
@@ -81,7 +84,11 @@ pub fn Part.spans(self) -> (Int, Int) {
   }
 }
 
-pub fn Part.can_take(self, pose: Pose) -> Bool { @spans().0 <= pose.span <= @spans().1 }
+pub fn Part.can_take(self, pose: Pose) -> Bool {
+  claim result == is_span_allowed(self, pose.span)
+
+  @spans().0 <= pose.span <= @spans().1
+}
 
 // Pin 1 is at the top left, and the rest follow counterclockwise.
 pub fn dip_pattern(pins_per_side: Length, span: Length) -> Rigid {
