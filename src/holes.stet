@@ -52,8 +52,12 @@ pub proof fn turning_keeps_handedness(a: Hole, b: Hole, turn: Turn) {
 
 // Strips are lettered like a spreadsheet's columns: A to Z, then AA, AB and so on.
 pub fn row_label(row: Size) -> Text {
+  claim result == letters(row)
+
   var label = "", rest = row
   loop {
+    invariant letters(rest) + label == letters(row)
+
     label.insert(0, "{Char(u8(65 + rest % 26))}")
     if rest < 26 { return label }
     rest = rest / 26 - 1
@@ -62,7 +66,57 @@ pub fn row_label(row: Size) -> Text {
 
 pub fn column_label(column: Size) -> Text { "{column + 1}" }
 
-pub fn Hole.label(self) -> Text { row_label(@row) + column_label(@column) }
+pub fn Hole.label(self) -> Text {
+  claim result == spelled(self)
+
+  row_label(@row) + column_label(@column)
+}
+
+spec fn letters(row: Int) -> [u8] {
+  claim result.size >= 1 and every letter in result { 'A' <= letter <= 'Z' }
+
+  (if row < 26 { [] } else { letters(row / 26 - 1) }) + [u8(65 + row.floor_mod(26))]
+}
+
+spec fn spelled(hole: Hole) -> [u8] { letters(hole.row) + signed_decimal(hole.column + 1) }
+
+// However large the board is.
+pub proof fn no_two_holes_share_a_label(a: Hole, b: Hole) {
+  require 0 <= a.row <= Size.largest(), 0 <= a.column <= Size.largest()
+  require 0 <= b.row <= Size.largest(), 0 <= b.column <= Size.largest()
+  claim if a.label() returns first and b.label() returns second { (first == second) == (a == b) }
+
+  spec (column, other_column) = (a.column + 1, b.column + 1)
+  number_reads_back(column, 0)
+  number_reads_back(other_column, 0)
+  labels_split_one_way(
+    letters(a.row),
+    signed_decimal(column),
+    letters(b.row),
+    signed_decimal(other_column),
+  )
+  strips_have_their_own_letters(a.row, b.row)
+  prove if spelled(a) == spelled(b) { a == b }
+}
+
+proof fn labels_split_one_way(strip: [u8], number: [u8], other_strip: [u8], other_number: [u8]) {
+  require every letter in strip { letter >= 'A' }, every letter in other_strip { letter >= 'A' }
+  require number.size >= 1, number[0] <= '9', other_number.size >= 1, other_number[0] <= '9'
+  claim if strip + number == other_strip + other_number {
+    strip == other_strip and number == other_number
+  }
+
+  prove (strip + number)[strip.size] <= '9'
+    and (other_strip + other_number)[other_strip.size] <= '9'
+}
+
+proof fn strips_have_their_own_letters(a: Int, b: Int) {
+  require a >= 0, b >= 0
+  claim if letters(a) == letters(b) { a == b }
+  decreases a
+
+  if a >= 26 and b >= 26 { strips_have_their_own_letters(a / 26 - 1, b / 26 - 1) }
+}
 
 // A rectangle of holes, which includes all four of its edges.
 pub data Area { top: Int, left: Int, bottom: Int, right: Int }
