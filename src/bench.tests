@@ -27,7 +27,12 @@ pub fn holes_between(a: Point, b: Point) -> List<Point> {
   holes
 }
 
-pub data Fitted { name: Text, pins: Map<Text, Point> = Map(), stands_on: Point? = none }
+pub data Fitted {
+  name: Text,
+  is_reversible: Bool,  // whether it works either way round
+  pins: Map<Text, Point> = Map(),
+  stands_on: Point? = none,
+}
 
 pub fn Fitted.hole_of(self, pin: Str) -> Point { @pins.get(pin) else panic("{@name} lacks {pin}") }
 
@@ -70,7 +75,11 @@ pub fn build(list: Str) -> Bench {
 // Follows a step such as "D1 (diode, standing on C4): A=C4 K=C3".
 fn fit(step: Str) -> Fitted {
   (notes, some(pins)) = step.cut_text("): ") else panic("{step} isn't a step")
-  var part = Fitted { name: notes.cut(' ').0 }
+  var part = Fitted {
+    name: notes.cut(' ').0,
+    is_reversible: notes.contains("resistor") or notes.contains("capacitor"),
+  }
+
   if notes.cut_text("standing on ").1 is some(label) { part.stands_on = point(label) }
   for word in pins.words() {
     (pin, some(label)) = word.cut('=') else panic("{word} has no hole")

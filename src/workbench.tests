@@ -3,6 +3,10 @@
 import ./bench { Bench, Point, build, holes_between }
 import ./checklist
 import ./circuit { parse }
+import ./layout { Layout }
+import ./pictures/component_side
+import ./pictures/copper_side
+import ./pictures/proofreading { Picture, expect_same_board }
 import ./search/planner
 import ./stock { NetChoice, Order, Stock, circuit_text }
 
@@ -64,7 +68,7 @@ fn meter(bench: Bench, orders: [Order]) -> List<Text> {
 }
 
 // `largest` is the most strips and holes that the circuit allowed.
-fn expect_true_checklist(list: Str, orders: [Order], largest: (Int, Int)? = none) {
+fn expect_true_checklist(list: Str, orders: [Order], largest: (Int, Int)?) {
   bench = build(list)
   expect_room_for_everything(bench, orders)
 
@@ -79,7 +83,13 @@ fn expect_true_checklist(list: Str, orders: [Order], largest: (Int, Int)? = none
   expect reported.sorted() == problems.sorted()
 }
 
-test "a board built from its checklist is complete just when it says so" (
+fn expect_true_files(layout: Layout, orders: [Order], largest: (Int, Int)? = none) {
+  list = checklist.text(layout)
+  expect_true_checklist(list, orders, largest)
+  expect_same_board(list, Picture(component_side.svg(layout)), Picture(copper_side.svg(layout)))
+}
+
+test "a board built from its checklist is as pictured, and complete just when it says so" (
   orders: Orders,
   largest: (Limit, Limit)?,
   seed: u8,
@@ -89,9 +99,24 @@ test "a board built from its checklist is complete just when it says so" (
 
   size = if largest is some((rows, columns)) { "board {rows}x{columns}\n" } else { "" }
   layout = planner.plan(parse(size + circuit_text(orders)), seed, if is_hurried { 0 } else { 1 })
-  expect_true_checklist(
-    checklist.text(layout),
-    orders,
-    largest.map(((rows, columns)) => (Int(rows), Int(columns))),
-  )
+  expect_true_files(layout, orders, largest.map(((rows, columns)) => (Int(rows), Int(columns))))
+}
+
+test "so is a large one, whose strips go past Z" {
+  set_time_limit(120s)
+
+  orders = List.filled_by(5 * Stock.all.size, index => {
+    var nets = [NetChoice.spare; 6]
+    for pin in 0..6 {
+      nets[pin] = NetChoice.all[(index + index / 7 + pin) % NetChoice.all.size]
+    }
+
+    Order { stock: Stock.all[index % Stock.all.size], nets }
+  })
+
+  layout = planner.plan(parse("board 200x16\n" + circuit_text(orders)), 1, 3)
+  bench = build(checklist.text(layout))
+  expect bench.pin_holes().any(hole => hole.0 > 26) and bench.drilled.any(hole => hole.0 > 26)
+  expect bench.wire_ends().any(hole => hole.0 > 26) and not bench.scored_after.is_empty()
+  expect_true_files(layout, orders, (200, 16))
 }

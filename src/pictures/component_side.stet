@@ -29,14 +29,14 @@ pub fn svg(layout: Layout) -> Text {
 
   board: Html = """
     <rect width="{view.width()}" height="{view.height()}" fill="#f0e2bd" stroke="#a8935e"/>
-    <g fill="#e9d2a4">{strips}</g>
+    <g id="strips" fill="#e9d2a4">{strips}</g>
     <g id="holes" fill="#a8935e">{view.holes()}</g>
     <g id="cuts" stroke="#d0574a" stroke-width="2.5" stroke-linecap="round">{cuts}</g>
     <g id="jumpers" fill="#1c5fc4" stroke="#1c5fc4">{jumpers}</g>
-    <g stroke="#26262a" stroke-width="1.5">{bodies}</g>
+    <g id="bodies" stroke="#26262a" stroke-width="1.5">{bodies}</g>
     <g font-weight="bold" text-anchor="middle">
     <g id="leads">{leads}</g>
-    <g stroke="white" stroke-width="3.5" stroke-linejoin="round" paint-order="stroke">{names}</g>
+    <g id="names" stroke="white" stroke-width="3.5" stroke-linejoin="round" paint-order="stroke">{names}</g>
     </g>
     """
   sheet.page(layout, view, board, checklist.soldering_sections(layout))

@@ -179,7 +179,7 @@ pub fn page(layout: Layout, view: View, board: Html, sections: [Section]) -> Tex
   svg: Html = """
     <svg xmlns="http://www.w3.org/2000/svg" width="{width}" height="{height}" viewBox="0 0 {width} {height}" font-family="monospace" font-size="13">
     <rect width="{width}" height="{height}" fill="white"/>
-    <g transform="translate({margin} {margin})">{top.drawing}</g>
+    <g id="heading" transform="translate({margin} {margin})">{top.drawing}</g>
     <g transform="translate({margin + ruler} {body_y + ruler})">
     {view.rulers()}{board}</g>
     <g id="checklist" transform="translate({list_x} {body_y})">{list.drawing}</g>

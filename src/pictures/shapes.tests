@@ -1,0 +1,181 @@
+// Works out where a viewer puts each shape of an SVG file, with its transforms applied. It knows
+// only as much SVG as the pictures use, and fails the test at anything else.
+import ./reading { number }
+
+pub data Pixel { x: Int, y: Int }
+
+// An arc is half of an ellipse, and `apex` is its middle. A straight line has none.
+pub data Stroke { from: Pixel, to: Pixel, apex: Pixel? = none }
+
+pub data Shape {
+  tag: Text,
+  layer: Text,  // the id of the innermost group that has one
+  item: Int,    // the same for all shapes that are directly in one group
+  // Opposite corners of a rectangle or of a circle's square, a text's anchor, or a path's points.
+  points: List<Pixel>,
+  strokes: List<Stroke> = [],
+  text: Text = "",
+  is_band: Bool = false,
+}
+
+// The top left and bottom right corners of the box around it.
+pub fn Shape.bounds(self) -> (Pixel, Pixel) {
+  var low = @points[0], high = @points[0]
+  for point in @points {
+    low = Pixel { x: min(low.x, point.x), y: min(low.y, point.y) }
+    high = Pixel { x: max(high.x, point.x), y: max(high.y, point.y) }
+  }
+
+  (low, high)
+}
+
+pub fn Shape.centre(self) -> Pixel { midway(@bounds().0, @bounds().1) }
+
+pub fn midway(a: Pixel, b: Pixel) -> Pixel { Pixel { x: (a.x + b.x) / 2, y: (a.y + b.y) / 2 } }
+
+data Frame {
+  layer: Text = "",
+  item: Int = 0,
+  origin: Pixel = Pixel { x: 0, y: 0 },
+  degrees: Int = 0,
+}
+
+fn Frame.place(self, x: Int, y: Int) -> Pixel {
+  (sine, cosine) = (F64(@degrees).to_radians().sin(), F64(@degrees).to_radians().cos())
+  Pixel {
+    x: @origin.x + whole(F64(x) * cosine - F64(y) * sine),
+    y: @origin.y + whole(F64(x) * sine + F64(y) * cosine),
+  }
+}
+
+fn whole(value: F64) -> Int { value.round().to_int() else panic("it's finite") }
+
+fn Frame.entered(self, element: Str) -> Frame {
+  var frame = Frame { ..self, layer: attribute(element, "id") else @layer }
+  for step in (attribute(element, "transform") else "").split(')') {
+    (name, some(arguments)) = step.trim().cut('(') else continue
+    match (name, numbers(arguments)) {
+      ("translate", [x, y]) => frame.origin = frame.place(x, y)
+      ("rotate", [degrees]) => frame.degrees += degrees
+      else => panic("unknown transform {step}")
+    }
+  }
+
+  frame
+}
+
+fn attribute(element: Str, name: Str) -> Str? { element.cut_text(" {name}=\"").1?.cut('"').0 }
+
+fn number_or_zero(element: Str, name: Str) -> Int {
+  if attribute(element, name) is none { 0 } else { number(element, name) }
+}
+
+fn numbers(text: Str) -> List<Int> {
+  text.words().map(word => word.to_int() else panic("{word} isn't a number"))
+}
+
+fn unescaped(text: Str) -> Text {
+  text.replace("&#39;", "'").replace("&lt;", "<").replace("&gt;", ">").replace("&amp;", "&")
+}
+
+// In the order that they're drawn.
+pub fn shapes_of(svg: Str) -> List<Shape> {
+  var shapes = List<Shape>(), frames: List<Frame> = [Frame {}]
+  for index, piece in svg.replace("'", "\"").split('<').list() {
+    (element, some(text)) = piece.cut('>') else continue
+    frame = frames[frames.size - 1].entered(element)
+    match element.cut(' ').0 {
+      "g" => frames.push(Frame { ..frame, item: index })
+      "/g" => frames.truncate(frames.size - 1)
+      "title" => shapes[shapes.size - 1].text = text
+      "svg" | "/svg" | "/text" | "/title" | "/circle" => {}
+      else => shapes.push(Shape { ..shape_of(element, frame), text: unescaped(text.trim()) })
+    }
+  }
+
+  expect frames.size == 1
+  shapes
+}
+
+fn shape_of(element: Str, frame: Frame) -> Shape {
+  tag = element.cut(' ').0
+  var shape = Shape { tag, layer: frame.layer, item: frame.item, points: [] }
+  (x, y) = (number_or_zero(element, "x"), number_or_zero(element, "y"))
+  match tag {
+    "text" => shape.points = [frame.place(x, y)]
+    "rect" => {
+      (width, height) = (number(element, "width"), number(element, "height"))
+      expect width > 0 and height > 0
+      shape.points = [frame.place(x, y), frame.place(x + width, y + height)]
+      shape.is_band = attribute(element, "class") == "band"
+    }
+    "circle" => {
+      (cx, cy, r) =
+        (number_or_zero(element, "cx"), number_or_zero(element, "cy"), number(element, "r"))
+      expect r > 0
+      shape.points = [frame.place(cx - r, cy - r), frame.place(cx + r, cy + r)]
+    }
+    "path" => {
+      shape.strokes = strokes_of(attribute(element, "d") else panic("a path has a d"), frame)
+      shape.points =
+        shape.strokes.flat_map(stroke => [stroke.from, stroke.apex else stroke.to, stroke.to])
+    }
+    else => panic("unknown element {tag}")
+  }
+
+  shape
+}
+
+fn strokes_of(path: Str, frame: Frame) -> List<Stroke> {
+  var spaced = ""
+  for char in path.chars {
+    spaced.add(if char is 'a'..='z' | 'A'..='Z' { ";{char} " } else { "{char}" })
+  }
+
+  var strokes = List<Stroke>(), x = 0, y = 0, start = (0, 0)
+  for command in spaced.split(';') {
+    (letter, some(arguments)) = command.cut(' ') else continue
+    from = frame.place(x, y)
+    var apex: Pixel? = none
+    match (letter, numbers(arguments)) {
+      ("M", [to_x, to_y]) => (x, y) = (to_x, to_y)
+      ("m" | "l", [dx, dy]) => (x, y) = (x + dx, y + dy)
+      ("H", [to_x]) => x = to_x
+      ("V", [to_y]) => y = to_y
+      ("v", [dy]) => y += dy
+      ("z", []) => (x, y) = start
+      ("a", [x_radius, y_radius, 0, 0, sweep, dx, 0]) => {
+        // A sweep of 1 is clockwise, which is over the top from left to right.
+        expect dx.abs() == 2 * x_radius
+        apex = frame.place(
+          x + dx / 2,
+          if (sweep == 1) == (dx > 0) { y - y_radius } else { y + y_radius },
+        )
+        x += dx
+      }
+      else => panic("unknown path command {command}")
+    }
+
+    if letter is "M" | "m" {
+      start = (x, y)
+    } else {
+      strokes.push(Stroke { from, to: frame.place(x, y), apex })
+    }
+  }
+
+  strokes
+}
+
+test "a shape is turned clockwise, and then moved" {
+  shapes = shapes_of(
+    "<g id='a' transform='translate(100 0)'><g transform='translate(0 50) rotate(90)'><path d='M0 0a5 3 0 0 1 10 0'/></g></g>"
+  )
+  expect shapes.map(shape => shape.layer) == ["a"]
+  expect shapes[0].strokes == [
+    Stroke {
+      from: Pixel { x: 100, y: 50 },
+      to: Pixel { x: 100, y: 60 },
+      apex: Pixel { x: 103, y: 55 },
+    },
+  ]
+}
