@@ -1,9 +1,13 @@
 // Builds circuits from their printed checklists, as a person would, and tests each board with a
 // meter. The model reads only the text, and calls none of the program's tracing or geometry.
 import ./bench { Bench, Point, build, holes_between }
+import ./board { Board }
 import ./checklist
 import ./circuit { parse }
-import ./layout { Layout }
+import ./holes { Hole, Turn }
+import ./layout { Layout, inspect }
+import ./parts { Pose }
+import ./pictures/bodies { expect_true_bodies }
 import ./pictures/component_side
 import ./pictures/copper_side
 import ./pictures/proofreading { Picture, expect_same_board }
@@ -86,7 +90,9 @@ fn expect_true_checklist(list: Str, orders: [Order], largest: (Int, Int)?) {
 fn expect_true_files(layout: Layout, orders: [Order], largest: (Int, Int)? = none) {
   list = checklist.text(layout)
   expect_true_checklist(list, orders, largest)
-  expect_same_board(list, Picture(component_side.svg(layout)), Picture(copper_side.svg(layout)))
+  above = Picture(component_side.svg(layout))
+  expect_same_board(list, above, Picture(copper_side.svg(layout)))
+  expect_true_bodies(above, build(list), orders.map(order => order.stock))
 }
 
 test "a board built from its checklist is as pictured, and complete just when it says so" (
@@ -119,4 +125,17 @@ test "so is a large one, whose strips go past Z" {
   expect bench.pin_holes().any(hole => hole.0 > 26) and bench.drilled.any(hole => hole.0 > 26)
   expect bench.wire_ends().any(hole => hole.0 > 26) and not bench.scored_after.is_empty()
   expect_true_files(layout, orders, (200, 16))
+}
+
+test "every kind of part is drawn the right way round, at each turn and span" {
+  (stock, turn) = (each(Stock.all), each(Turn.all))
+  (least, most) = stock.leaded()?.spans else (0, 0)
+  for span in least..=most {
+    pose = Pose { origin: Hole { row: 8, column: 9 }, turn, span }
+    board = Board { rows: 17, columns: 18, poses: [pose], jumpers: [], cuts: [] }
+    layout = inspect(parse("part P0 {stock.settings}"), board) else panic("the part has room")
+    (list, above) = (checklist.text(layout), Picture(component_side.svg(layout)))
+    expect_same_board(list, above, Picture(copper_side.svg(layout)))
+    expect_true_bodies(above, build(list), [stock])
+  }
 }
