@@ -9,6 +9,7 @@ pub table Stock | settings: Str                   | pins: Str     | picture: Str
   fat_resistor  | "resistor span=2..6 body=4x2"   | "1 2"         | ""
   diode         | "diode"                         | "A K"         | ""
   back_diode    | "diode pins=K,A span=1..4"      | "K A"         | ""
+  tiny_diode    | "diode span=1..3 body=1x1"      | "A K"         | ""
   capacitor     | "capacitor"                     | "1 2"         | ""
   electrolytic  | "electrolytic body=3x3"         | "+ -"         | ""
   led           | "led"                           | "A K"         | ""
@@ -31,6 +32,7 @@ pub fn Stock.leaded(self) -> Leaded? {
     :fat_resistor => Leaded { spans: (2, 6), length: 4, width: 2, can_stand: true }
     :diode => Leaded { spans: (3, 8), length: 2, width: 1, can_stand: true }
     :back_diode => Leaded { spans: (1, 4), length: 2, width: 1, can_stand: true }
+    :tiny_diode => Leaded { spans: (1, 3), length: 1, width: 1, can_stand: true }
     :capacitor => Leaded { spans: (1, 3), length: 2, width: 1 }
     :electrolytic => Leaded { spans: (1, 2), length: 3, width: 3 }
     :led => Leaded { spans: (1, 2), length: 2, width: 2 }

@@ -93,7 +93,9 @@ fn flexible_body(part: Part, flexible: Flexible, span: Int) -> Html {
   corner = if flexible.is_axial { 7 } else { min(length, width) / 2 }
   cathode = if part.kind == :diode { part.pins.find_where(pin => pin.name == "K") } else { none }
   band: Html = if cathode is some(end) {
-    x = if end == 0 { left + 6 } else { left + length - 11 }
+    // On a very short body the band moves toward its end, so as not to pass the middle.
+    gap = min(6, length / 2 - 6)
+    x = if end == 0 { left + gap } else { left + length - gap - 5 }
     "<rect class='band' x='{x}' y='{-width / 2}' width='5' height='{width}' fill='#26262a'/>"
   } else {
     ""

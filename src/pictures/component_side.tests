@@ -30,7 +30,8 @@ test "an incomplete layout says so" {
 
 test "a diode's band is at its cathode, whichever pin that is" {
   (pins, is_near_first_lead) = each(("A,K", false), ("K,A", true))
-  diode = parse("part D1 diode pins={pins}").parts[0]
+  length = each(1, 2, 3)
+  diode = parse("part D1 diode pins={pins} body={length}x1").parts[0]
   drawing = body(View { side: :component, rows: 1, columns: 5 }, diode, Pose {
     origin: Hole { row: 0, column: 0 },
     span: 4,
