@@ -1,3 +1,5 @@
+import ./board { Board }
+import ./layout { inspect }
 import ./samples { sample_layout }
 
 test "a checklist has every cut, jumper, lead and net" {
@@ -34,4 +36,14 @@ test "an incomplete layout says what's missing" {
     - Net OUT is in 2 pieces: J1.OUT at C1, D1.K at C3 | R1.2 at A6
 
     """
+}
+
+test "a short is reported by its pins and their holes" {
+  sample = sample_layout(has_jumpers: true)
+  uncut = Board { ..sample.board, cuts: sample.board.cuts.filter(cut => cut.tool == :drill) }
+  expect problems(inspect(sample.circuit, uncut) else panic("it can be built")) == [
+    "J1.OUT at C1 is shorted to D1.A at C4",
+    "R1.2 at A6 is shorted to D1.A at C4",
+    "D1.A at C4 is shorted to D1.K at C3",
+  ]
 }

@@ -36,6 +36,17 @@ test "reads the title, the board size and the parts" {
   })
 }
 
+test "a part with two leads has the defaults that README.md lists" {
+  (kind, settings) = each(
+    ("resistor", "pins=1,2 span=3..8 body=3x1"),
+    ("diode", "pins=A,K span=3..8 body=2x1"),
+    ("capacitor", "pins=1,2 span=1..3 body=2x1"),
+    ("electrolytic", "pins=+,- span=1..2 body=2x2"),
+    ("led", "pins=A,K span=1..2 body=2x2"),
+  )
+  expect parse("part X {kind}") == parse("part X {kind} {settings}")
+}
+
 test "a net can come before its parts, and go on over several lines" {
   nets = parse(sample).parts.map(part => part.pins.map(pin => pin.net else "-").join(" "))
   expect nets == ["IN -", "IN GND", "- - - -", "- GND", "- GND", "- - -"]
@@ -46,6 +57,8 @@ test "a file from Windows reads the same" {
 }
 
 expect refusal("# nothing") == "0: there are no parts"
+expect refusal("title A\ntitle B") == "2: there's a title already"
+expect refusal("board 9x9\nboard 5x5") == "2: there's a board size already"
 
 test "each mistake is reported with its line" {
   (line, reason) = each(
@@ -64,6 +77,8 @@ test "each mistake is reported with its line" {
       "at a span of 1 this part would stand on both of its holes",
     ),
     ("part X led pins=3", "this kind of part has 2 pins"),
+    ("part X led body=3", "expected body=LENGTHxWIDTH, such as body=3x1"),
+    ("part X transistor pins=E,B", "a transistor has 3 pins"),
     ("part X dip", "this kind of part needs a setting pins="),
     ("part X dip pins=7", "a dip has an even number of pins"),
     ("part X dip pins=A,.", "only a header or a custom part has rows or gaps"),

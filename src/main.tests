@@ -1,12 +1,16 @@
 // These tests run the real main on a simulated machine.
 import server/scenarios { CommandResult, check_concurrent, read_file, run_command }
+import ./pictures/proofreading { Picture, expect_same_board }
 
+const relay: Str = embed "../examples/relay.txt"
 const pair = "part J1 header pins=2\npart C1 capacitor\nnet A J1.1 C1.1\nnet B J1.2 C1.2\n"
 const boxed_in = "part K1 custom pins=1,2,3;4,5,6;7,8,9\npart J1 header pins=1\nnet M K1.5 J1.1\n"
 
 fn with_tool(scene: fn()) {
   files = [
     ("pair", pair),
+    ("relay", "{relay}"),
+    ("cramped", "board 1x1\n{pair}"),
     ("old", "title Old\npart R1 resistor"),
     ("new", "title New\npart D1 led"),
     ("boxed_in", boxed_in),
@@ -36,6 +40,29 @@ test "an incomplete layout is saved as such, and exits with 1" with scenarios {
     expect saved("o/checklist.txt").starts_with(result.stdout)
     expect saved("o/component-side.svg").contains("INCOMPLETE")
     expect saved("o/copper-side.svg").contains("INCOMPLETE")
+  })
+}
+
+test "a board that's larger than was allowed exits with 1" with scenarios {
+  with_tool(() => {
+    result = run_command("cramped --out o --effort 0")
+    expect result.exit_code == 1 and result.stdout.contains("- No layout was found that fits")
+  })
+}
+
+test "each file has its own side of one board, whatever was in the folder" with scenarios {
+  with_tool(() => {
+    var lists = Set<Text>()
+    for seed in 1..=2 {
+      result = run_command("relay --out o --effort 0 --seed {seed}")
+      list = saved("o/checklist.txt")
+      expect list.starts_with(result.stdout) and lists.add(list)
+      expect_same_board(
+        list,
+        Picture(saved("o/component-side.svg")),
+        Picture(saved("o/copper-side.svg")),
+      )
+    }
   })
 }
 
