@@ -29,6 +29,7 @@ pub type Layout {
   }
   claim every i, part in @circuit.parts { goes_in_as_it_is(part, @footprints[i]) }
   // Every pin is a terminal, in the hole that its footprint gives it.
+  claim every i, part in @circuit.parts { part.pins.size == @footprints[i].leads.size }
   claim @terminals.map(terminal => terminal.pin) == @circuit.parts.flat_map(part => part.pins)
   claim @terminals.map(terminal => terminal.hole)
     == @footprints.flat_map(footprint => footprint.leads)
@@ -72,6 +73,7 @@ pub fn inspect(take circuit: Circuit, take board: Board) -> Layout? {
   if board.poses.size != circuit.parts.size { return none }
   if any i, part in circuit.parts { not part.can_take(board.poses[i]) } { return none }
   footprints = List.filled_by(circuit.parts.size, i => circuit.parts[i].footprint(board.poses[i]))
+  if any i, part in circuit.parts { part.pins.size != footprints[i].leads.size } { return none }
   terminals = terminals_of(circuit.parts, footprints)
   if not is_buildable(board, footprints) { return none }
   var faults = wiring_faults(board, terminals)

@@ -99,3 +99,9 @@ test "bare leads may pass beside another part's, but not across them" {
   board = Board { rows: 9, columns: 10, poses, jumpers: [], cuts: [] }
   expect (inspect(resistors, board) is not none) == can_be_built
 }
+
+test "a pin is never given another part's lead" {
+  var mixed_up = sample_circuit()
+  mixed_up.parts[1].pins.push(mixed_up.parts[0].pins.remove(2))
+  expect inspect(mixed_up, sample_board()) is none
+}
