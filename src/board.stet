@@ -65,8 +65,10 @@ pub proof fn every_path_is_seen(cuts: [Cut], jumpers: [Jumper], path: [Hole]) {
   if path.size == 1 {
     step_joins(cuts, jumpers, path[0], path[0])
   } else {
-    // All but the last step is seen, and so is the last.
+    // All but the last step is seen.
     every_path_is_seen(cuts, jumpers, path[..path.size - 1])
+
+    // So is the last, and the two join up.
     step_joins(cuts, jumpers, path[path.size - 2], path[path.size - 1])
     joining_is_transitive(cuts, jumpers)
   }

@@ -61,8 +61,6 @@ fn lie_apart(board: Board, items: [Footprint]) -> Bool {
 
   prove every hole: Hole {
     if is_apart { items.count(item => part_is_over(hole, item)) <= 1 }
-  } by {
-    one_at_most(hole, items)
   }
 
   is_apart and items.all(item => lies_on(board, item))
@@ -100,12 +98,6 @@ spec fn are_both_over(hole: Hole, a: Footprint, b: Footprint) -> Bool {
 
 spec fn later_start(a: Area, b: Area) -> Hole {
   Hole { row: max(a.top, b.top), column: max(a.left, b.left) }
-}
-
-proof fn one_at_most(hole: Hole, items: [Footprint]) {
-  claim (items.count(item => part_is_over(hole, item)) <= 1) == every i in 0..items.size {
-    every j in 0..i { not are_both_over(hole, items[i], items[j]) }
-  }
 }
 
 pub proof fn leads_add_up(items: [Footprint]) {

@@ -113,26 +113,6 @@ proof fn route_is_a_path(board: Board, count: Int, from: Hole, to: Hole) {
     route_is_a_path(board, count - 1, lower, to)
     route_is_a_path(board, count - 1, from, lower)
     route_is_a_path(board, count - 1, upper, to)
-    prove is_hop(board, upper, lower) and is_hop(board, lower, upper)
-    prove board.jumpers[..count][..count - 1] == board.jumpers[..count - 1]
-    paths_join(
-      board,
-      route(board, count - 1, from, upper),
-      route(board, count - 1, lower, to),
-      from,
-      upper,
-      lower,
-      to,
-    )
-    paths_join(
-      board,
-      route(board, count - 1, from, lower),
-      route(board, count - 1, upper, to),
-      from,
-      lower,
-      upper,
-      to,
-    )
   }
 }
 
@@ -144,20 +124,5 @@ proof fn one_piece_is_a_path(board: Board, from: Hole, to: Hole) {
   if from.column != to.column {
     spec next = toward(from, to)
     one_piece_is_a_path(board, next, to)
-    paths_join(board, [from], along_strip(next, to), from, from, next, to)
-  }
-}
-
-proof fn paths_join(
-  board: Board,
-  first: [Hole],
-  second: [Hole],
-  a: Hole,
-  b: Hole,
-  c: Hole,
-  d: Hole,
-) {
-  claim if is_path(board, first, a, b) and is_hop(board, b, c) and is_path(board, second, c, d) {
-    is_path(board, first + second, a, d)
   }
 }

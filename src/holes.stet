@@ -86,28 +86,8 @@ pub proof fn no_two_holes_share_a_label(a: Hole, b: Hole) {
   require 0 <= b.row <= Size.largest(), 0 <= b.column <= Size.largest()
   claim if a.label() returns first and b.label() returns second { (first == second) == (a == b) }
 
-  spec (column, other_column) = (a.column + 1, b.column + 1)
-  number_reads_back(column, 0)
-  number_reads_back(other_column, 0)
-  labels_split_one_way(
-    letters(a.row),
-    signed_decimal(column),
-    letters(b.row),
-    signed_decimal(other_column),
-  )
+  // A label splits only one way, where its letters end, and no two numbers print alike.
   strips_have_their_own_letters(a.row, b.row)
-  prove if spelled(a) == spelled(b) { a == b }
-}
-
-proof fn labels_split_one_way(strip: [u8], number: [u8], other_strip: [u8], other_number: [u8]) {
-  require every letter in strip { letter >= 'A' }, every letter in other_strip { letter >= 'A' }
-  require number.size >= 1, number[0] <= '9', other_number.size >= 1, other_number[0] <= '9'
-  claim if strip + number == other_strip + other_number {
-    strip == other_strip and number == other_number
-  }
-
-  prove (strip + number)[strip.size] <= '9'
-    and (other_strip + other_number)[other_strip.size] <= '9'
 }
 
 proof fn strips_have_their_own_letters(a: Int, b: Int) {

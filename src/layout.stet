@@ -138,7 +138,6 @@ pub proof fn every_pin_has_its_own_hole(layout: Layout, index: Size) {
   claim rules.is_on(layout.board, hole) and not rules.is_drilled(layout.board.cuts, hole)
 
   clearance.leads_add_up(layout.footprints)
-  prove layout.terminals.map(terminal => terminal.hole)[index] == hole
   prove rules.leads_in(hole, layout.footprints, layout.board.jumpers)
     <= rules.room_in(hole, layout.board)
   prove layout.terminals.map(terminal => terminal.hole).count_of(hole) == 1
@@ -173,8 +172,6 @@ pub proof fn a_path_stays_in_its_net(layout: Layout, first: Size, second: Size, 
   if is_path(layout.board, path, a.hole, b.hole) {
     current.a_path_is_a_join(layout.board, path, a.hole, b.hole)
     joining_goes_both_ways(layout.board.cuts, layout.board.jumpers)
-    prove if first < second { is_right(layout.board, a, b) }
-    prove if second < first { is_right(layout.board, b, a) }
   }
 }
 
