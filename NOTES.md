@@ -32,6 +32,7 @@
 - The board has no margin, and a connector may end up anywhere on it, facing any way.
 - A body takes up every hole whose square it reaches into. Height isn't considered.
 - A pin may be named only once in all the nets. Names are case-sensitive.
+- `pins=` with one whole number is always a count, so `pins=+5` is five pins and not one called `+5`.
 - A diode's band is drawn at the pin called `K`, and left out if there's none, or if the diode
   stands on end.
 - A run that fails while saving may leave some files missing, since the old ones are removed first.

@@ -63,17 +63,40 @@ There are more circuits in examples/.
 
 The search isn't proved or trusted. Its board is inspected on every run, before anything is saved.
 
-**Proved:** a layout is complete exactly when its copper, cuts and jumpers join the pins of each net
-and no other pins, and it fits the size given. The trace misses no path, however roundabout. Turning
-a pattern of pins never mirrors it. The formula that places a hole in the copper-side picture mirrors
-the one for the component side.
+**Proved:**
 
-**Checked on every run,** and it's proved that the check can't be skipped: no hole holds two leads,
-no lead is in a drilled hole or off the board, no bodies or wires overlap, and every span is within
-its part's range. A board that failed would stop the program.
+- A layout is complete exactly when it fits the size given, and two pins have a path between them if
+  they're in the same net and none otherwise. A path goes a hole at a time along copper that hasn't
+  been cut, or through a jumper (src/current.stet).
+- The inspection's check for room passes a board exactly when no hole holds two leads, no lead is in
+  a drilled hole, no hole has two bodies or bare wires over it, and everything is on the board, cuts
+  included (src/rules.stet).
+- A part of an inspected board goes in as it is. A fixed pattern of pins is never stretched or
+  mirrored, and its body turns with it. Two bendable leads are in line and within their span, and
+  their body takes up just the holes that it reaches into (src/fitting.stet).
+- No two holes have the same label, however large the board.
+- The formula that places a hole in the copper-side picture mirrors the one for the component side,
+  and the angle of each turn is the one that takes the leads to their holes.
 
-**Only tested:** reading the circuit, the holes that each kind of part takes up, that the search
-finds a small and complete board, the exit codes, and that the pictures and the checklist show the
-inspected board with the same labels. Tests build random circuits from the checklist alone and trace
-them separately, and read the pictures back by their rulers. They also try failing disks and two runs
-at once, to see that a folder never holds files from two layouts.
+**Where the proofs stop:** they start from the circuit as it was read, with its nets, sizes and
+patterns of pins, and end at the inspected board, before anything is written. They cover runs that
+finish, and don't show that the search ever finds a board.
+
+**Checked on every run,** and it's proved that the check can't be skipped: that the search's board
+has room for everything, as above, and keeps every span within its part's range. A board that failed
+would stop the program. So would a fixed pattern with a pin outside its own body.
+
+**Only tested:**
+
+- Reading the circuit, which includes the default sizes and the patterns of DIPs, transistors and
+  headers.
+- That the checklist describes the inspected board, and names the right problems. Tests build random
+  circuits from the checklist alone, fit a separate model of each part, and trace the connections.
+- That the pictures show that board with the same labels. Tests read both pictures of those circuits
+  by their rulers, and of one with strips past Z, and compare them with the checklist. That covers
+  every hole, cut, wire, lead and joint, each body's place and size, and which way round a notch, a
+  flat face or a band is.
+- That the search finds a small and complete board, and the exit codes.
+- That a folder never holds files from two layouts, with failing disks and with two runs at once.
+
+Nothing checks the pictures' colours, or that their labels keep clear of each other.
