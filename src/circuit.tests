@@ -56,6 +56,16 @@ test "a file from Windows reads the same" {
   expect parse("\u{feff}" + sample.replace("\n", "\r\n")) == parse(sample)
 }
 
+const two_resistors = "part R1 resistor\npart R2 resistor\n"
+
+test "a no-break space doesn't hide the pin after it" {
+  expect parse("{two_resistors}net A\u{a0}R1.1 R2.1").parts[0].pins[0].net == "A"
+}
+
+test "a comment ends at a carriage return" {
+  expect parse("{two_resistors}# Nets\rnet A R1.1 R2.1").parts[0].pins[0].net == "A"
+}
+
 expect refusal("# nothing") == "0: there are no parts"
 expect refusal("title A\ntitle B") == "2: there's a title already"
 expect refusal("board 9x9\nboard 5x5") == "2: there's a board size already"
