@@ -1,3 +1,5 @@
+import unicode
+
 const sample = """
   title A small test  # with a comment
   board 10x20
@@ -54,6 +56,23 @@ test "a net can come before its parts, and go on over several lines" {
 
 test "a file from Windows reads the same" {
   expect parse("\u{feff}" + sample.replace("\n", "\r\n")) == parse(sample)
+}
+
+test "any of Unicode's spaces separates words" {
+  spaces = List
+    .filled_by(0x10000, code => u32(code))
+    .filter_map(code => Char.of(code))
+    .filter(char => unicode.category(char).label == "Zs")
+  expect spaces.size == 17
+  for space in spaces + ['\t'] {
+    expect parse(sample.replace(" ", "{space}")) == parse(sample)
+  }
+}
+
+test "any of Unicode's line breaks ends a line, and counts as one" {
+  ending = each("\r\n", "\r", "\u{b}", "\u{c}", "\u{85}", "\u{2028}", "\u{2029}")
+  expect parse(sample.replace("\n", ending)) == parse(sample)
+  expect refusal("# One{ending}{ending}net A R1.1") == "3: there's no part R1"
 }
 
 const two_resistors = "part R1 resistor\npart R2 resistor\n"
