@@ -31,6 +31,7 @@
   every connection comes before fitting. `board` isn't tried the other way round.
 - The board has no margin, and a connector may end up anywhere on it, facing any way.
 - A body takes up every hole whose square it reaches into. Height isn't considered.
+- Any of Unicode's spaces separates words, and any of its line breaks ends a line.
 - A pin may be named only once in all the nets. Names are case-sensitive.
 - `pins=` with one whole number is always a count, so `pins=+5` is five pins and not one called `+5`.
 - A diode's band is drawn at the pin called `K`, and left out if there's none, or if the diode

@@ -1,4 +1,5 @@
 // A circuit, and the text file that describes one. README.md gives the format.
+import unicode
 import ./holes { Area, Hole }
 import ./parts { Flexible, Kind, Length, Part, Pin, Rigid, Shape }
 
@@ -15,7 +16,8 @@ data Mistake { reason: Text }
 fn mistake(reason: Str) -> Mistake { Mistake { reason } }
 
 pub fn parse(text: Str) -> Circuit {
-  lines = text.trim_prefix("\u{feff}").lines()
+  plain = text.trim_prefix("\u{feff}").replace("\r\n", "\n")
+  lines = unicode.split_where(plain, is_line_break)
   var circuit = Circuit {}
 
   // Nets are read last, so that they can name parts further down the file.
@@ -37,10 +39,15 @@ pub fn parse(text: Str) -> Circuit {
   circuit
 }
 
+// A comment mustn't run on into what an editor shows as the next line.
+fn is_line_break(char: Char) -> Bool {
+  char is '\n' | '\r' | '\u{b}' | '\u{c}' | '\u{85}' | '\u{2028}' | '\u{2029}'
+}
+
 // A comment starts with a word, so that a pin can be called RESET#.
 fn words_before_comment(line: Str) -> List<Str> {
   var words = List<Str>()
-  for word in line.words() {
+  for word in unicode.words(line) {
     if word.starts_with("#") { break }
     words.push(word)
   }
