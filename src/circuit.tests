@@ -85,6 +85,11 @@ test "a comment ends at a carriage return" {
   expect parse("{two_resistors}# Nets\rnet A R1.1 R2.1").parts[0].pins[0].net == "A"
 }
 
+test "a zero-width space doesn't make a second ground" {
+  expect refusal("{two_resistors}net GND R1.1\nnet GND\u{200b} R2.1")
+    == "4: this net's name looks like the one on line 3, but has other characters"
+}
+
 expect refusal("# nothing") == "0: there are no parts"
 expect refusal("title A\ntitle B") == "2: there's a title already"
 expect refusal("board 9x9\nboard 5x5") == "2: there's a board size already"
