@@ -85,6 +85,33 @@ test "a comment ends at a carriage return" {
   expect parse("{two_resistors}# Nets\rnet A R1.1 R2.1").parts[0].pins[0].net == "A"
 }
 
+// The ways to write each of a few signs, which a reader can't tell apart.
+const spellings: List<List<Text>> = [
+  ["V", "V\u{200b}", "\u{2060}V", "V\u{ad}", "\u{feff}V", "\u{ff36}"],
+  ["v"],
+  ["e"],
+  ["\u{e9}", "e\u{301}", "e\u{200d}\u{301}"],
+  ["\u{b5}", "\u{3bc}"],
+  ["\u{3a9}", "\u{2126}"],
+  ["-", "\u{2010}", "\u{2011}", "\u{2013}", "\u{2212}"],
+]
+
+test "nets are kept apart if their names look different, and never if they look the same" {
+  names = List
+    .filled_by(spellings.size, sign => spellings[sign].map(text => (sign, "N{text}1")))
+    .flat_map(group => group)
+  for (first_sign, first) in names {
+    for (second_sign, second) in names {
+      text = "{two_resistors}net {first} R1.1\nnet {second} R2.1"
+      if first_sign == second_sign and first != second {
+        expect refusal(text).starts_with("4: this net's name looks like the one on line 3")
+      } else {
+        expect parse(text).parts.map(part => part.pins[0].net else "") == [first, second]
+      }
+    }
+  }
+}
+
 test "a zero-width space doesn't make a second ground" {
   expect refusal("{two_resistors}net GND R1.1\nnet GND\u{200b} R2.1")
     == "4: this net's name looks like the one on line 3, but has other characters"
