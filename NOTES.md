@@ -33,6 +33,8 @@
 - A body takes up every hole whose square it reaches into. Height isn't considered.
 - Any of Unicode's spaces separates words, and any of its line breaks ends a line.
 - A pin may be named only once in all the nets. Names are case-sensitive.
+- Two net names are refused if they differ only in invisible characters, in the kind of dash, or in
+  the form of a sign, as the two `µ`s do.
 - `pins=` with one whole number is always a count, so `pins=+5` is five pins and not one called `+5`.
 - A diode's band is drawn at the pin called `K`, and left out if there's none, or if the diode
   stands on end.

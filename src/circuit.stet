@@ -36,7 +36,37 @@ pub fn parse(text: Str) -> Circuit {
     fail InvalidCircuit { line: none, reason: "there are no parts" }
   }
 
+  check_net_names(lines)
   circuit
+}
+
+// Any word can name a net, so a slip there would change the wiring and not be refused.
+fn check_net_names(lines: [Str]) {
+  var first_uses = Map<Text, (Text, Int)>()
+  for index, line in lines {
+    words = words_before_comment(line)
+    ["net", name, ..] = words else continue
+    (spelling, first_line) = first_uses.get_or_insert(appearance(name), ("{name}", index + 1))
+    if spelling != name {
+      fail InvalidCircuit {
+        line: index + 1,
+        reason: "this net's name looks like the one on line {first_line}, but has other characters",
+      }
+    }
+  }
+}
+
+// The same for names that differ only in what can't be seen, in a sign's form or in their dashes.
+fn appearance(name: Str) -> Text {
+  var visible = ""
+  for char in name.chars {
+    is_dash = unicode.category(char) == :dash_punctuation or char == '\u{2212}'
+    if not unicode.is_default_ignorable(char) {
+      visible.push_char(if is_dash { '-' } else { char })
+    }
+  }
+
+  unicode.nfkc(visible)
 }
 
 // A comment mustn't run on into what an editor shows as the next line.
