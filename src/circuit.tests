@@ -117,6 +117,14 @@ test "a zero-width space doesn't make a second ground" {
     == "4: this net's name looks like the one on line 3, but has other characters"
 }
 
+test "a pin isn't lost in its net's name" {
+  name = each("GND:R1.1", "r1.1")
+  expect refusal("{two_resistors}net {name} R2.1 R2.2")
+    == "3: R1.1 is in no net, since {name} is read as this net's name"
+}
+
+expect refusal("part R1 resistor value=1k,span=6") == "1: expected a space before span="
+
 expect refusal("# nothing") == "0: there are no parts"
 expect refusal("title A\ntitle B") == "2: there's a title already"
 expect refusal("board 9x9\nboard 5x5") == "2: there's a board size already"
