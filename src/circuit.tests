@@ -117,6 +117,29 @@ test "a zero-width space doesn't make a second ground" {
     == "4: this net's name looks like the one on line 3, but has other characters"
 }
 
+// All that decides the board: each part's shape, and which pins are in one net.
+fn demands(circuit: Circuit) -> (BoardSize?, List<Shape>, List<Int?>) {
+  pins = circuit.parts.flat_map(part => part.pins)
+  first_in_net =
+    pins.map(pin => pins.find_where(other => pin.net is not none and other.net == pin.net))
+  (circuit.largest_board, circuit.parts.map(part => part.shape), first_in_net)
+}
+
+test "a slip at any one space is refused, or leaves the board as it was" {
+  text = "{sample}\npart J2 header pins=A,B value=in\npart C2 led value=red body=3x3 pins=K,A"
+  slip = each("", ",", ":", ";", "=", "/", "-", "\u{200b}")
+  for at, byte in text.bytes {
+    if byte != ' ' { continue }
+    slipped = parse("{text[..at]}{slip}{text[at + 1..]}") catch _ { continue }
+    expect demands(slipped) == demands(parse(text))
+  }
+}
+
+test "a net's name may have a dot, or mention a pin that's connected" {
+  name = each("3.3V", "VR1.1", "Net-(R1.1)", "Net-(R1.25)")
+  expect parse("{two_resistors}net {name} R1.1 R2.1").parts[0].pins[0].net == name
+}
+
 test "a pin isn't lost in its net's name" {
   name = each("GND:R1.1", "r1.1")
   expect refusal("{two_resistors}net {name} R2.1 R2.2")
