@@ -36,16 +36,26 @@ pub fn parse(text: Str) -> Circuit {
     fail InvalidCircuit { line: none, reason: "there are no parts" }
   }
 
-  check_net_names(lines)
+  circuit.check_net_names(lines)
   circuit
 }
 
 // Any word can name a net, so a slip there would change the wiring and not be refused.
-fn check_net_names(lines: [Str]) {
+fn Circuit.check_net_names(self, lines: [Str]) {
+  spare_pins: List<Text> = @parts.flat_map(
+    part => part.pins.filter(pin => pin.net is none).map(pin => "{part.name}.{pin.name}")
+  )
   var first_uses = Map<Text, (Text, Int)>()
   for index, line in lines {
     words = words_before_comment(line)
     ["net", name, ..] = words else continue
+    if spare_pins.first_where(pin => mentions(name, pin)) is some(pin) {
+      fail InvalidCircuit {
+        line: index + 1,
+        reason: "{pin} is in no net, since {name} is read as this net's name",
+      }
+    }
+
     (spelling, first_line) = first_uses.get_or_insert(appearance(name), ("{name}", index + 1))
     if spelling != name {
       fail InvalidCircuit {
@@ -54,6 +64,14 @@ fn check_net_names(lines: [Str]) {
       }
     }
   }
+}
+
+// Whether PART.PIN is in the name, in either case. U1.14 doesn't mention U1.1.
+fn mentions(name: Str, pin: Str) -> Bool {
+  name.has('.')
+    and name.lower_ascii()
+      .split_text(pin.lower_ascii())[1..]
+      .any(rest => not (rest.get(0) is some(next) and (next.is_digit() or next.is_letter())))
 }
 
 // The same for names that differ only in what can't be seen, in a sign's form or in their dashes.
@@ -165,6 +183,10 @@ fn parse_settings(words: [Str]) -> Settings {
   for word in words {
     (key, some(value)) = word.cut('=') else fail mistake("expected SETTING=VALUE, but found {word}")
     if settings.has(key) { fail mistake("{key} is set twice") }
+    for other in ["pins=", "span=", "body=", "value="] {
+      if value.contains(other) { fail mistake("expected a space before {other}") }
+    }
+
     settings[key] = value
   }
 
