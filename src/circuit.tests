@@ -148,6 +148,11 @@ test "a pin isn't lost in its net's name" {
 
 expect refusal("part R1 resistor value=1k,span=6") == "1: expected a space before span="
 
+test "a lone pin can be named for its voltage" {
+  name = each("+5", "-12")
+  expect parse("part TP1 header pins={name}").parts[0].pins == [Pin { name }]
+}
+
 expect refusal("# nothing") == "0: there are no parts"
 expect refusal("title A\ntitle B") == "2: there's a title already"
 expect refusal("board 9x9\nboard 5x5") == "2: there's a board size already"
