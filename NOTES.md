@@ -37,7 +37,7 @@
   the form of a sign, as the two `µ`s do.
 - A net's name is refused if it starts with a part's name and a dot, or has a pin in it that's in no
   net, as in `net GND:R1.1 R2.1`. So is a setting with another in it, as in `value=1k,span=6`.
-- `pins=` with one whole number is always a count, so `pins=+5` is five pins and not one called `+5`.
+- `pins=` with only digits is a count, so `pins=5` is five pins and `pins=+5` is one.
 - A diode's band is drawn at the pin called `K`, and left out if there's none, or if the diode
   stands on end.
 - A run that fails while saving may leave some files missing, since the old ones are removed first.

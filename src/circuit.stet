@@ -294,7 +294,7 @@ fn parse_pin_names(text: Str) -> List<Text> {
 
 // Reads a list of names, or a count of pins that are numbered from 1.
 fn parse_names(text: Str) -> List<Text> {
-  count = text.to_int() else return split_names(text)
+  count = text.parse_digits(10) else return split_names(text)
   if not 1 <= count <= 2 * parts.max_length { fail mistake("a part can't have {count} pins") }
   List.filled_by(count, index => "{index + 1}")
 }
