@@ -1,6 +1,9 @@
+import ../board { Board }
 import ../circuit { parse }
+import ../layout { inspect }
 import ../samples { sample_layout }
 import ./copper_side
+import ./proofreading { Picture }
 import ./reading { circle_labels, content, elements, group, label_at, number }
 
 test "leads and jumpers are where the checklist has them" {
@@ -43,4 +46,21 @@ test "a diode's band is at its cathode, whichever pin that is" {
       .map(rest => number(rest, "x"))
     else panic("there's a band")
   expect (band < 2 * pitch) == is_near_first_lead
+}
+
+test "a part's name doesn't hide a pin's name, its neighbour's name or a ruler" {
+  (text, origins) = each(
+    ("part RV1 custom pins=.,W,.;A,.,B", [(0, 0)]),
+    ("part R1 resistor span=1\npart TP1 header pins=1", [(1, 1), (2, 1)]),
+    ("part TP1 header pins=1", [(0, 0)]),
+  )
+  requested = parse(text)
+  poses = List.filled_by(origins.size, index => Pose {
+    origin: Hole { row: origins[index].0, column: origins[index].1 },
+    span: requested.parts[index].spans().0,
+  })
+
+  layout = inspect(requested, Board { rows: 3, columns: 3, poses, jumpers: [], cuts: [] })
+    else panic("the parts have room")
+  expect Picture(svg(layout)).clashes() == []
 }

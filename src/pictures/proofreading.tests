@@ -78,6 +78,23 @@ fn Picture.expect_grid(self, bench: Bench, direction: Int) {
   }
 }
 
+// Each two labels of the board that run into each other. A part's name has a white edge.
+pub fn Picture.clashes(self) -> List<(Text, Text)> {
+  labels = @shapes.filter(shape => shape.tag == "text" and shape.layer is not "heading" | "checklist")
+  inks = labels.map(label => label.ink(halo: if label.layer == "names" { 2 } else { 0 }))
+  var clashes = List<(Text, Text)>()
+  for i, (low, high) in inks {
+    for j, (other_low, other_high) in inks[..i] {
+      if max(low.x, other_low.x) < min(high.x, other_high.x)
+          and max(low.y, other_low.y) < min(high.y, other_high.y) {
+        clashes.push((labels[j].text, labels[i].text))
+      }
+    }
+  }
+
+  clashes
+}
+
 // Lines are wrapped in a picture, so this compares words.
 fn Picture.expect_words(self, layer: Str, lines: [Str], skipped: Size = 0) {
   written = @all(layer, "text")[skipped..].map(text => text.text).join(" ")

@@ -1,5 +1,6 @@
 // Works out where a viewer puts each shape of an SVG file, with its transforms applied. It knows
 // only as much SVG as the pictures use, and fails the test at anything else.
+import unicode
 import ./reading { number }
 
 pub data Pixel { x: Int, y: Int }
@@ -16,6 +17,8 @@ pub data Shape {
   strokes: List<Stroke> = [],
   text: Text = "",
   is_band: Bool = false,
+  font_size: Int = 0,
+  is_sideways: Bool = false,
 }
 
 // The top left and bottom right corners of the box around it.
@@ -31,6 +34,19 @@ pub fn Shape.bounds(self) -> (Pixel, Pixel) {
 
 pub fn Shape.centre(self) -> Pixel { midway(@bounds().0, @bounds().1) }
 
+// The corners of the ink of a text that's centred on its anchor, and `halo` pixels around it. A
+// monospaced letter is three fifths of its size wide, and a capital is four fifths of it tall.
+pub fn Shape.ink(self, halo: Int) -> (Pixel, Pixel) {
+  at = @points[0]
+  along = (unicode.display_width(@text) * @font_size * 3).ceil_div(10) + halo
+  above = (@font_size * 4).ceil_div(5) + halo
+  if @is_sideways {
+    (Pixel { x: at.x - above, y: at.y - along }, Pixel { x: at.x + halo, y: at.y + along })
+  } else {
+    (Pixel { x: at.x - along, y: at.y - above }, Pixel { x: at.x + along, y: at.y + halo })
+  }
+}
+
 pub fn midway(a: Pixel, b: Pixel) -> Pixel { Pixel { x: (a.x + b.x) / 2, y: (a.y + b.y) / 2 } }
 
 data Frame {
@@ -38,6 +54,7 @@ data Frame {
   item: Int = 0,
   origin: Pixel = Pixel { x: 0, y: 0 },
   degrees: Int = 0,
+  font_size: Int = 13,
 }
 
 fn Frame.place(self, x: Int, y: Int) -> Pixel {
@@ -52,6 +69,7 @@ fn whole(value: F64) -> Int { value.round().to_int() else panic("it's finite") }
 
 fn Frame.entered(self, element: Str) -> Frame {
   var frame = Frame { ..self, layer: attribute(element, "id") else @layer }
+  if attribute(element, "font-size") is not none { frame.font_size = number(element, "font-size") }
   for step in (attribute(element, "transform") else "").split(')') {
     (name, some(arguments)) = step.trim().cut('(') else continue
     match (name, numbers(arguments)) {
@@ -102,7 +120,11 @@ fn shape_of(element: Str, frame: Frame) -> Shape {
   var shape = Shape { tag, layer: frame.layer, item: frame.item, points: [] }
   (x, y) = (number_or_zero(element, "x"), number_or_zero(element, "y"))
   match tag {
-    "text" => shape.points = [frame.place(x, y)]
+    "text" => {
+      expect frame.degrees is 0 | -90 and frame.font_size > 0
+      shape.points = [frame.place(x, y)]
+      (shape.font_size, shape.is_sideways) = (frame.font_size, frame.degrees != 0)
+    }
     "rect" => {
       (width, height) = (number(element, "width"), number(element, "height"))
       expect width > 0 and height > 0
