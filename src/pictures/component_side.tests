@@ -2,6 +2,8 @@ import ../board { Board }
 import ../circuit { parse }
 import ../layout { inspect }
 import ../samples { sample_layout }
+import ../search/planner
+import ../stock { Stock }
 import ./copper_side
 import ./proofreading { Picture }
 import ./reading { circle_labels, content, elements, group, label_at, number }
@@ -63,4 +65,30 @@ test "a part's name doesn't hide a pin's name, its neighbour's name or a ruler" 
   layout = inspect(requested, Board { rows: 3, columns: 3, poses, jumpers: [], cuts: [] })
     else panic("the parts have room")
   expect Picture(svg(layout)).clashes() == []
+}
+
+type Letters = Int where 0 <= it <= 16
+
+// A part, and how many letters its name, its value and its pins' names are padded with.
+data Wordy { stock: Stock, name: Letters, value: Letters, pins: Letters }
+type WordyParts = List<Wordy> where 1 <= it.size <= 8
+
+test "labels keep clear of each other, however long they are and however parts are packed" (
+  wordy: WordyParts,
+  seed: u8,
+) {
+  set_time_limit(120s)
+
+  var text = ""
+  for index, part in wordy {
+    name = "P{index}{"n".repeat(part.name)}"
+    text.add("part {name} {part.stock.settings} value={"v".repeat(part.value)}\n")
+  }
+
+  var requested = parse(text)
+  for index, part in wordy {
+    for edit pin in requested.parts[index].pins { pin.name.add("p".repeat(part.pins)) }
+  }
+
+  expect Picture(svg(planner.plan(requested, seed, 0))).clashes() == []
 }

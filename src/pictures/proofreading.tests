@@ -80,7 +80,8 @@ fn Picture.expect_grid(self, bench: Bench, direction: Int) {
 
 // Each two labels of the board that run into each other. A part's name has a white edge.
 pub fn Picture.clashes(self) -> List<(Text, Text)> {
-  labels = @shapes.filter(shape => shape.tag == "text" and shape.layer is not "heading" | "checklist")
+  labels =
+    @shapes.filter(shape => shape.tag == "text" and shape.layer is not "heading" | "checklist")
   inks = labels.map(label => label.ink(halo: if label.layer == "names" { 2 } else { 0 }))
   var clashes = List<(Text, Text)>()
   for i, (low, high) in inks {
@@ -151,6 +152,7 @@ fn expect_component_side(picture: Picture, bench: Bench) {
 
 pub fn expect_same_board(list: Str, above: Picture, below: Picture) {
   bench = build(list)
+  expect above.clashes() == [] and below.clashes() == []
   expect_component_side(above, bench)
   above.expect_text(list, "Component side", ["Solder"])
   expect_copper_side(below, bench)
