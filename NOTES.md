@@ -40,5 +40,7 @@
 - `pins=` with only digits is a count, so `pins=5` is five pins and `pins=+5` is one.
 - A diode's band is drawn at the pin called `K`, and left out if there's none, or if the diode
   stands on end.
+- A part's name is in the middle of its body, or between two strips if a pin's name is in the way.
+  Long names of parts and pins are drawn smaller, to fit. The checklist has them at full size.
 - A run that fails while saving may leave some files missing, since the old ones are removed first.
 - The command refuses to overwrite the circuit file.

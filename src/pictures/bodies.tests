@@ -23,7 +23,7 @@ pub fn expect_true_bodies(picture: Picture, bench: Bench, stock: [Stock]) {
 
     // A name is on its body or just beside it, with its baseline short of the next hole.
     (name, slack) = (names[index], pitch * 3 / 4)
-    expect name.text.cut(' ').0 == part.name
+    expect name.text.cut(' ').0 == part.name and name.font_size >= 10
     expect first.x - slack <= name.points[0].x <= last.x + slack
     expect first.y - slack <= name.points[0].y <= last.y + slack
   }

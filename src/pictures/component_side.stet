@@ -3,13 +3,16 @@ import markup
 import unicode
 import ../board { Cut, Jumper }
 import ../checklist
-import ../holes { Hole }
+import ../holes { Area, Hole }
 import ../layout { Layout }
 import ../parts { Flexible, Footprint, Kind, Part, Pose, Rigid }
 import ./sheet { View, pitch }
 
 // The gap between a body and the edge of the room that it has.
 const inset = 3
+
+// The radius of the disc behind a lead's name, if that has more than two letters.
+const widest_lead = 13
 
 pub fn svg(layout: Layout) -> Text {
   view = View(:component, layout)
@@ -24,7 +27,7 @@ pub fn svg(layout: Layout) -> Text {
     (pose, footprint) = (layout.board.poses[index], layout.footprints[index])
     bodies.push(body(view, part, pose))
     for pin, hole in footprint.leads { leads.push(lead(view, part, pin, hole)) }
-    names.push(name_tag(view, part, pose, footprint))
+    names.push(name_tag(view, part, footprint))
   }
 
   board: Html = """
@@ -133,36 +136,46 @@ fn lead(view: View, part: Part, pin: Int, hole: Hole) -> Html {
   if not has_named_leads(part) { return "<circle cx='{x}' cy='{y}' r='5' fill='#55595f'/>\n" }
 
   size = font_size(name, 25, 11)
-  radius = if unicode.display_width(name) > 2 { 13 } else { 9 }
+  radius = if unicode.display_width(name) > 2 { widest_lead } else { 9 }
   "<circle cx='{x}' cy='{y}' r='{radius}' fill='#f4f5f7' stroke='#55595f'/><text x='{x}' y='{y + size / 3}' font-size='{size}'>{name}</text>\n"
 }
 
-// The size at which the text fits the width, unless that would be too small to read.
+// The size at which the text fits the width. Small print can be magnified, and an overlap can't.
 fn font_size(text: Str, width: Int, largest: Int) -> Int {
-  (width * 5 / (3 * max(unicode.display_width(text), 1))).clamp(6, largest)
+  (width * 5 / (3 * max(unicode.display_width(text), 1))).clamp(1, largest)
 }
 
-// A name goes in the middle of its body, or is moved aside if a named lead is there.
-fn name_tag(view: View, part: Part, pose: Pose, footprint: Footprint) -> Html {
-  area = footprint.body
-  var x = (view.x(area.left) + view.x(area.right)) / 2
-  var y = (view.y(area.top) + view.y(area.bottom)) / 2
-  is_crowded = has_named_leads(part)
-    and footprint.leads.any(
-      hole => (view.x(hole.column) - x).abs() < 24 and (view.y(hole.row) - y).abs() < 24
-    )
-  var is_sideways = area.rows() > area.columns()
-  if is_crowded {
-    aside = Hole { row: -1, column: 0 }.turned(pose.turn)
-    distance = if part.kind == :transistor { 10 } else { 19 }
-    (x, y) = (x + aside.column * distance, y + aside.row * distance)
-    is_sideways = aside.column != 0
-  }
+// A part's name, centred on x and y.
+data Tag { x: Int, y: Int, is_sideways: Bool, text: Text, size: Int }
 
-  room = pitch * if is_sideways { area.rows() } else { area.columns() }
-  text = tag_text(part, if is_crowded { 0 } else { room })
-  angle = if is_sideways { -90 } else { 0 }
-  "<text transform='translate({x} {y}) rotate({angle})' y='4' font-size='{font_size(text, room, 12)}'>{text}</text>\n"
+// A tag is no longer than its part's body. A sideways one stops short enough to leave room for
+// another part's tag on the edge between them.
+fn Tag.new(part: Part, body: Area, x: Int, y: Int, is_sideways: Bool) -> Tag {
+  (length, ends) = if is_sideways { (body.rows() * pitch, 20) } else { (body.columns() * pitch, 4) }
+  text = tag_text(part, length)
+  Tag { x, y, is_sideways, text, size: font_size(text, length - ends, 12) }
+}
+
+// Whether it, or its white edge, would reach the disc of a named lead there.
+fn Tag.crowds(self, x: Int, y: Int) -> Bool {
+  (along, across) = (unicode.display_width(@text) * @size * 3 / 10 + 2, 8)
+  (half_width, half_height) = if @is_sideways { (across, along) } else { (along, across) }
+  (x - @x).abs() < half_width + widest_lead and (y - @y).abs() < half_height + widest_lead
+}
+
+// A name goes in the middle of its body. If a named lead is in the way, it goes between two strips,
+// where no lead's name or ruler's letter can be. That's the top edge of a body that's on one strip.
+fn name_tag(view: View, part: Part, footprint: Footprint) -> Html {
+  area = footprint.body
+  x = (view.x(area.left) + view.x(area.right)) / 2
+  y = (view.y(area.top) + view.y(area.bottom)) / 2
+  middle = Tag(part, area, x, y, is_sideways: area.rows() > area.columns())
+  is_crowded = has_named_leads(part)
+    and footprint.leads.any(hole => middle.crowds(view.x(hole.column), view.y(hole.row)))
+  between_strips = view.y(area.top + area.rows() / 2) - pitch / 2
+  tag = if is_crowded { Tag(part, area, x, between_strips, is_sideways: false) } else { middle }
+  angle = if tag.is_sideways { -90 } else { 0 }
+  "<text transform='translate({tag.x} {tag.y}) rotate({angle})' y='4' font-size='{tag.size}'>{tag.text}</text>\n"
 }
 
 // The value is shown too if it fits, and wouldn't hide which way round the part goes.
