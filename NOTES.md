@@ -9,6 +9,12 @@
   it gets a piece of copper to itself.
 - **How large can a part be?** The spec gives no limit. A span or a side of a body may be up to 200
   holes (half a metre), which is longer than stripboard is sold. Any more is refused as a typo.
+- **Should a block with three rows of pins be wired from below?** Taken as no, so the usual header
+  for four servos (4 by 3) is always incomplete. Turned one way its power pins are shut in, and the
+  other way two of its signals are. It would take insulated wire on the copper side.
+- **Is a net with one pin a mistake?** Taken as no. So `net gnd C1.2` beside `net GND …` leaves C1.2
+  unconnected on a complete board, and so does a misspelled name or a Cyrillic letter that looks
+  Latin. Refusing such nets would catch most of these, but also a spare pin that's named on purpose.
 
 ## Rules that must always hold
 1. A board that's called complete joins exactly the pins that I asked to have joined: none is left
@@ -25,8 +31,8 @@
   often incomplete.
 - A cut drills out a free hole. A knife cut between two holes is only used where two pins of one part
   sit side by side on a strip.
-- A pin with another of its part's pins on both sides, whichever way the part is turned, can't be
-  reached, as in the middle of a 3 by 3 grid. A net that needs it is reported as incomplete.
+- A pin can only be reached along its strip, and not past another net's pin of the same part. If a
+  pin that a net needs is shut in whichever way its part is turned, the layout is incomplete.
 - If no layout is found that fits `board`, a larger one is drawn and reported as incomplete. Having
   every connection comes before fitting. `board` isn't tried the other way round.
 - The board has no margin, and a connector may end up anywhere on it, facing any way.

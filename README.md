@@ -88,15 +88,17 @@ would stop the program. So would a fixed pattern with a pin outside its own body
 
 **Only tested:**
 
-- Reading the circuit, which includes the default sizes and the patterns of DIPs, transistors and
-  headers.
+- Reading the circuit, which includes the default sizes, the patterns of DIPs, transistors and
+  headers, and refusing a part that would stand on both of its holes. The board is traced against
+  what was read, so a misspelled net name makes a second net, and the layout is still complete.
 - That the checklist describes the inspected board, and names the right problems. Tests build random
   circuits from the checklist alone, fit a separate model of each part, and trace the connections.
 - That the pictures show that board with the same labels. Tests read both pictures of those circuits
   by their rulers, and of one with strips past Z, and compare them with the checklist. That covers
   every hole, cut, wire, lead and joint, each body's place and size, and which way round a notch, a
   flat face or a band is.
+- That no label on the board runs into another, in a font of the usual monospaced width.
 - That the search finds a small and complete board, and the exit codes.
 - That a folder never holds files from two layouts, with failing disks and with two runs at once.
 
-Nothing checks the pictures' colours, or that their labels keep clear of each other.
+Nothing checks the pictures' colours, or that a long name leaves a diode's band showing.
