@@ -1,20 +1,7 @@
 # Notes
 
 ## Open questions about the spec
-- **Is the checklist part of the copper-side picture, or a file of its own?** The spec can be read
-  either way, so it's both.
-- **May a jumper run diagonally, cross another or pass under a part?** Taken as no: a jumper runs
-  straight across the strips over free holes, so that bare wire will do.
-- **What about a pin that no net names?** "Exactly" is taken to mean that it's joined to nothing, so
-  it gets a piece of copper to itself.
-- **How large can a part be?** The spec gives no limit. A span or a side of a body may be up to 200
-  holes (half a metre), which is longer than stripboard is sold. Any more is refused as a typo.
-- **Should a block with three rows of pins be wired from below?** Taken as no, so the usual header
-  for four servos (4 by 3) is always incomplete. Turned one way its power pins are shut in, and the
-  other way two of its signals are. It would take insulated wire on the copper side.
-- **Is a net with one pin a mistake?** Taken as no. So `net gnd C1.2` beside `net GND …` leaves C1.2
-  unconnected on a complete board, and so does a misspelled name or a Cyrillic letter that looks
-  Latin. Refusing such nets would catch most of these, but also a spare pin that's named on purpose.
+None.
 
 ## Rules that must always hold
 1. A board that's called complete joins exactly the pins that I asked to have joined: none is left
@@ -25,28 +12,41 @@
    mirrored.
 5. A hole has the same label in both pictures and in the checklist, and no other hole has that label.
 6. The pictures and the checklist in a folder all show the same board.
+7. On a complete board, every pin that I put in a net is joined to at least one other pin.
+8. A part is reported as shut in only if no layout could connect it, and never on a complete board.
+9. Every cut and joint shows on the copper side, and every jumper and lead on the component side.
 
 ## Other rules
 - The same circuit, seed and effort give the same layout. `--effort 0` doesn't search at all, and is
   often incomplete.
+- The checklist is both a file of its own and a part of the copper-side picture.
+- A jumper is bare wire, and runs straight across the strips over free holes. It never crosses
+  another or passes under a part, and there's no wire on the copper side.
+- A pin in no net is joined to nothing, so it gets a piece of copper to itself.
+- A span or a side of a body may be up to 200 holes. Any more is refused.
 - A cut drills out a free hole. A knife cut between two holes is only used where two pins of one part
   sit side by side on a strip.
-- A pin can only be reached along its strip, and not past another net's pin of the same part. If a
-  pin that a net needs is shut in whichever way its part is turned, the layout is incomplete.
+- At a given turn of its part, a pin of a net is shut in if on each side of it along its strip, at
+  any distance, the part has a pin that's in another net or in none, and its net has a pin that
+  isn't on the strip between the nearest such two.
+- A part that has some pin shut in at every turn gets one line that says so. These lines follow all
+  other problems, in the order of the parts in the file, wherever problems are shown.
 - If no layout is found that fits `board`, a larger one is drawn and reported as incomplete. Having
   every connection comes before fitting. `board` isn't tried the other way round.
 - The board has no margin, and a connector may end up anywhere on it, facing any way.
 - A body takes up every hole whose square it reaches into. Height isn't considered.
 - Any of Unicode's spaces separates words, and any of its line breaks ends a line.
 - A pin may be named only once in all the nets. Names are case-sensitive.
+- A net that has only one pin, over all of its lines, is refused. If there are several, the earliest
+  line is reported. Any other mistake in the file is reported first, wherever it is.
 - Two net names are refused if they differ only in invisible characters, in the kind of dash, or in
   the form of a sign, as the two `µ`s do.
 - A net's name is refused if it starts with a part's name and a dot, or has a pin in it that's in no
   net, as in `net GND:R1.1 R2.1`. So is a setting with another in it, as in `value=1k,span=6`.
 - `pins=` with only digits is a count, so `pins=5` is five pins and `pins=+5` is one.
 - A diode's band is drawn at the pin called `K`, and left out if there's none, or if the diode
-  stands on end.
-- A part's name is in the middle of its body, or between two strips if a pin's name is in the way.
+  stands on end. A long name may cover part of a band.
+- A part's name is in the middle of its body, or between two strips if a lead is in the way.
   Long names of parts and pins are drawn smaller, to fit. The checklist has them at full size.
-- A run that fails while saving may leave some files missing, since the old ones are removed first.
+- A run that fails while saving may lose the earlier files, since they're removed first.
 - The command refuses to overwrite the circuit file.

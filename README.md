@@ -19,8 +19,9 @@ of the component side, and at the top right of the copper side.
 cores take about 2 s for 8 parts, 15 s for 100 and a minute for 300. The board is the smallest that
 was found, which may not be the smallest there is.
 
-The exit code is 0 for a complete layout, 1 for an incomplete one, 2 for bad input and 3 if the
-files couldn't be saved. An incomplete layout is still drawn, and all three files say what's wrong.
+The exit code is 0 for a complete layout, 1 for an incomplete one, 2 for bad input, 3 if the files
+couldn't be saved and 101 if the output couldn't be printed. An incomplete layout is still drawn,
+and all three files say what's wrong.
 
 ## Describing a circuit
 
