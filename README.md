@@ -37,7 +37,10 @@ and all three files say what's wrong.
     net GND D1.K J1.GND
 
 `part NAME KIND` takes the settings below, and a one-word `value=`. `net NAME` lists pins that must
-connect, and a second line with that name adds more. A word that starts with `#` begins a comment.
+connect, and a second line with that name adds more. A net with only one pin is refused, so leave a
+spare pin out of the nets. That catches most misspelled names, but a misspelled name with two or
+more pins still makes a second net. A word that starts with `#` begins a comment.
+
 All sizes are in holes, which are 0.1 in (2.54 mm) apart. Check the defaults against your own parts.
 
 | Kind | `pins=` | `span=` | `body=` |
@@ -91,7 +94,7 @@ would stop the program. So would a fixed pattern with a pin outside its own body
 
 - Reading the circuit, which includes the default sizes, the patterns of DIPs, transistors and
   headers, and refusing a part that would stand on both of its holes. The board is traced against
-  what was read, so a misspelled net name makes a second net, and the layout is still complete.
+  what was read, so the layout is still complete if a misspelled name has made a second net.
 - That the checklist describes the inspected board, and names the right problems. Tests build random
   circuits from the checklist alone, fit a separate model of each part, and trace the connections.
 - That the pictures show that board with the same labels. Tests read both pictures of those circuits

@@ -8,6 +8,16 @@ pub data BoardSize { rows: Int, columns: Int }
 // Pins have to be joined if, and only if, they name the same net.
 pub data Circuit { title: Text = "", largest_board: BoardSize? = none, parts: List<Part> = [] }
 
+// How many pins each net has.
+pub fn Circuit.net_sizes(self) -> Map<Text, Int> {
+  var sizes = Map<Text, Int>()
+  for pin in @parts.flat_map(part => part.pins) {
+    if pin.net is some(net) { sizes.increment(net) }
+  }
+
+  sizes
+}
+
 // `line` is none for a mistake in the file as a whole.
 pub data InvalidCircuit { line: Int?, reason: Text }
 
@@ -37,7 +47,26 @@ pub fn parse(text: Str) -> Circuit {
   }
 
   circuit.check_net_names(lines)
+  circuit.check_net_sizes(lines)
   circuit
+}
+
+// A net with one pin is most likely a misspelling, and its pin would go nowhere. This check comes
+// last, since another mistake may be why the net has lost a pin.
+fn Circuit.check_net_sizes(self, lines: [Str]) {
+  sizes = @net_sizes()
+  if sizes.all((_, size) => size > 1) { return }
+  for index, line in lines {
+    words = words_before_comment(line)
+    if words is ["net", name, pin] and sizes.get(name) == 1 {
+      fail InvalidCircuit {
+        line: index + 1,
+        reason: "net {name} has only one pin, {pin}, so check its spelling or leave it out",
+      }
+    }
+  }
+
+  panic("a net with one pin has a line with just that pin")
 }
 
 // Any word can name a net, so a slip there would change the wiring and not be refused.

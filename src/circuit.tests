@@ -102,7 +102,7 @@ test "nets are kept apart if their names look different, and never if they look 
     .flat_map(group => group)
   for (first_sign, first) in names {
     for (second_sign, second) in names {
-      text = "{two_resistors}net {first} R1.1\nnet {second} R2.1"
+      text = "{two_resistors}net {first} R1.1 R1.2\nnet {second} R2.1 R2.2"
       if first_sign == second_sign and first != second {
         expect refusal(text).starts_with("4: this net's name looks like the one on line 3")
       } else {
@@ -144,6 +144,30 @@ test "a pin isn't lost in its net's name" {
   name = each("GND:R1.1", "r1.1")
   expect refusal("{two_resistors}net {name} R2.1 R2.2")
     == "3: R1.1 is in no net, since {name} is read as this net's name"
+}
+
+test "a net's pins are counted over all of its lines" {
+  expect refusal("{two_resistors}net A R1.1\nnet B R1.2 R2.2\nnet A R2.1") == "accepted"
+  expect refusal("{two_resistors}net A R1.1 R1.2") == "accepted"
+}
+
+test "of the nets with one pin, the one on the earliest line is reported" {
+  expect refusal("{two_resistors}net A R1.2\nnet Z R2.2  # R2.1\nnet B R1.1\nnet A R2.1")
+    == "4: net Z has only one pin, R2.2, so check its spelling or leave it out"
+}
+
+test "any other mistake is reported before a net with one pin" {
+  (line, reason) = each(
+    ("wire R1.2", "expected title, board, part or net, but found wire"),
+    ("net B R3.1", "there's no part R3"),
+    ("net B R1.1", "R1.1 is in net A already"),
+    ("net B:R2.1 R2.2", "R2.1 is in no net, since B:R2.1 is read as this net's name"),
+    (
+      "net A\u{200b} R2.1",
+      "this net's name looks like the one on line 3, but has other characters",
+    ),
+  )
+  expect refusal("{two_resistors}net A R1.1\n{line}") == "4: {reason}"
 }
 
 expect refusal("part R1 resistor value=1k,span=6") == "1: expected a space before span="

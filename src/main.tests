@@ -1,5 +1,5 @@
 // These tests run the real main on a simulated machine.
-import server/scenarios { CommandResult, check_concurrent, read_file, run_command }
+import server/scenarios { CommandResult, check_concurrent, read_file, run_command, write_file }
 import ./pictures/proofreading { Picture, expect_same_board }
 
 const relay: Str = embed "../examples/relay.txt"
@@ -75,6 +75,73 @@ test "bad input exits with 2, and saves nothing" with scenarios {
     expect run_command("pair").exit_code == 2
     expect run_command("pair --out o --effort=-1").exit_code == 2
     expect read_file("o/checklist.txt") is none
+  })
+}
+
+// Runs the command on a circuit as a user would, with the usual seed and effort.
+fn lay_out(text: Str) -> CommandResult {
+  write_file("c.txt", text)
+  run_command("c.txt --out board")
+}
+
+test "a net with one pin exits with 2, and nothing is saved or removed" with scenarios {
+  (text, problem) = each(
+    (
+      """
+        part J1 header pins=VCC,GND
+        part R1 resistor
+        part C1 capacitor
+        part C2 capacitor
+        net VCC J1.VCC R1.1
+        net X R1.2 C1.1 C2.1
+        net GND J1.GND C2.2
+        net gnd C1.2
+        """,
+      "line 8: net gnd has only one pin, C1.2",
+    ),
+    (
+      """
+        part J1 header pins=VCC,GND,SPARE
+        part R1 resistor
+        net VCC J1.VCC
+        net ZED J1.SPARE
+        net GND J1.GND
+        net VCC R1.1
+        net GDN R1.2
+        """,
+      "line 4: net ZED has only one pin, J1.SPARE",
+    ),
+  )
+  with_tool(() => {
+    expect run_command("old --out board --effort 0").exit_code == 0
+    earlier = Output.all.map(output => saved("board/{output.file_name}"))
+    expect lay_out(text) == CommandResult {
+      exit_code: 2,
+      stderr: "stripboard: {problem}, so check its spelling or leave it out\n",
+    }
+
+    expect Output.all.map(output => saved("board/{output.file_name}")) == earlier
+  })
+}
+
+test "a net may have one pin on each of two lines" with scenarios {
+  set_time_limit(120s)
+
+  with_tool(() => {
+    result = lay_out("""
+      title Over two lines
+      part J1 header pins=A,B
+      part J2 header pins=A,B
+      net X J1.A
+      net X J2.A
+      net Y J1.B J2.B
+      """)
+    expect result.exit_code == 0 and result.stdout == """
+      Over two lines
+      2 strips (A to B) of 2 holes (1 to 2), 0 cuts, 0 jumpers
+      COMPLETE: the traced connections match the requested ones.
+
+      """
   })
 }
 

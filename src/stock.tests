@@ -105,6 +105,22 @@ fn rigid_body_at(picture: Str, part: Fitted) -> List<Point> {
 pub type NetChoice = a | b | c | d | spare
 pub data Order { stock: Stock, nets: [NetChoice; 6] }
 
+// The choice of each pin that the part has.
+pub fn Order.choices(self) -> List<NetChoice> { copy @nets[..@stock.pins.words().count()] }
+
+// The same orders, except that a pin that's alone in its net is spare.
+pub fn without_lone_pins(orders: [Order]) -> List<Order> {
+  choices = orders.flat_map(order => order.choices())
+  var mended = copy orders
+  for edit order in mended {
+    for at in 0..order.choices().size {
+      if choices.count(choice => choice == order.nets[at]) == 1 { order.nets[at] = :spare }
+    }
+  }
+
+  mended
+}
+
 // The parts are called P0, P1 and so on.
 pub fn circuit_text(orders: [Order]) -> Text {
   var text = ""

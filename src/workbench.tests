@@ -3,7 +3,7 @@
 import ./bench { Bench, Point, build, holes_between }
 import ./board { Board }
 import ./checklist
-import ./circuit { parse }
+import ./circuit { InvalidCircuit, parse }
 import ./holes { Hole, Turn }
 import ./layout { Layout, inspect }
 import ./parts { Pose }
@@ -12,7 +12,7 @@ import ./pictures/component_side
 import ./pictures/copper_side
 import ./pictures/proofreading { Picture, expect_same_board }
 import ./search/planner
-import ./stock { NetChoice, Order, Stock, circuit_text }
+import ./stock { NetChoice, Order, Stock, circuit_text, without_lone_pins }
 
 type Orders = List<Order> where 1 <= it.size <= 7
 type Limit = Int where 1 <= it <= 20
@@ -96,12 +96,17 @@ fn expect_true_files(layout: Layout, orders: [Order], largest: (Int, Int)? = non
 }
 
 test "a board built from its checklist is as pictured, and complete just when it says so" (
-  orders: Orders,
+  wishes: Orders,
   largest: (Limit, Limit)?,
   seed: u8,
   is_hurried: Bool,
 ) {
   set_time_limit(120s)
+
+  orders = without_lone_pins(wishes)
+  if orders != wishes {
+    expect parse(circuit_text(wishes)) fails InvalidCircuit { .. }
+  }
 
   size = if largest is some((rows, columns)) { "board {rows}x{columns}\n" } else { "" }
   layout = planner.plan(parse(size + circuit_text(orders)), seed, if is_hurried { 0 } else { 1 })
