@@ -63,6 +63,21 @@ All sizes are in holes, which are 0.1 in (2.54 mm) apart. Check the defaults aga
 
 There are more circuits in examples/.
 
+## If a part has a pin shut in
+
+A pin under a part can only be reached along its strip, and not past a pin that's in another net or
+in none. In a block with three or more rows and columns, such as a 4 by 3 servo header, some pin may
+be shut in like that whichever way the part is turned. The list of problems then ends with
+
+    - Part S has a pin shut in whichever way it's turned, so no seed or effort will help.
+
+Change the circuit instead. You can:
+
+- Split the block into parts of one or two rows, such as a `header pins=S,V,G` for each servo.
+- Move the connection to a pin at the block's edge, if the part gives you the choice.
+- Leave the pin out of the nets, along with any pin that's then alone in its net, and join it by
+  hand with insulated wire. The checklist won't have that wire, and COMPLETE won't cover it.
+
 ## What's proved, checked and tested
 
 The search isn't proved or trusted. Its board is inspected on every run, before anything is saved.

@@ -25,7 +25,15 @@ pub fn board_summary(layout: Layout) -> Text {
 }
 
 pub fn problems(layout: Layout) -> List<Text> {
-  layout.faults.map(fault => describe(layout, fault))
+  var lines = layout.faults.map(fault => describe(layout, fault))
+  for index, part in layout.circuit.parts {
+    if not layout.is_shut_in[index] { continue }
+    lines.push(
+      "Part {part.name} has a pin shut in whichever way it's turned, so no seed or effort will help."
+    )
+  }
+
+  lines
 }
 
 fn describe(layout: Layout, fault: Fault) -> Text {

@@ -8,6 +8,7 @@ import ./fitting { goes_in_as_it_is }
 import ./holes { Hole }
 import ./parts { Footprint, Part, Pin }
 import ./rules { can_be_built }
+import ./shut_in { is_always_shut_in }
 
 // A pin, and the hole that it's in.
 pub data Terminal { part: Text, pin: Pin, hole: Hole }
@@ -21,6 +22,9 @@ pub type Layout {
   pub readonly footprints: List<Footprint>,
   pub readonly terminals: List<Terminal>,
   pub readonly faults: List<Fault>,
+  // For each part, whether it has a pin shut in at every turn. That explains a fault, and isn't
+  // one.
+  pub readonly is_shut_in: List<Bool>,
 }
   // The footprints are those of the circuit's own parts, at spans that those parts allow.
   claim @footprints.size == @circuit.parts.size == @board.poses.size
@@ -78,7 +82,8 @@ pub fn inspect(take circuit: Circuit, take board: Board) -> Layout? {
   if not is_buildable(board, footprints) { return none }
   var faults = wiring_faults(board, terminals)
   if not fits(circuit, board) { faults.push(:too_large) }
-  Layout { circuit, board, footprints, terminals, faults }
+  is_shut_in = List.filled_by(circuit.parts.size, i => is_always_shut_in(circuit.parts, i))
+  Layout { circuit, board, footprints, terminals, faults, is_shut_in }
 }
 
 fn terminals_of(parts: [Part], footprints: [Footprint]) -> List<Terminal> {

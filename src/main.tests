@@ -145,6 +145,92 @@ test "a net may have one pin on each of two lines" with scenarios {
   })
 }
 
+const complete = "COMPLETE: the traced connections match the requested ones."
+const incomplete = "INCOMPLETE: don't build this as it stands."
+const too_large = "- No layout was found that fits the board size given. This one is larger."
+const shut_in = "has a pin shut in whichever way it's turned, so no seed or effort will help."
+
+// The command prints exactly this, and all three files say the same of one board.
+fn expect_layout(text: Str, exit_code: u8, lines: [Str]) {
+  stdout = lines.join("\n") + "\n"
+  expect lay_out(text) == CommandResult { exit_code, stdout }
+  expect saved("board/checklist.txt").starts_with(stdout)
+  expect_same_board(
+    saved("board/checklist.txt"),
+    Picture(saved("board/component-side.svg")),
+    Picture(saved("board/copper-side.svg")),
+  )
+}
+
+test "a header for four servos is reported as shut in" with scenarios {
+  set_time_limit(120s)
+
+  text = """
+    title Four servos
+    part S header pins=S1,V1,G1;S2,V2,G2;S3,V3,G3;S4,V4,G4
+    part J header pins=V,G,A,B,C,D
+    net V J.V S.V1 S.V2 S.V3 S.V4
+    net G J.G S.G1 S.G2 S.G3 S.G4
+    net A J.A S.S1
+    net B J.B S.S2
+    net C J.C S.S3
+    net D J.D S.S4
+    """
+  with_tool(() => expect_layout(text, 1, [
+    "Four servos",
+    "7 strips (A to G) of 7 holes (1 to 7), 3 cuts, 2 jumpers",
+    incomplete,
+    "- Net B is in 2 pieces: S.S2 at G3 | J.B at C6",
+    "- Net C is in 2 pieces: S.S3 at G4 | J.C at B6",
+    "- Part S {shut_in}",
+  ]))
+}
+
+test "parts that are shut in follow the other problems, in the file's order" with scenarios {
+  set_time_limit(120s)
+
+  text = """
+    title Two blocks
+    board 2x2
+    part Z header pins=1,2,3;4,5,6;7,8,9
+    part A header pins=1,2,3;4,5,6;7,8,9
+    net X Z.5 A.5
+    """
+  with_tool(() => expect_layout(text, 1, [
+    "Two blocks",
+    "6 strips (A to F) of 3 holes (1 to 3), 12 cuts, 0 jumpers",
+    incomplete,
+    "- Net X is in 2 pieces: Z.5 at E2 | A.5 at B2",
+    too_large,
+    "- Part Z {shut_in}",
+    "- Part A {shut_in}",
+  ]))
+}
+
+test "pins with nothing to reach aren't shut in" with scenarios {
+  set_time_limit(120s)
+
+  text = "title Nothing to reach\npart K header pins=1,2,3,4;5,6,7,8;9,10,11,12\nnet X K.6 K.7"
+  with_tool(() => expect_layout(text, 0, [
+    "Nothing to reach",
+    "3 strips (A to C) of 4 holes (1 to 4), 8 cuts, 0 jumpers",
+    complete,
+  ]))
+}
+
+test "a part isn't shut in just because the board is too narrow to turn it" with scenarios {
+  set_time_limit(120s)
+
+  text =
+    "title Open when turned\nboard 1x9\npart J1 header pins=3\npart T header pins=1\nnet X J1.2 T.1"
+  with_tool(() => expect_layout(text, 1, [
+    "Open when turned",
+    "3 strips (A to C) of 2 holes (1 to 2), 0 cuts, 0 jumpers",
+    incomplete,
+    too_large,
+  ]))
+}
+
 test "the circuit is never overwritten" with scenarios {
   with_tool(() => {
     expect run_command("own/checklist.txt --out own") == CommandResult {

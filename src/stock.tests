@@ -80,13 +80,18 @@ fn holes_under(a: Point, b: Point, rows: Int, columns: Int) -> List<Point> {
   )
 }
 
-// Turns the part, without ever turning it over, until its pins drop into their holes.
-fn rigid_body_at(picture: Str, part: Fitted) -> List<Point> {
+fn cells_of(picture: Str) -> List<(Text, Point)> {
   var cells = List<(Text, Point)>()
   for row, line in picture.split(';').list() {
     for column, cell in line.char_list() { cells.push(("{cell}", (row, column))) }
   }
 
+  cells
+}
+
+// Turns the part, without ever turning it over, until its pins drop into their holes.
+fn rigid_body_at(picture: Str, part: Fitted) -> List<Point> {
+  var cells = cells_of(picture)
   for _ in 0..4 {
     (pin, at) = cells.first_where(cell => cell.0 != ".") else panic("a part has a pin")
     (down, along) = (part.hole_of(pin).0 - at.0, part.hole_of(pin).1 - at.1)
@@ -119,6 +124,31 @@ pub fn without_lone_pins(orders: [Order]) -> List<Order> {
   }
 
   mended
+}
+
+// Whether the part has a pin shut in at every turn. `orders` is the whole circuit.
+pub fn Order.is_shut_in(self, orders: [Order]) -> Bool {
+  (names, choices) = (@stock.pins.words().list(), orders.flat_map(order => order.choices()))
+  var pins = List<(Point, NetChoice)>()
+  for (name, hole) in cells_of(@stock.picture) {
+    if names.find_where(pin => pin == name) is some(at) { pins.push((hole, @nets[at])) }
+  }
+
+  for _ in 0..4 {
+    if not pins.any(((hole, net)) => is_cut_off(hole, net, pins, choices)) { return false }
+    for edit pin in pins { pin.0 = (pin.0.1, -pin.0.0) }
+  }
+
+  true
+}
+
+// Walks along the strip both ways from the hole, and counts the net's pins on the way.
+fn is_cut_off(hole: Point, net: NetChoice, pins: [(Point, NetChoice)], all: [NetChoice]) -> Bool {
+  strip = pins.filter(pin => pin.0.0 == hole.0).sorted_by(pin => pin.0.1)
+  at = strip.find_where(pin => pin.0 == hole) else panic("a pin is on its own strip")
+  left = strip[..at].find_last_where(pin => pin.1 != net) else return false
+  right = strip[at..].find_where(pin => pin.1 != net) else return false
+  net != :spare and all.count(choice => choice == net) > at + right - left - 1
 }
 
 // The parts are called P0, P1 and so on.

@@ -84,7 +84,17 @@ fn expect_true_checklist(list: Str, orders: [Order], largest: (Int, Int)?) {
   expect list.lines()[2].starts_with(if problems.is_empty() { "COMPLETE" } else { "INCOMPLETE" })
   reported =
     list.lines().filter_map(line => line.strip_prefix("- ").map(rest => "{rest.cut(':').0}"))
-  expect reported.sorted() == problems.sorted()
+  expect reported.first_items(problems.size).sorted() == problems.sorted()
+
+  var reasons = List<Text>()
+  for index, order in orders {
+    if not order.is_shut_in(orders) { continue }
+    reasons.push(
+      "Part P{index} has a pin shut in whichever way it's turned, so no seed or effort will help."
+    )
+  }
+
+  expect reported[problems.size..] == reasons
 }
 
 fn expect_true_files(layout: Layout, orders: [Order], largest: (Int, Int)? = none) {

@@ -1,0 +1,37 @@
+// Finds the parts that no search can connect. Nothing fits under a part's body, so a pin there is
+// only reached along its strip, and never past a pin that it mustn't touch.
+import ./holes { Hole, Turn }
+import ./parts { Part, Pin }
+
+// Whether the part at `index` has some pin shut in, whichever way it's turned.
+pub fn is_always_shut_in(parts: [Part], index: Size) -> Bool {
+  // It takes three pins for one to be between two others.
+  :rigid(rigid) = parts[index].shape else return false
+  Turn.all.all(turn => has_pin_shut_in(parts, index, rigid.pins.map(hole => hole.turned(turn))))
+}
+
+// `leads` has the hole of each of the part's pins.
+fn has_pin_shut_in(parts: [Part], index: Size, leads: [Hole]) -> Bool {
+  any pin in 0..leads.size { is_shut_in(parts, index, leads, pin) }
+}
+
+fn is_shut_in(parts: [Part], index: Size, leads: [Hole], pin: Size) -> Bool {
+  (pins, hole) = (parts[index].pins, leads[pin])
+  net = pins[pin].net else return false
+  (some(left), some(right)) = nearest_strangers(pins, leads, net, hole) else return false
+  (any at, lead in leads {
+    pins[at].net == net and not (lead.row == hole.row and left < lead.column < right)
+  }) or any at, part in parts { at != index and part.pins.any(other => other.net == net) }
+}
+
+// The columns of the nearest pins that aren't in the net, to the left and the right of the hole.
+fn nearest_strangers(pins: [Pin], leads: [Hole], net: Str, hole: Hole) -> (Int?, Int?) {
+  var left: Int? = none, right: Int? = none
+  for at, lead in leads {
+    if lead.row != hole.row or pins[at].net == net { continue }
+    if lead.column < hole.column { left = max(left else lead.column, lead.column) }
+    if lead.column > hole.column { right = min(right else lead.column, lead.column) }
+  }
+
+  (left, right)
+}
