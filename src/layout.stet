@@ -22,8 +22,7 @@ pub type Layout {
   pub readonly footprints: List<Footprint>,
   pub readonly terminals: List<Terminal>,
   pub readonly faults: List<Fault>,
-  // For each part, whether it has a pin shut in at every turn. That explains a fault, and isn't
-  // one.
+  // For each part, whether it has a pin shut in at every turn.
   pub readonly is_shut_in: List<Bool>,
 }
   // The footprints are those of the circuit's own parts, at spans that those parts allow.

@@ -231,6 +231,29 @@ test "a part isn't shut in just because the board is too narrow to turn it" with
   ]))
 }
 
+test "every kind of cut, joint, jumper and lead can be seen" with scenarios {
+  set_time_limit(120s)
+
+  text = """
+    title Every mark
+    part J1 header pins=A,B;C,D
+    part U1 dip pins=4
+    net P J1.A U1.3
+    net Q J1.B U1.2
+    net R J1.C U1.4
+    net S J1.D U1.1
+    """
+  with_tool(() => {
+    expect_layout(text, 0, [
+      "Every mark",
+      "4 strips (A to D) of 8 holes (1 to 8), 4 cuts, 4 jumpers",
+      complete,
+    ])
+    list = saved("board/checklist.txt")
+    expect list.contains("] Drill out ") and list.contains("] Knife between ")
+  })
+}
+
 test "the circuit is never overwritten" with scenarios {
   with_tool(() => {
     expect run_command("own/checklist.txt --out own") == CommandResult {

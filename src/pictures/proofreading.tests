@@ -2,6 +2,7 @@
 import ../bench { Bench, Point, build, holes_between, point }
 import ./shapes { Pixel, Shape, midway, shapes_of }
 import ./sheet { pitch }
+import ./sight { hidden_marks }
 
 // `columns` has the x of each number on the rulers, and `rows` the y of each strip's letter.
 pub data Picture { shapes: List<Shape>, rows: Map<Int, Int>, columns: Map<Int, Int> }
@@ -118,6 +119,7 @@ fn expect_copper_side(picture: Picture, bench: Bench) {
   scores = picture.all("cuts", "rect")
   expect scores.map(score => score.centre()) == bench.scored_after.map(hole => picture.after(hole))
   expect scores.all(score => is_across_one_strip(score))
+  expect hidden_marks(picture.shapes, ["cuts", "joints"]) == []
 }
 
 fn is_across_one_strip(mark: Shape) -> Bool {

@@ -1,5 +1,5 @@
-// Works out where a viewer puts each shape of an SVG file, with its transforms applied. It knows
-// only as much SVG as the pictures use, and fails the test at anything else.
+// Works out where a viewer puts each shape of an SVG file, and in what colours. It knows only as
+// much SVG as the pictures use, and fails the test at anything else.
 import unicode
 import ./reading { number }
 
@@ -8,17 +8,29 @@ pub data Pixel { x: Int, y: Int }
 // An arc is half of an ellipse, and `apex` is its middle. A straight line has none.
 pub data Stroke { from: Pixel, to: Pixel, apex: Pixel? = none }
 
+// Red, green and blue, from 0 to 255.
+pub type Color = [Int; 3]
+
+pub data Paint { fill: Color? = [0, 0, 0], stroke: Color? = none, stroke_width: F64 = 1.0 }
+
+// How far the stroke reaches to either side of an outline.
+pub fn Paint.edge(self) -> F64 {
+  if @stroke is none { 0.0 } else { @stroke_width / 2.0 }
+}
+
 pub data Shape {
   tag: Text,
   layer: Text,  // the id of the innermost group that has one
   item: Int,    // the same for all shapes that are directly in one group
   // Opposite corners of a rectangle or of a circle's square, a text's anchor, or a path's points.
   points: List<Pixel>,
+  paint: Paint,
   strokes: List<Stroke> = [],
   text: Text = "",
   is_band: Bool = false,
   font_size: Int = 0,
   is_sideways: Bool = false,
+  is_centred: Bool = false,
 }
 
 // The top left and bottom right corners of the box around it.
@@ -34,16 +46,17 @@ pub fn Shape.bounds(self) -> (Pixel, Pixel) {
 
 pub fn Shape.centre(self) -> Pixel { midway(@bounds().0, @bounds().1) }
 
-// The corners of the ink of a text that's centred on its anchor, and `halo` pixels around it. A
-// monospaced letter is three fifths of its size wide, and a capital is four fifths of it tall.
+// The corners of the ink of a text, and `halo` pixels around it. A monospaced letter is three
+// fifths of its size wide, and a capital is four fifths of it tall.
 pub fn Shape.ink(self, halo: Int) -> (Pixel, Pixel) {
   at = @points[0]
-  along = (unicode.display_width(@text) * @font_size * 3).ceil_div(10) + halo
+  half = (unicode.display_width(@text) * @font_size * 3).ceil_div(10)
+  (before, after) = if @is_centred { (half + halo, half + halo) } else { (halo, 2 * half + halo) }
   above = (@font_size * 4).ceil_div(5) + halo
   if @is_sideways {
-    (Pixel { x: at.x - above, y: at.y - along }, Pixel { x: at.x + halo, y: at.y + along })
+    (Pixel { x: at.x - above, y: at.y - after }, Pixel { x: at.x + halo, y: at.y + before })
   } else {
-    (Pixel { x: at.x - along, y: at.y - above }, Pixel { x: at.x + along, y: at.y + halo })
+    (Pixel { x: at.x - before, y: at.y - above }, Pixel { x: at.x + after, y: at.y + halo })
   }
 }
 
@@ -55,6 +68,8 @@ data Frame {
   origin: Pixel = Pixel { x: 0, y: 0 },
   degrees: Int = 0,
   font_size: Int = 13,
+  is_centred: Bool = false,
+  paint: Paint = Paint {},
 }
 
 fn Frame.place(self, x: Int, y: Int) -> Pixel {
@@ -67,8 +82,47 @@ fn Frame.place(self, x: Int, y: Int) -> Pixel {
 
 fn whole(value: F64) -> Int { value.round().to_int() else panic("it's finite") }
 
+fn color_of(text: Str) -> Color? {
+  if text == "none" { return none }
+  if text == "white" { return [255, 255, 255] }
+  digits = text.strip_prefix("#")?.parse_digits(16) else panic("unknown colour {text}")
+  match text.size {
+    4 => [digits / 256 * 17, digits / 16 % 16 * 17, digits % 16 * 17]
+    7 => [digits / 65536, digits / 256 % 256, digits % 256]
+    else => panic("unknown colour {text}")
+  }
+}
+
+fn Paint.entered(self, element: Str) -> Paint {
+  var paint = self
+  if attribute(element, "fill") is some(color) { paint.fill = color_of(color) }
+  if attribute(element, "stroke") is some(color) { paint.stroke = color_of(color) }
+  if attribute(element, "stroke-width") is some(width) {
+    paint.stroke_width = width.to_float() else panic("{width} isn't a width")
+  }
+
+  paint
+}
+
+// Any other, such as opacity or display, might hide a shape without this file knowing.
+const known_attributes: List<Text> = """
+  xmlns viewBox id class transform x y width height rx cx cy r d fill stroke stroke-width
+  stroke-linecap stroke-linejoin paint-order font-family font-size font-weight text-anchor
+  """.words()
+  .map(name => "{name}")
+
 fn Frame.entered(self, element: Str) -> Frame {
+  for word in element.words() {
+    if word.cut('=') is (name, some(_)) { expect known_attributes.has(name) }
+  }
+
   var frame = Frame { ..self, layer: attribute(element, "id") else @layer }
+  frame.paint = @paint.entered(element)
+  if attribute(element, "text-anchor") is some(anchor) {
+    expect anchor == "middle"
+    frame.is_centred = true
+  }
+
   if attribute(element, "font-size") is not none { frame.font_size = number(element, "font-size") }
   for step in (attribute(element, "transform") else "").split(')') {
     (name, some(arguments)) = step.trim().cut('(') else continue
@@ -117,13 +171,14 @@ pub fn shapes_of(svg: Str) -> List<Shape> {
 
 fn shape_of(element: Str, frame: Frame) -> Shape {
   tag = element.cut(' ').0
-  var shape = Shape { tag, layer: frame.layer, item: frame.item, points: [] }
+  var shape = Shape { tag, layer: frame.layer, item: frame.item, points: [], paint: frame.paint }
   (x, y) = (number_or_zero(element, "x"), number_or_zero(element, "y"))
   match tag {
     "text" => {
       expect frame.degrees is 0 | -90 and frame.font_size > 0
       shape.points = [frame.place(x, y)]
       (shape.font_size, shape.is_sideways) = (frame.font_size, frame.degrees != 0)
+      shape.is_centred = frame.is_centred
     }
     "rect" => {
       (width, height) = (number(element, "width"), number(element, "height"))
