@@ -47,6 +47,7 @@ None.
 - A diode's band is drawn at the pin called `K`, and left out if there's none, or if the diode
   stands on end. A long name may cover part of a band.
 - A part's name is in the middle of its body, or between two strips if a lead is in the way.
-  Long names of parts and pins are drawn smaller, to fit. The checklist has them at full size.
+  Long names of parts and pins are drawn smaller, to fit. The checklist has them at full size, and
+  has any value that there's no room for.
 - A run that fails while saving may lose the earlier files, since they're removed first.
 - The command refuses to overwrite the circuit file.

@@ -116,8 +116,11 @@ would stop the program. So would a fixed pattern with a pin outside its own body
   by their rulers, and of one with strips past Z, and compare them with the checklist. That covers
   every hole, cut, wire, lead and joint, each body's place and size, and which way round a notch, a
   flat face or a band is.
+- That every cut and joint shows on the copper side, and every jumper and lead on the component
+  side. Tests paint those pictures, and each mark has to stand out in colour from what's behind it,
+  with nothing drawn over it. A part's name may lap over the disc behind a pin's name.
 - That no label on the board runs into another, in a font of the usual monospaced width.
 - That the search finds a small and complete board, and the exit codes.
 - That a folder never holds files from two layouts, with failing disks and with two runs at once.
 
-Nothing checks the pictures' colours, or that a long name leaves a diode's band showing.
+Nothing checks the pictures' other colours.

@@ -14,6 +14,9 @@ const inset = 3
 // The radius of the disc behind a lead's name, if that has more than two letters.
 const widest_lead = 13
 
+// The radius of a lead that has no name.
+const plain_lead = 5
+
 pub fn svg(layout: Layout) -> Text {
   view = View(:component, layout)
   strips: List<Html> = List.filled_by(
@@ -133,7 +136,9 @@ fn has_named_leads(part: Part) -> Bool {
 fn lead(view: View, part: Part, pin: Int, hole: Hole) -> Html {
   (x, y) = (view.x(hole.column), view.y(hole.row))
   name = part.pins[pin].name
-  if not has_named_leads(part) { return "<circle cx='{x}' cy='{y}' r='5' fill='#55595f'/>\n" }
+  if not has_named_leads(part) {
+    return "<circle cx='{x}' cy='{y}' r='{plain_lead}' fill='#55595f'/>\n"
+  }
 
   size = font_size(name, 25, 11)
   radius = if unicode.display_width(name) > 2 { widest_lead } else { 9 }
@@ -156,22 +161,23 @@ fn Tag.new(part: Part, body: Area, x: Int, y: Int, is_sideways: Bool) -> Tag {
   Tag { x, y, is_sideways, text, size: font_size(text, length - ends, 12) }
 }
 
-// Whether it, or its white edge, would reach the disc of a named lead there.
-fn Tag.crowds(self, x: Int, y: Int) -> Bool {
+// Whether it, or its white edge, would come within `room` of a lead there.
+fn Tag.crowds(self, x: Int, y: Int, room: Int) -> Bool {
   (along, across) = (unicode.display_width(@text) * @size * 3 / 10 + 2, 8)
   (half_width, half_height) = if @is_sideways { (across, along) } else { (along, across) }
-  (x - @x).abs() < half_width + widest_lead and (y - @y).abs() < half_height + widest_lead
+  (x - @x).abs() < half_width + room and (y - @y).abs() < half_height + room
 }
 
-// A name goes in the middle of its body. If a named lead is in the way, it goes between two strips,
-// where no lead's name or ruler's letter can be. That's the top edge of a body that's on one strip.
+// A name goes in the middle of its body. If a lead is in the way, it goes between two strips, where
+// no lead or ruler's letter can be. That's the top edge of a body that's on one strip.
 fn name_tag(view: View, part: Part, footprint: Footprint) -> Html {
   area = footprint.body
   x = (view.x(area.left) + view.x(area.right)) / 2
   y = (view.y(area.top) + view.y(area.bottom)) / 2
   middle = Tag(part, area, x, y, is_sideways: area.rows() > area.columns())
-  is_crowded = has_named_leads(part)
-    and footprint.leads.any(hole => middle.crowds(view.x(hole.column), view.y(hole.row)))
+  room = if has_named_leads(part) { widest_lead } else { plain_lead + 1 }
+  is_crowded =
+    footprint.leads.any(hole => middle.crowds(view.x(hole.column), view.y(hole.row), room))
   between_strips = view.y(area.top + area.rows() / 2) - pitch / 2
   tag = if is_crowded { Tag(part, area, x, between_strips, is_sideways: false) } else { middle }
   angle = if tag.is_sideways { -90 } else { 0 }

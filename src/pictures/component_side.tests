@@ -1,5 +1,6 @@
 import ../board { Board }
 import ../circuit { parse }
+import ../holes { Turn }
 import ../layout { inspect }
 import ../samples { sample_layout }
 import ../search/planner
@@ -7,6 +8,7 @@ import ../stock { Stock }
 import ./copper_side
 import ./proofreading { Picture }
 import ./reading { circle_labels, content, elements, group, label_at, number }
+import ./sight { hidden_marks }
 
 test "leads and jumpers are where the checklist has them" {
   picture = svg(sample_layout(has_jumpers: true))
@@ -67,13 +69,29 @@ test "a part's name doesn't hide a pin's name, its neighbour's name or a ruler" 
   expect Picture(svg(layout)).clashes() == []
 }
 
+test "a part's name doesn't hide a lead that has no name" {
+  settings = each(
+    "R1 resistor span=1",
+    "R2 resistor span=3 value=4k7_halfwatt",
+    "C1 capacitor span=1 value=10n",
+    "C2 capacitor span=2 value=100nF",
+    "CBYPASS capacitor span=1",
+  )
+  requested = parse("part {settings}")
+  (turn, span) = (each(Turn.all), requested.parts[0].spans().0)
+  pose = Pose { origin: Hole { row: 3, column: 3 }, turn, span }
+  layout = inspect(requested, Board { rows: 7, columns: 7, poses: [pose], jumpers: [], cuts: [] })
+    else panic("the part has room")
+  expect hidden_marks(Picture(svg(layout)).shapes, ["leads"]) == []
+}
+
 type Letters = Int where 0 <= it <= 16
 
 // A part, and how many letters its name, its value and its pins' names are padded with.
 data Wordy { stock: Stock, name: Letters, value: Letters, pins: Letters }
 type WordyParts = List<Wordy> where 1 <= it.size <= 8
 
-test "labels keep clear of each other, however long they are and however parts are packed" (
+test "labels keep clear of each other and of leads, however long and however tightly packed" (
   wordy: WordyParts,
   seed: u8,
 ) {
@@ -90,5 +108,7 @@ test "labels keep clear of each other, however long they are and however parts a
     for edit pin in requested.parts[index].pins { pin.name.add("p".repeat(part.pins)) }
   }
 
-  expect Picture(svg(planner.plan(requested, seed, 0))).clashes() == []
+  picture = Picture(svg(planner.plan(requested, seed, 0)))
+  expect picture.clashes() == []
+  expect hidden_marks(picture.shapes, ["leads"]) == []
 }

@@ -150,6 +150,7 @@ fn expect_component_side(picture: Picture, bench: Bench) {
   names = picture.all("leads", "text")
   expect names.map(name => name.text) == named.map(pin => pin.key)
   for index, pin in named { expect picture.is_written_on(names[index], pin.value) }
+  expect hidden_marks(picture.shapes, ["jumpers", "leads"]) == []
 }
 
 pub fn expect_same_board(list: Str, above: Picture, below: Picture) {

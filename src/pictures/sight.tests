@@ -100,8 +100,12 @@ pub fn hidden_marks(shapes: [Shape], layers: [Str]) -> List<Text> {
   for index, mark in patches {
     if not layers.has(mark.shape.layer) { continue }
     behind = patches[..index].filter(patch => patch.meets(mark)).map(patch => patch.shape)
-    others = index + 1 + own_shapes(mark.shape, shapes[index + 1..])
-    ahead = patches[others..].filter(patch => patch.meets(mark)).map(patch => patch.shape)
+    own = own_shapes(mark.shape, shapes[index + 1..])
+    var ahead =
+      patches[index + 1 + own..].filter(patch => patch.meets(mark)).map(patch => patch.shape)
+
+    // A part's name may lap over the disc behind a label. The label is a mark too, and stays clear.
+    if mark.shape.tag == "circle" and own > 0 { ahead.retain(shape => shape.layer != "names") }
     if not is_in_sight(mark, behind, ahead) {
       at = mark.shape.centre()
       hidden.push("{mark.shape.layer} {mark.shape.tag} at {at.x},{at.y}")
