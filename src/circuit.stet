@@ -8,14 +8,12 @@ pub data BoardSize { rows: Int, columns: Int }
 // Pins have to be joined if, and only if, they name the same net.
 pub data Circuit { title: Text = "", largest_board: BoardSize? = none, parts: List<Part> = [] }
 
-// How many pins each net has.
-pub fn Circuit.net_sizes(self) -> Map<Text, Int> {
-  var sizes = Map<Text, Int>()
-  for pin in @parts.flat_map(part => part.pins) {
-    if pin.net is some(net) { sizes.increment(net) }
+// Each pin that's in a net shares it with another.
+pub spec fn has_no_lone_pin(circuit: Circuit) -> Bool {
+  pins = circuit.parts.flat_map(part => part.pins)
+  every pin in pins {
+    pin.net is none or pins.count(other => other.net == pin.net) >= 2
   }
-
-  sizes
 }
 
 // `line` is none for a mistake in the file as a whole.
@@ -26,6 +24,8 @@ data Mistake { reason: Text }
 fn mistake(reason: Str) -> Mistake { Mistake { reason } }
 
 pub fn parse(text: Str) -> Circuit {
+  claim if succeeds { has_no_lone_pin(result) }
+
   plain = text.trim_prefix("\u{feff}").replace("\r\n", "\n")
   lines = unicode.split_where(plain, is_line_break)
   var circuit = Circuit {}
@@ -54,7 +54,9 @@ pub fn parse(text: Str) -> Circuit {
 // A net with one pin is most likely a misspelling, and its pin would go nowhere. This check comes
 // last, since another mistake may be why the net has lost a pin.
 fn Circuit.check_net_sizes(self, lines: [Str]) {
-  sizes = @net_sizes()
+  claim succeeds == has_no_lone_pin(self)
+
+  sizes = net_sizes(@parts.flat_map(part => part.pins))
   if sizes.all((_, size) => size > 1) { return }
   for index, line in lines {
     words = words_before_comment(line)
@@ -67,6 +69,28 @@ fn Circuit.check_net_sizes(self, lines: [Str]) {
   }
 
   panic("a net with one pin has a line with just that pin")
+}
+
+fn net_sizes(pins: [Pin]) -> Map<Text, Int> {
+  claim every net, size in result { size == pins.count(pin => pin.net == net) and size >= 1 }
+  claim every pin in pins {
+    if pin.net is some(net) { result.has(net) }
+  }
+
+  var sizes = Map<Text, Int>()
+  for at, pin in pins {
+    invariant every net, size in sizes {
+      size == pins[..at].count(done => done.net == net) and size >= 1
+    }
+
+    invariant every done in pins[..at] {
+      if done.net is some(net) { sizes.has(net) }
+    }
+
+    if pin.net is some(net) { sizes.increment(net) }
+  }
+
+  sizes
 }
 
 // Any word can name a net, so a slip there would change the wiring and not be refused.

@@ -1,7 +1,7 @@
 // The inspection of a finished board. Nothing is drawn or reported except from a Layout, and only
 // `inspect` makes one, so the search that proposes a board doesn't have to be trusted.
 import ./board { Board, are_joined, joining_goes_both_ways, trace_copper }
-import ./circuit { Circuit }
+import ./circuit { Circuit, has_no_lone_pin }
 import ./clearance { is_buildable }
 import ./current { is_path, route }
 import ./fitting { goes_in_as_it_is }
@@ -177,6 +177,18 @@ pub proof fn a_path_stays_in_its_net(layout: Layout, first: Size, second: Size, 
     current.a_path_is_a_join(layout.board, path, a.hole, b.hole)
     joining_goes_both_ways(layout.board.cuts, layout.board.jumpers)
   }
+}
+
+// Rule 7 of NOTES.md, for any circuit that was read from a file.
+pub proof fn no_pin_goes_nowhere(layout: Layout, index: Size) {
+  require layout.is_complete(), has_no_lone_pin(layout.circuit), index < layout.terminals.size
+
+  spec (board, terminal) = (layout.board, layout.terminals[index])
+  claim terminal.pin.net is none or any at, other in layout.terminals {
+    at != index and are_joined(board.cuts, board.jumpers, terminal.hole, other.hole)
+  }
+
+  joining_goes_both_ways(board.cuts, board.jumpers)
 }
 
 proof fn every_jumper_is_on_copper(layout: Layout) {

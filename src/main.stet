@@ -68,6 +68,8 @@ fn save(folder: Path, layout: Layout) {
 }
 
 fn run(options: Options) -> Layout {
+  claim before save(_, layout) { circuit.has_no_lone_pin(layout.circuit) }
+
   (input, folder) = (options.circuit.path(), options.out.path())
   requested = read_circuit(input)
   prepare_folder(folder, input) catch io.Error(e) { fail Failure.not_saved("{e}") }
