@@ -87,6 +87,11 @@ The search isn't proved or trusted. Its board is inspected on every run, before 
 - A layout is complete exactly when it fits the size given, and two pins have a path between them if
   they're in the same net and none otherwise. A path goes a hole at a time along copper that hasn't
   been cut, or through a jumper (src/current.stet).
+- A circuit that's accepted has no net with only one pin. So on a complete board, every pin of a net
+  is joined to at least one other pin.
+- The inspection finds a part shut in exactly when it has a pin shut in at every turn. No board that
+  can be built joins that part's pins to their own nets and to nothing else, so a complete board
+  never has such a part, and lists no problems (src/enclosure.stet).
 - The inspection's check for room passes a board exactly when no hole holds two leads, no lead is in
   a drilled hole, no hole has two bodies or bare wires over it, and everything is on the board, cuts
   included (src/rules.stet).
@@ -108,10 +113,12 @@ would stop the program. So would a fixed pattern with a pin outside its own body
 **Only tested:**
 
 - Reading the circuit, which includes the default sizes, the patterns of DIPs, transistors and
-  headers, and refusing a part that would stand on both of its holes. The board is traced against
-  what was read, so the layout is still complete if a misspelled name has made a second net.
-- That the checklist describes the inspected board, and names the right problems. Tests build random
-  circuits from the checklist alone, fit a separate model of each part, and trace the connections.
+  headers, refusing a part that would stand on both of its holes, and which mistake is reported. The
+  board is traced against what was read, so the layout is still complete if a misspelled name has
+  made a second net.
+- That the checklist describes the inspected board, and names the right problems and shut-in parts,
+  in order. Tests build random circuits from the checklist alone, fit a separate model of each part,
+  and trace the connections.
 - That the pictures show that board with the same labels. Tests read both pictures of those circuits
   by their rulers, and of one with strips past Z, and compare them with the checklist. That covers
   every hole, cut, wire, lead and joint, each body's place and size, and which way round a notch, a

@@ -1,5 +1,6 @@
 // A layout in words: whether it's complete, and the steps to build it, by hole labels.
 import ./board { Cut, Jumper, Piece, trace_copper }
+import ./enclosure
 import ./holes { Hole, column_label, row_label }
 import ./layout { Fault, Layout, Terminal }
 
@@ -25,6 +26,12 @@ pub fn board_summary(layout: Layout) -> Text {
 }
 
 pub fn problems(layout: Layout) -> List<Text> {
+  claim result.is_empty() == layout.is_complete()
+
+  prove every index, flag in layout.is_shut_in { not (flag and layout.is_complete()) } by {
+    if layout.is_complete() { enclosure.never_on_a_complete_board(layout, index) }
+  }
+
   var lines = layout.faults.map(fault => describe(layout, fault))
   for index, part in layout.circuit.parts {
     if not layout.is_shut_in[index] { continue }

@@ -4,6 +4,7 @@ import ./board { Board, are_joined, joining_goes_both_ways, trace_copper }
 import ./circuit { Circuit, has_no_lone_pin }
 import ./clearance { is_buildable }
 import ./current { is_path, route }
+import ./enclosure { is_shut_in_at_every_turn, is_turned_and_moved }
 import ./fitting { goes_in_as_it_is }
 import ./holes { Hole }
 import ./parts { Footprint, Part, Pin }
@@ -31,6 +32,9 @@ pub type Layout {
     part.can_take(@board.poses[i]) and @footprints[i] == part.footprint(@board.poses[i])
   }
   claim every i, part in @circuit.parts { goes_in_as_it_is(part, @footprints[i]) }
+  claim every i, part in @circuit.parts {
+    is_turned_and_moved(part, @board.poses[i], @footprints[i].leads)
+  }
   // Every pin is a terminal, in the hole that its footprint gives it.
   claim every i, part in @circuit.parts { part.pins.size == @footprints[i].leads.size }
   claim @terminals.map(terminal => terminal.pin) == @circuit.parts.flat_map(part => part.pins)
@@ -39,6 +43,8 @@ pub type Layout {
   claim can_be_built(@board, @footprints)
   claim @faults.is_empty()
     == (joins_as_requested(@board, @terminals) and is_within_limit(@circuit, @board))
+  claim @is_shut_in.size == @circuit.parts.size
+  claim every i, flag in @is_shut_in { flag == is_shut_in_at_every_turn(@circuit.parts, i) }
 
 pub fn Layout.is_complete(self) -> Bool { @faults.is_empty() }
 

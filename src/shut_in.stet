@@ -1,21 +1,31 @@
 // Finds the parts that no search can connect. Nothing fits under a part's body, so a pin there is
 // only reached along its strip, and never past a pin that it mustn't touch.
+import ./enclosure { has_enclosed_pin, is_enclosed, is_shut_in_at_every_turn }
 import ./holes { Hole, Turn }
 import ./parts { Part, Pin }
 
 // Whether the part at `index` has some pin shut in, whichever way it's turned.
 pub fn is_always_shut_in(parts: [Part], index: Size) -> Bool {
-  // It takes three pins for one to be between two others.
+  require index < parts.size
+  require if parts[index].shape is :rigid(pattern) { pattern.pins.size == parts[index].pins.size }
+  claim result == is_shut_in_at_every_turn(parts, index)
+
   :rigid(rigid) = parts[index].shape else return false
   Turn.all.all(turn => has_pin_shut_in(parts, index, rigid.pins.map(hole => hole.turned(turn))))
 }
 
 // `leads` has the hole of each of the part's pins.
 fn has_pin_shut_in(parts: [Part], index: Size, leads: [Hole]) -> Bool {
+  require index < parts.size, parts[index].pins.size == leads.size
+  claim result == has_enclosed_pin(parts, index, leads)
+
   any pin in 0..leads.size { is_shut_in(parts, index, leads, pin) }
 }
 
 fn is_shut_in(parts: [Part], index: Size, leads: [Hole], pin: Size) -> Bool {
+  require index < parts.size, pin < leads.size == parts[index].pins.size
+  claim result == is_enclosed(parts, index, leads, pin)
+
   (pins, hole) = (parts[index].pins, leads[pin])
   net = pins[pin].net else return false
   (some(left), some(right)) = nearest_strangers(pins, leads, net, hole) else return false
@@ -26,6 +36,26 @@ fn is_shut_in(parts: [Part], index: Size, leads: [Hole], pin: Size) -> Bool {
 
 // The columns of the nearest pins that aren't in the net, to the left and the right of the hole.
 fn nearest_strangers(pins: [Pin], leads: [Hole], net: Str, hole: Hole) -> (Int?, Int?) {
+  require pins.size == leads.size
+  claim every at, lead in leads {
+    if lead.row == hole.row and pins[at].net != net {
+      (lead.column >= hole.column or (result.0 is some(a) and lead.column <= a))
+        and (lead.column <= hole.column or (result.1 is some(b) and lead.column >= b))
+    }
+  }
+
+  claim if result.0 is some(a) {
+    a < hole.column and any at, lead in leads {
+      lead.row == hole.row and lead.column == a and pins[at].net != net
+    }
+  }
+
+  claim if result.1 is some(b) {
+    b > hole.column and any at, lead in leads {
+      lead.row == hole.row and lead.column == b and pins[at].net != net
+    }
+  }
+
   var left: Int? = none, right: Int? = none
   for at, lead in leads {
     if lead.row != hole.row or pins[at].net == net { continue }
