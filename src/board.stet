@@ -63,6 +63,7 @@ pub proof fn every_path_is_seen(cuts: [Cut], jumpers: [Jumper], path: [Hole]) {
   claim are_joined(cuts, jumpers, path[0], path[path.size - 1])
 
   if path.size == 1 {
+    // A hole is joined to itself.
     step_joins(cuts, jumpers, path[0], path[0])
   } else {
     // All but the last step is seen.

@@ -133,16 +133,6 @@ proof fn moving_keeps_it_enclosed(
   require is_moved(from, to, offset)
 
   claim if has_enclosed_pin(parts, index, from) { has_enclosed_pin(parts, index, to) }
-
-  prove every pin in 0..to.size {
-    every left in 0..to.size {
-      every right in 0..to.size {
-        if is_enclosed_by(parts, index, from, pin, left, right) {
-          is_enclosed_by(parts, index, to, pin, left, right)
-        }
-      }
-    }
-  }
 }
 
 // The part's body is over the holes between the two pins, so no jumper or other part's lead is
@@ -172,20 +162,12 @@ proof fn an_enclosed_pin_is_wrong(layout: Layout, index: Size, pin: Int, left: I
       prove things_over(jumper.lower_end(), layout.footprints, board.jumpers) <= 1
     }
 
-    prove is_pair_right(layout, index, pin, index, left)
-      and is_pair_right(layout, index, pin, index, right)
     current_stays_between(board.cuts, board.jumpers, hole, a, b)
     prove every at, footprint in layout.footprints {
       every lead in footprint.leads { at == index or not is_between(lead, a, b) }
     } by {
       leads_are_under_their_part(layout, at)
       prove things_over(lead, layout.footprints, board.jumpers) <= 1
-    }
-
-    prove every at, part in layout.circuit.parts {
-      every other in 0..part.pins.size {
-        (at == index and other == pin) or is_pair_right(layout, index, pin, at, other)
-      }
     }
   }
 }
