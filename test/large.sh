@@ -45,3 +45,18 @@ net B U1.2 R1.2
 CIRCUIT
 "$PROGRAM" huge.txt --out huge --effort 1 > printed
 grep -q '^COMPLETE' printed
+
+# The largest block, with a pin in its middle that is shut in.
+rim=$(seq -s, 1 200 | sed 's/[0-9][0-9]*/ROW_&/g')
+gaps=$(seq -s, 1 99 | sed 's/[0-9][0-9]*/./g')
+{
+  printf 'part K custom pins=%s' "$(echo "$rim" | sed 's/ROW/T/g')"
+  for row in $(seq 2 199); do printf ';L%s,%s,M%s,%s,R%s' "$row" "$gaps" "$row" "${gaps#.,}" "$row"; done
+  printf ';%s\n' "$(echo "$rim" | sed 's/ROW/B/g')"
+  echo "part J header pins=1"
+  echo "net X K.M100 J.1"
+} > block.txt
+status=0
+"$PROGRAM" block.txt --out block --effort 0 > printed || status=$?
+[ "$status" -eq 1 ]
+grep -q '^- Part K has a pin shut in' printed
