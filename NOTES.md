@@ -1,7 +1,11 @@
 # Notes
 
 ## Open questions about the spec
-None.
+- Is a `part` line "involved" when a fix or a row can't be obeyed? For now it isn't: the line that's
+  given is always a `fix`, `edge`, `row` or `clear`, even if the part comes further down the file.
+- May a knife cut go beside a jumper? For now it may not. So a pin can't be connected if fixes or a
+  row leave just one free hole between it and another net's pin on each side, as `row right 2` does
+  to the middle one of three test points.
 
 ## Rules that must always hold
 1. A board that's called complete joins exactly the pins that I asked to have joined: none is left
@@ -13,8 +17,11 @@ None.
 5. A hole has the same label in both pictures and in the checklist, and no other hole has that label.
 6. The pictures and the checklist in a folder all show the same board.
 7. On a complete board, every pin that I put in a net is joined to at least one other pin.
-8. A part is reported as shut in only if no layout could connect it, and never on a complete board.
+8. A part is reported as shut in only if no layout that obeys my lines could connect it, and never on
+   a complete board.
 9. Every cut and joint shows on the copper side, and every jumper and lead on the component side.
+10. On a complete board, every part is where I said and faces as I said.
+11. No part or jumper is ever in or over a clear area.
 
 ## Other rules
 - The same circuit, seed and effort give the same layout. `--effort 0` doesn't search at all, and is
@@ -24,16 +31,32 @@ None.
   another or passes under a part, and there's no wire on the copper side.
 - A pin in no net is joined to nothing, so it gets a piece of copper to itself.
 - A span or a side of a body may be up to 200 holes. Any more is refused.
-- A cut drills out a free hole. A knife cut between two holes is only used where two pins of one part
-  sit side by side on a strip.
+- A cut drills out a free hole. A knife cut between two holes is only used where two pins sit side by
+  side on a strip, because they're on one part or because fixes or a row put them there.
 - At a given turn of its part, a pin of a net is shut in if on each side of it along its strip, at
   any distance, the part has a pin that's in another net or in none, and its net has a pin that
   isn't on the strip between the nearest such two.
-- A part that has some pin shut in at every turn gets one line that says so. These lines follow all
-  other problems, in the order of the parts in the file, wherever problems are shown.
+- A part that has some pin shut in at every turn gets one line that says so. Otherwise it gets a line
+  about "the turn it was given" if it has one shut in at a turn that's settled by a fix or a front,
+  on it or on another part of its row. These lines follow all other problems, in the order of the
+  parts in the file, wherever problems are shown.
 - If no layout is found that fits `board`, a larger one is drawn and reported as incomplete. Having
-  every connection comes before fitting. `board` isn't tried the other way round.
-- The board has no margin, and a connector may end up anywhere on it, facing any way.
+  every connection comes first, then edges, then fitting. `board` isn't tried the other way round.
+- Fixes, rows, fronts and clear areas are obeyed at every effort, even if a net is left in pieces. A
+  front still turns its part when the edge is missed.
+- Each part that misses its edge gets a line, straight after those about nets, in the order of the
+  parts. A body or a lead in the outermost column or strip is enough.
+- The board has no margin, except that A1 stays the corner if there's any `fix` or `clear`. A
+  connector that no line places may end up anywhere, facing any way.
+- A `fix`, `edge`, `row` or `clear` is refused if it's malformed, names an unknown part or pin, has
+  unlike parts in a row, or has a pitch, strip or column beyond 200. So is a part that's named twice
+  in lines of one kind, or a pin that's named twice in a fix. A row may run on past 200.
+- A hole is written just as the checklist has it, so `b2` and `B02` are refused.
+- Fixes, rows, fronts and clear areas are refused if no board of any size could obey them together.
+  The line that's given is the first that can't be obeyed along with those above it. Every line has
+  to be well formed before this is looked at.
+- Both pictures shade each clear area, behind every mark and label. The checklist starts with "Keep
+  clear", which has a step for each `clear` line in the file's order, top left corner first.
 - A body takes up every hole whose square it reaches into. Height isn't considered.
 - Any of Unicode's spaces separates words, and any of its line breaks ends a line.
 - A pin may be named only once in all the nets. Names are case-sensitive.
