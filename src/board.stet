@@ -30,6 +30,10 @@ pub data Board {
   cuts: List<Cut>,
 }
 
+pub fn Board.area(self) -> Area {
+  Area { top: 0, left: 0, bottom: @rows - 1, right: @columns - 1 }
+}
+
 // Whether unbroken copper runs between two holes. This counts a drilled hole as part of the copper
 // to its left, which does no harm, because no lead may go there. current.stet proves that.
 pub spec fn on_one_piece(cuts: [Cut], a: Hole, b: Hole) -> Bool {

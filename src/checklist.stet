@@ -1,8 +1,9 @@
 // A layout in words: whether it's complete, and the steps to build it, by hole labels.
 import ./board { Cut, Jumper, Piece, trace_copper }
 import ./enclosure
-import ./holes { Hole, column_label, row_label }
+import ./holes { Area, Hole, column_label, row_label }
 import ./layout { Fault, Layout, Terminal }
+import ./placements { clear_areas }
 
 pub data Section { heading: Text, steps: List<Text> }
 
@@ -67,7 +68,8 @@ fn pin_at_hole(terminal: Terminal) -> Text {
 
 // In the order of the work.
 pub fn sections(layout: Layout) -> List<Section> {
-  section("Cut the strips", layout.board.cuts.map(cut_step))
+  section("Keep clear", clear_areas(layout.circuit.placements).map(clear_step))
+    + section("Cut the strips", layout.board.cuts.map(cut_step))
     + soldering_sections(layout)
     + section("Check that each net's holes are joined", net_steps(layout))
 }
@@ -82,6 +84,11 @@ pub fn soldering_sections(layout: Layout) -> List<Section> {
 // A section with no steps is left out.
 fn section(heading: Str, take steps: List<Text>) -> List<Section> {
   if steps.is_empty() { [] } else { [Section { heading, steps }] }
+}
+
+fn clear_step(area: Area) -> Text {
+  (first, last) = (area.first().label(), area.last().label())
+  if first == last { first } else { "{first} to {last}" }
 }
 
 fn jumper_step(jumper: Jumper) -> Text {

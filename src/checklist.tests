@@ -47,3 +47,8 @@ test "a short is reported by its pins and their holes" {
     "D1.A at C4 is shorted to D1.K at C3",
   ]
 }
+
+test "clear areas come first, in the file's order and from their top left" {
+  layout = sample_layout(has_jumpers: true, more_lines: "clear D6\nclear D5 B6\nclear B3 B3")
+  expect text(layout).split_text("\n\n").get(1) == "Keep clear\n[ ] D6\n[ ] B5 to D6\n[ ] B3"
+}

@@ -1,12 +1,20 @@
 // A circuit, and the text file that describes one. README.md gives the format.
+part placement_lines
+
 import unicode
-import ./holes { Area, Hole }
+import ./holes { Area, Hole, row_label }
 import ./parts { Flexible, Kind, Length, Part, Pin, Rigid, Shape }
+import ./placements { Placement }
 
 pub data BoardSize { rows: Int, columns: Int }
 
 // Pins have to be joined if, and only if, they name the same net.
-pub data Circuit { title: Text = "", largest_board: BoardSize? = none, parts: List<Part> = [] }
+pub data Circuit {
+  title: Text = "",
+  largest_board: BoardSize? = none,
+  parts: List<Part> = [],
+  placements: List<Placement> = [],  // in the file's order
+}
 
 // Each pin that's in a net shares it with another.
 pub spec fn has_no_lone_pin(circuit: Circuit) -> Bool {
@@ -30,12 +38,12 @@ pub fn parse(text: Str) -> Circuit {
   lines = unicode.split_where(plain, is_line_break)
   var circuit = Circuit {}
 
-  // Nets are read last, so that they can name parts further down the file.
-  for is_reading_nets in [false, true] {
+  // Nets and placements are read last, so that they can name parts further down the file.
+  for is_second_pass in [false, true] {
     for index, line in lines {
       words = words_before_comment(line)
       keyword = words.first() else continue
-      if (keyword == "net") != is_reading_nets { continue }
+      if (keyword == "net" or is_placement(keyword)) != is_second_pass { continue }
       circuit.read_line(keyword, words[1..]) catch e {
         fail InvalidCircuit { line: index + 1, reason: e.reason }
       }
@@ -178,7 +186,8 @@ fn Circuit.read_line(edit self, keyword: Str, words: [Str]) {
     }
     "part" => @add_part(words)
     "net" => @add_net(words)
-    else => fail mistake("expected title, board, part or net, but found {keyword}")
+    "clear" => @add_clear(words)
+    else => fail mistake("expected title, board, part, net or clear, but found {keyword}")
   }
 }
 

@@ -158,7 +158,7 @@ test "of the nets with one pin, the one on the earliest line is reported" {
 
 test "any other mistake is reported before a net with one pin" {
   (line, reason) = each(
-    ("wire R1.2", "expected title, board, part or net, but found wire"),
+    ("wire R1.2", "expected title, board, part, net or clear, but found wire"),
     ("net B R3.1", "there's no part R3"),
     ("net B R1.1", "R1.1 is in net A already"),
     ("net B:R2.1 R2.2", "R2.1 is in no net, since B:R2.1 is read as this net's name"),
@@ -183,7 +183,7 @@ expect refusal("board 9x9\nboard 5x5") == "2: there's a board size already"
 
 test "each mistake is reported with its line" {
   (line, reason) = each(
-    ("wire R1.1", "expected title, board, part or net, but found wire"),
+    ("wire R1.1", "expected title, board, part, net or clear, but found wire"),
     ("title a\u{1}b", "there's a character here that can't be printed"),
     ("board 0x5", "expected board STRIPSxHOLES, such as board 24x37"),
     ("part R1 diode", "there's a part R1 already"),
@@ -222,3 +222,26 @@ test "a damaged file is read or refused, and never panics" (position: u16, new_b
   if new_byte is some(byte) { bytes[index] = byte } else { bytes.truncate(index) }
   _ = refusal(bytes.utf8_lossy())
 }
+
+test "a clear area is one hole, or any two opposite corners" {
+  corners = each("B3 AA10", "AA10 B3", "B10 AA3", "AA3 B10")
+  expect parse("clear {corners}\n{two_resistors}clear GR200").placements == [
+    :clear(Area { top: 1, left: 2, bottom: 26, right: 9 }),
+    :clear(Area { top: 199, left: 199, bottom: 199, right: 199 }),
+  ]
+}
+
+test "a hole is written as the checklist has it" {
+  label = each("B", "2", "b2", "B0", "B02", "B+2", "B-2", "2B", "B2C", "\u{412}2", "B2,C3")
+  expect refusal("{two_resistors}clear {label}")
+    == "3: expected a hole such as C12, but found {label}"
+}
+
+test "a strip or a column beyond 200 is refused, however far" {
+  label = each("GS1", "A201", "{"Z".repeat(30)}1", "A{"9".repeat(30)}")
+  expect refusal("{two_resistors}clear A1 {label}")
+    == "3: {label} is beyond strip or column 200, which meet at GR200"
+}
+
+expect refusal("clear") == "1: expected clear HOLE or clear CORNER CORNER"
+expect refusal("clear A1 B2 C3") == "1: expected clear HOLE or clear CORNER CORNER"

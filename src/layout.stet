@@ -75,7 +75,7 @@ fn fits(circuit: Circuit, board: Board) -> Bool {
   board.rows <= largest.rows and board.columns <= largest.columns
 }
 
-// Returns none for a board that nobody could build.
+// Returns none for a board that nobody could build, or that disobeys a line that has to be obeyed.
 pub fn inspect(take circuit: Circuit, take board: Board) -> Layout? {
   claim if result is some(layout) { layout.circuit == old circuit and layout.board == old board }
 
@@ -85,6 +85,7 @@ pub fn inspect(take circuit: Circuit, take board: Board) -> Layout? {
   if any i, part in circuit.parts { part.pins.size != footprints[i].leads.size } { return none }
   terminals = terminals_of(circuit.parts, footprints)
   if not is_buildable(board, footprints) { return none }
+  if not circuit.placements.all(placement => placement.is_obeyed(board, footprints)) { return none }
   var faults = wiring_faults(board, terminals)
   if not fits(circuit, board) { faults.push(:too_large) }
   is_shut_in = List.filled_by(circuit.parts.size, i => is_always_shut_in(circuit.parts, i))

@@ -4,12 +4,13 @@ import ./parts { Pose }
 
 fn at(row: Int, column: Int) -> Hole { Hole { row, column } }
 
-fn sample_circuit() -> Circuit {
+fn sample_circuit(more_lines: Str = "") -> Circuit {
   parse("""
     part J1 header pins=IN,SPARE,OUT
     part R1 resistor span=3..4
     net IN J1.IN R1.1
     net OUT J1.OUT R1.2
+    {more_lines}
     """)
 }
 
@@ -104,4 +105,16 @@ test "a pin is never given another part's lead" {
   var mixed_up = sample_circuit()
   mixed_up.parts[1].pins.push(mixed_up.parts[0].pins.remove(2))
   expect inspect(mixed_up, sample_board()) is none
+}
+
+test "a board with anything in or over a clear area is refused, and so is one that lacks it" {
+  (area, is_obeyed) = each(
+    ("B2 C6", true),
+    ("B1", false),
+    ("A2", false),
+    ("A4", false),
+    ("B7", false),
+    ("C2 D3", false),
+  )
+  expect (inspect(sample_circuit("clear {area}"), sample_board()) is not none) == is_obeyed
 }

@@ -46,6 +46,8 @@ pub data Footprint { leads: List<Hole>, body: Area, reach: Area }
 
 pub fn Footprint.bounds(self) -> Area { @body.including(@reach) }
 
+pub fn Footprint.is_over(self, area: Area) -> Bool { @body.overlaps(area) or @reach.overlaps(area) }
+
 // An axial part stands on its first lead when its holes are too close for it to lie between them.
 pub fn Flexible.stands_at(self, span: Int) -> Bool { @is_axial and span < @length }
 

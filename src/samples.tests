@@ -7,7 +7,7 @@ import ./parts { Pose }
 
 fn at(row: Int, column: Int) -> Hole { Hole { row, column } }
 
-pub fn sample_layout(has_jumpers: Bool) -> Layout {
+pub fn sample_layout(has_jumpers: Bool, more_lines: Str = "") -> Layout {
   requested = parse("""
     title Lamp <&> switch
     part J1 header pins=IN,SPARE,OUT
@@ -15,6 +15,7 @@ pub fn sample_layout(has_jumpers: Bool) -> Layout {
     part D1 diode span=1 body=2x1
     net IN J1.IN R1.1
     net OUT J1.OUT R1.2 D1.K
+    {more_lines}
     """)
   built = Board {
     rows: 4,

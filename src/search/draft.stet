@@ -30,7 +30,7 @@ pub fn Spot.bounds(self, netlist: Netlist, component: Int) -> Area {
 
 // The smallest area that holds everything, or none if there's nothing.
 pub fn Draft.bounds(self, netlist: Netlist) -> Area? {
-  var bounds: Area? = none
+  var bounds = netlist.frame
   for component, placed in @spots {
     spot = placed else continue
     area = spot.bounds(netlist, component)

@@ -15,7 +15,7 @@ pub data Cell {
   has_lead: Bool = false,
   // Whether the copper here is in use: it's at a lead, or between two of the same net.
   is_live: Bool = false,
-  // Whether a body or a wire is on top.
+  // Whether a body or a wire is on top, or the hole is to be kept clear.
   is_covered: Bool = false,
   // Whether it's outside the area that's in use.
   is_outside: Bool = true,
@@ -37,13 +37,15 @@ pub type Grid {
 
 // Leaves out whatever is off the canvas, or clashes. A large part wins over a small one, and any
 // part over a jumper.
-pub fn Grid.new(netlist: Netlist, draft: Draft, canvas: Area) -> Grid {
+pub fn Grid.new(netlist: Netlist, draft: Draft, wanted_canvas: Area) -> Grid {
+  canvas = netlist.framed(wanted_canvas)
   stride = canvas.columns() + 2
   var grid = Grid {
     canvas,
     stride,
     cells: List.filled(stride * (canvas.rows() + 2), Cell { owner: barred, is_covered: true }),
     draft: Draft.empty(netlist),
+    used: netlist.frame,
     leads: List.filled(netlist.members.size, []),
     groups: UnionFind.new(),
   }
@@ -52,6 +54,7 @@ pub fn Grid.new(netlist: Netlist, draft: Draft, canvas: Area) -> Grid {
     grid.cells[row * stride + 1..(row + 1) * stride - 1].fill(Cell {})
   }
 
+  for area in netlist.clear_areas { grid.cover(area) }
   for component in netlist.largest_first {
     if draft.spots[component] is some(spot) and grid.has_room(netlist, component, spot) {
       grid.put_part(netlist, component, spot)

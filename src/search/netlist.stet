@@ -2,6 +2,7 @@
 import ../circuit { BoardSize, Circuit }
 import ../holes { Area, Hole, Turn }
 import ../parts { Footprint, Part, Pose }
+import ../placements { clear_areas }
 import ./costs
 
 // How far along its strip a pin's copper comes out from under the part. Leftward is negative.
@@ -27,6 +28,10 @@ pub data Netlist {
   // The indexes of the components.
   largest_first: List<Int>,
   largest_board: BoardSize?,
+  clear_areas: List<Area>,
+  // If the circuit names any hole, this runs from A1 as far as all that can't move. The board has
+  // to hold it, and can only grow down and to the right.
+  frame: Area?,
 }
 
 pub fn Netlist.new(circuit: Circuit) -> Netlist {
@@ -53,7 +58,27 @@ pub fn Netlist.new(circuit: Circuit) -> Netlist {
     -bounds.rows() * bounds.columns()
   })
 
-  Netlist { components, members, largest_first, largest_board: circuit.largest_board }
+  areas = clear_areas(circuit.placements)
+  Netlist {
+    components,
+    members,
+    largest_first,
+    largest_board: circuit.largest_board,
+    clear_areas: areas,
+    frame: frame_around(areas),
+  }
+}
+
+fn frame_around(areas: [Area]) -> Area? {
+  bottom = try areas.map(area => area.bottom).max()
+  right = try areas.map(area => area.right).max()
+  Area { top: 0, left: 0, bottom, right }
+}
+
+// The nearest thing to this area that a board could be.
+pub fn Netlist.framed(self, area: Area) -> Area {
+  frame = @frame else return area
+  Area { ..area.including(frame), top: 0, left: 0 }
 }
 
 fn stances_of(part: Part) -> List<Stance> {

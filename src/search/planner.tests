@@ -46,3 +46,13 @@ test "the board takes the shape that's allowed" {
 test "a board that's too small leaves the layout incomplete" {
   expect plan(parse("board 3x3\n{blinker}"), 1, 5).faults == [:too_large]
 }
+
+test "the board starts at A1, and reaches just as far as a clear area" {
+  board = plan(parse("part T header pins=1\nclear F8"), 1, each(0, 1)).board
+  expect (board.rows, board.columns) == (6, 8)
+}
+
+test "a circuit is laid out around its clear areas" {
+  layout = plan(parse("clear A1 C3\nclear E6 F7\n{blinker}"), 1, 15)
+  expect layout.is_complete() and area(layout) <= 140
+}
