@@ -39,6 +39,7 @@ pub fn Fitted.hole_of(self, pin: Str) -> Point { @pins.get(pin) else panic("{@na
 pub data Bench {
   rows: Int,
   columns: Int,
+  clear: List<(Point, Point)> = [],
   drilled: List<Point> = [],
   scored_after: List<Point> = [],
   wires: List<(Point, Point)> = [],
@@ -51,7 +52,9 @@ fn leading_number(text: Str) -> Int { text.cut(' ').0.to_int() else panic("no nu
 pub fn build(list: Str) -> Bench {
   (strips, some(length)) = list.lines()[1].cut_text(" of ") else panic("line 2 has the size")
   var bench = Bench { rows: leading_number(strips), columns: leading_number(length) }
+  var heading = ""
   for line in list.lines() {
+    if not line.starts_with("[ ] ") { heading = line }
     step = line.strip_prefix("[ ] ") else continue
     words = step.words().list()
     match words {
@@ -60,6 +63,8 @@ pub fn build(list: Str) -> Bench {
         expect point(right) == (point(left).0, point(left).1 + 1)
         bench.scored_after.push(point(left))
       }
+      [first, ..] if heading == "Keep clear" =>
+        bench.clear.push((point(first), point(words[words.size - 1])))
       [from, "to", to] => bench.wires.push((point(from), point(to)))
       else => if words[0].strip_suffix(":") is some(net) {
         bench.nets[net] = words[1..].map(label => point(label))

@@ -254,6 +254,27 @@ test "every kind of cut, joint, jumper and lead can be seen" with scenarios {
   })
 }
 
+test "clear areas are shaded on both sides, and a cut in one can be seen" with scenarios {
+  set_time_limit(120s)
+
+  text = """
+    title Shaded
+    board 1x7
+    part A header pins=1
+    part B header pins=1
+    clear A2 A4
+    clear A3 A6
+    """
+  with_tool(() => {
+    expect_layout(text, 0, [
+      "Shaded",
+      "1 strip (A to A) of 7 holes (1 to 7), 1 cut, 0 jumpers",
+      complete,
+    ])
+    expect saved("board/checklist.txt").contains("] Drill out A4")
+  })
+}
+
 test "the circuit is never overwritten" with scenarios {
   with_tool(() => {
     expect run_command("own/checklist.txt --out own") == CommandResult {

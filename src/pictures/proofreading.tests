@@ -2,7 +2,7 @@
 import ../bench { Bench, Point, build, holes_between, point }
 import ./shapes { Pixel, Shape, midway, shapes_of }
 import ./sheet { pitch }
-import ./sight { hidden_marks }
+import ./sight { color_at, hidden_marks, stands_out }
 
 // `columns` has the x of each number on the rulers, and `rows` the y of each strip's letter.
 pub data Picture { shapes: List<Shape>, rows: Map<Int, Int>, columns: Map<Int, Int> }
@@ -79,6 +79,27 @@ fn Picture.expect_grid(self, bench: Bench, direction: Int) {
   }
 }
 
+// Each clear area is shaded, behind everything else that's on the board.
+fn Picture.expect_shading(self, bench: Bench) {
+  shades = @all("clear", "rect")
+  expect shades.size == bench.clear.size
+  for index, (first, last) in bench.clear {
+    (a, b) = (@at(first), @at(last))
+    expect shades[index].bounds()
+      == (
+        Pixel { x: min(a.x, b.x) - pitch / 2, y: a.y - pitch / 2 },
+        Pixel { x: max(a.x, b.x) + pitch / 2, y: b.y + pitch / 2 },
+      )
+  }
+
+  start = @shapes.find_where(shape => shape.layer == "clear") else return
+  (behind, shaded) = (@shapes[..start], @shapes[..start + shades.size])
+  expect behind.all(shape => shape.layer is "" | "heading" | "rulers" | "strips")
+  for shade in shades {
+    expect stands_out(color_at(shaded, shade.centre()), color_at(behind, shade.centre()))
+  }
+}
+
 // Each two labels of the board that run into each other. A part's name has a white edge.
 pub fn Picture.clashes(self) -> List<(Text, Text)> {
   labels =
@@ -114,6 +135,7 @@ fn Picture.expect_text(self, list: Str, side: Str, headings: [Str]) {
 
 fn expect_copper_side(picture: Picture, bench: Bench) {
   picture.expect_grid(bench, -1)
+  picture.expect_shading(bench)
   picture.expect_labelled_circles("joints", bench.pin_holes() + bench.wire_ends())
   picture.expect_labelled_circles("cuts", bench.drilled)
   scores = picture.all("cuts", "rect")
@@ -129,6 +151,7 @@ fn is_across_one_strip(mark: Shape) -> Bool {
 
 fn expect_component_side(picture: Picture, bench: Bench) {
   picture.expect_grid(bench, 1)
+  picture.expect_shading(bench)
 
   // A drilled hole has a cross, and a knife cut has one line.
   cuts = picture.all("cuts", "path")
@@ -159,5 +182,5 @@ pub fn expect_same_board(list: Str, above: Picture, below: Picture) {
   expect_component_side(above, bench)
   above.expect_text(list, "Component side", ["Solder"])
   expect_copper_side(below, bench)
-  below.expect_text(list, "Copper side", ["Cut", "Solder", "Check"])
+  below.expect_text(list, "Copper side", ["Keep", "Cut", "Solder", "Check"])
 }

@@ -11,7 +11,12 @@ pub data Stroke { from: Pixel, to: Pixel, apex: Pixel? = none }
 // Red, green and blue, from 0 to 255.
 pub type Color = [Int; 3]
 
-pub data Paint { fill: Color? = [0, 0, 0], stroke: Color? = none, stroke_width: F64 = 1.0 }
+pub data Paint {
+  fill: Color? = [0, 0, 0],
+  stroke: Color? = none,
+  stroke_width: F64 = 1.0,
+  opacity: F64 = 1.0,
+}
 
 // How far the stroke reaches to either side of an outline.
 pub fn Paint.edge(self) -> F64 {
@@ -101,13 +106,17 @@ fn Paint.entered(self, element: Str) -> Paint {
     paint.stroke_width = width.to_float() else panic("{width} isn't a width")
   }
 
+  if attribute(element, "opacity") is some(share) {
+    paint.opacity *= share.to_float() else panic("{share} isn't an opacity")
+  }
+
   paint
 }
 
-// Any other, such as opacity or display, might hide a shape without this file knowing.
+// Any other, such as a mask or display, might hide a shape without this file knowing.
 const known_attributes: List<Text> = """
   xmlns viewBox id class transform x y width height rx cx cy r d fill stroke stroke-width
-  stroke-linecap stroke-linejoin paint-order font-family font-size font-weight text-anchor
+  stroke-linecap stroke-linejoin paint-order font-family font-size font-weight text-anchor opacity
   """.words()
   .map(name => "{name}")
 

@@ -3,8 +3,9 @@ import markup
 import unicode
 import unicode/wrapping
 import ../checklist { Section }
-import ../holes { Hole, column_label, row_label }
+import ../holes { Area, Hole, column_label, row_label }
 import ../layout { Layout }
+import ../placements { clear_areas }
 
 // All lengths are in pixels.
 pub const pitch = 32
@@ -64,6 +65,17 @@ pub fn View.holes(self) -> List<Html> {
   circles
 }
 
+// Shades the clear areas, so that the strips show through. It goes behind every mark.
+pub fn View.shading(self, layout: Layout) -> Html {
+  shades = clear_areas(layout.circuit.placements).map(area => @shade(area))
+  if shades.is_empty() { "" } else { "<g id='clear' fill='#38b6e8' opacity='0.45'>{shades}</g>" }
+}
+
+fn View.shade(self, area: Area) -> Html {
+  (x, y) = (min(@x(area.left), @x(area.right)) - pitch / 2, @y(area.top) - pitch / 2)
+  "<rect x='{x}' y='{y}' width='{area.columns() * pitch}' height='{area.rows() * pitch}'/>\n"
+}
+
 // The letters and numbers along all four edges.
 fn View.rulers(self) -> Html {
   var labels = List<Html>()
@@ -93,7 +105,13 @@ fn wrapped(text: Str, max_width: Int) -> List<Text> {
 
 fn heading(layout: Layout, side: Side) -> Block {
   title = "{checklist.title(layout)}: {side.title}"
-  var lines: List<Text> = ["{side.hint}", checklist.board_summary(layout)]
+  legend = if clear_areas(layout.circuit.placements).is_empty() {
+    ""
+  } else {
+    " Keep shaded holes clear."
+  }
+
+  var lines: List<Text> = ["{side.hint}{legend}", checklist.board_summary(layout)]
   first_verdict_line = lines.size
   lines.push(checklist.verdict(layout))
   for problem in checklist.problems(layout) { lines.append(wrapped(problem, 100 * char_width)) }

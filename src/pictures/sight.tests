@@ -4,7 +4,7 @@ import ./shapes { Color, Pixel, Shape, Stroke, shapes_of }
 // Two colours are told apart if their red, green or blue differs by this much, out of 255.
 const least_contrast = 48
 
-fn stands_out(color: Color, background: Color) -> Bool {
+pub fn stands_out(color: Color, background: Color) -> Bool {
   any channel in 0..3 {
     (color[channel] - background[channel]).abs() >= least_contrast
   }
@@ -65,6 +65,26 @@ fn paint_at(shape: Shape, pixel: Pixel) -> Color? {
   if distance < 0.0 { shape.paint.fill } else { none }
 }
 
+// The colour of a pixel once all of these shapes are painted, the first of which is the page.
+pub fn color_at(shapes: [Shape], pixel: Pixel) -> Color {
+  var color: Color = [0, 0, 0]
+  for shape in shapes {
+    if paint_at(shape, pixel) is some(paint) { color = blended(paint, shape.paint.opacity, color) }
+  }
+
+  color
+}
+
+fn blended(top: Color, opacity: F64, under: Color) -> Color {
+  var color = under
+  for channel in 0..3 {
+    color[channel] += (F64(top[channel] - under[channel]) * opacity).to_int()
+      else panic("it's finite")
+  }
+
+  color
+}
+
 // Nothing is drawn over any of it, and more than half of it stands out from what's behind it.
 fn is_in_sight(mark: Patch, behind: [Shape], ahead: [Shape]) -> Bool {
   var painted = 0, distinct = 0
@@ -73,10 +93,11 @@ fn is_in_sight(mark: Patch, behind: [Shape], ahead: [Shape]) -> Bool {
       pixel = Pixel { x, y }
       color = paint_at(mark.shape, pixel) else continue
       if ahead.any(shape => paint_at(shape, pixel) is not none) { return false }
-      background = behind.filter_map(shape => paint_at(shape, pixel)).last()
-        else panic("the page is behind everything")
+      background = color_at(behind, pixel)
       painted += 1
-      if stands_out(color, background) { distinct += 1 }
+      if stands_out(blended(color, mark.shape.paint.opacity, background), background) {
+        distinct += 1
+      }
     }
   }
 
@@ -125,6 +146,7 @@ test "a mark is hidden by its colour, or by anything that's drawn over it" {
     ("fill='#dc9558'", "", true),
     ("fill='#d89050' stroke='#444'", "", true),
     ("fill='none'", "", true),
+    ("fill='#c01818' opacity='0.1'", "", true),
   )
   strip = "<rect width='40' height='40' fill='#dc9558'/>"
   shapes = shapes_of("{strip}<g id='cuts' {paint}><circle cx='20' cy='20' r='10'/></g>{later}")
