@@ -2,9 +2,10 @@
 part placement_lines
 
 import unicode
+import ./groups { groups_of }
 import ./holes { Area, Hole, row_label }
 import ./parts { Flexible, Kind, Length, Part, Pin, Rigid, Shape }
-import ./placements { Placement }
+import ./placements { Fix, FixedPin, Placement }
 
 pub data BoardSize { rows: Int, columns: Int }
 
@@ -55,6 +56,7 @@ pub fn parse(text: Str) -> Circuit {
   }
 
   circuit.check_net_names(lines)
+  circuit.check_placements(lines)
   circuit.check_net_sizes(lines)
   circuit
 }
@@ -186,8 +188,9 @@ fn Circuit.read_line(edit self, keyword: Str, words: [Str]) {
     }
     "part" => @add_part(words)
     "net" => @add_net(words)
+    "fix" => @add_fix(words)
     "clear" => @add_clear(words)
-    else => fail mistake("expected title, board, part, net or clear, but found {keyword}")
+    else => fail mistake("expected title, board, part, net, fix or clear, but found {keyword}")
   }
 }
 
@@ -209,15 +212,21 @@ fn Circuit.add_net(edit self, words: [Str]) {
   for word in words[1..] {
     (part_name, some(pin_name)) =
       word.cut('.') else fail mistake("expected PART.PIN, but found {word}")
-    edit part = @parts.first_where(part => part.name == part_name)
-      else fail mistake("there's no part {part_name}")
-    index = part.pins.find_where(pin => pin.name == pin_name) else fail mistake(
-      "{part_name} has no pin {pin_name}, only {part.pins.map(pin => pin.name).join(" ")}"
-    )
-
+    edit part = @parts[find_part(@parts, part_name)]
+    index = find_pin(part, pin_name)
     if part.pins[index].net is some(other) { fail mistake("{word} is in net {other} already") }
     part.pins[index].net = net
   }
+}
+
+fn find_part(among: [Part], name: Str) -> Size {
+  among.find_where(part => part.name == name) else fail mistake("there's no part {name}")
+}
+
+fn find_pin(part: Part, name: Str) -> Size {
+  part.pins.find_where(pin => pin.name == name) else fail mistake(
+    "{part.name} has no pin {name}, only {part.pins.map(pin => pin.name).join(" ")}"
+  )
 }
 
 fn Circuit.add_part(edit self, words: [Str]) {

@@ -158,8 +158,12 @@ test "of the nets with one pin, the one on the earliest line is reported" {
 
 test "any other mistake is reported before a net with one pin" {
   (line, reason) = each(
-    ("wire R1.2", "expected title, board, part, net or clear, but found wire"),
+    ("wire R1.2", "expected title, board, part, net, fix or clear, but found wire"),
     ("net B R3.1", "there's no part R3"),
+    (
+      "fix R2 1=A1 2=A2",
+      "R2 won't go in those holes, since its leads have to be in line, with a span of 3..8",
+    ),
     ("net B R1.1", "R1.1 is in net A already"),
     ("net B:R2.1 R2.2", "R2.1 is in no net, since B:R2.1 is read as this net's name"),
     (
@@ -183,7 +187,7 @@ expect refusal("board 9x9\nboard 5x5") == "2: there's a board size already"
 
 test "each mistake is reported with its line" {
   (line, reason) = each(
-    ("wire R1.1", "expected title, board, part, net or clear, but found wire"),
+    ("wire R1.1", "expected title, board, part, net, fix or clear, but found wire"),
     ("title a\u{1}b", "there's a character here that can't be printed"),
     ("board 0x5", "expected board STRIPSxHOLES, such as board 24x37"),
     ("part R1 diode", "there's a part R1 already"),
@@ -208,6 +212,14 @@ test "each mistake is reported with its line" {
     ("part X header pins=A,,B", "a pin's name is missing"),
     ("part X custom pins=A,B;C", "the rows of pins=A,B;C differ in length"),
     ("part X custom pins=.,.", "a part needs at least one pin"),
+    ("fix", "expected fix PART PIN=HOLE PIN=HOLE ..."),
+    ("fix R2 1=A1 2=A4", "there's no part R2"),
+    ("fix R1 1=A1 3=A4", "R1 has no pin 3, only 1 2"),
+    ("fix R1 1=A1", "expected PIN=HOLE for 2 pins of R1"),
+    ("fix R1 1=A1 A4", "expected PIN=HOLE for R1, but found A4"),
+    ("fix R1 1=A1 1=A1", "R1.1 is given two holes"),
+    ("fix R1 1=A1 2=", "R1.2: expected a hole such as C12, but found "),
+    ("fix R1 1=A198 2=A201", "R1.2: A201 is beyond strip or column 200, which meet at GR200"),
     ("net B R2.1", "there's no part R2"),
     ("net B R1.3", "R1 has no pin 3, only 1 2"),
     ("net B R1.1", "R1.1 is in net A already"),
@@ -245,3 +257,6 @@ test "a strip or a column beyond 200 is refused, however far" {
 
 expect refusal("clear") == "1: expected clear HOLE or clear CORNER CORNER"
 expect refusal("clear A1 B2 C3") == "1: expected clear HOLE or clear CORNER CORNER"
+expect refusal("part T header pins=1\nfix T") == "2: expected PIN=HOLE for 1 pin of T"
+expect refusal("fix T 1=A1\npart T header pins=1\nfix T 1=A1") == "3: T is fixed already"
+expect refusal("part J header pins=A=1,B\nfix J A=1=A1 B=A2") == "accepted"

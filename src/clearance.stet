@@ -78,7 +78,7 @@ fn lies_on(board: Board, item: Footprint) -> Bool {
   is_on_board(board, item.bounds().first()) and is_on_board(board, item.bounds().last())
 }
 
-fn touch(a: Footprint, b: Footprint) -> Bool {
+pub fn touch(a: Footprint, b: Footprint) -> Bool {
   claim result == any hole: Hole { are_both_over(hole, a, b) }
 
   // Areas that overlap share the first hole that's below and to the right of both their starts.

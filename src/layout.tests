@@ -1,5 +1,6 @@
 import ./board { Cut, Jumper }
 import ./circuit { BoardSize, parse }
+import ./holes { Turn }
 import ./parts { Pose }
 
 fn at(row: Int, column: Int) -> Hole { Hole { row, column } }
@@ -117,4 +118,28 @@ test "a board with anything in or over a clear area is refused, and so is one th
     ("C2 D3", false),
   )
   expect (inspect(sample_circuit("clear {area}"), sample_board()) is not none) == is_obeyed
+}
+
+test "a board is refused unless each fixed pin is in its hole" {
+  (line, is_obeyed) = each(
+    ("fix J1 OUT=C1 IN=A1", true),
+    ("fix R1 1=A2 2=A6", true),
+    ("fix R1 1=A2 2=A5", false),
+    ("fix J1 IN=C1 SPARE=B1", false),
+  )
+  expect (inspect(sample_circuit(line), sample_board()) is not none) == is_obeyed
+}
+
+test "a fixed part with one pin has to be unturned" {
+  turn = each(Turn.all)
+  board = Board {
+    rows: 3,
+    columns: 3,
+    poses: [Pose { origin: at(1, 1), turn }],
+    jumpers: [],
+    cuts: [],
+  }
+
+  expect (inspect(parse("part T custom pins=1,.\nfix T 1=B2"), board) is not none)
+    == (turn == :unturned)
 }

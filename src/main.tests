@@ -254,6 +254,60 @@ test "every kind of cut, joint, jumper and lead can be seen" with scenarios {
   })
 }
 
+test "fixed parts go in their holes, and A1 stays the corner" with scenarios {
+  set_time_limit(120s)
+
+  text = """
+    title Fixed night light
+    fix J1 VCC=B2 GND=C2
+    part J1 header pins=VCC,GND
+    part R1 resistor
+    part D1 led
+    fix R1 1=B4 2=B8
+    fix D1 K=C10 A=B10
+    net VCC J1.VCC R1.1
+    net LED R1.2 D1.A
+    net GND D1.K J1.GND
+    """
+  with_tool(() => {
+    expect_layout(text, 0, [
+      "Fixed night light",
+      "3 strips (A to C) of 11 holes (1 to 11), 1 cut, 0 jumpers",
+      complete,
+    ])
+    expect saved("board/checklist.txt").contains("[ ] D1 (led): A=B10 K=C10\n")
+  })
+}
+
+test "a jumper goes round a clear area" with scenarios {
+  set_time_limit(120s)
+
+  text = """
+    title Past a clear area
+    part T1 header pins=1
+    part T2 header pins=1
+    fix T1 1=A1
+    fix T2 1=C1
+    clear B4 B2
+    net X T1.1 T2.1
+    """
+  with_tool(() => expect_layout(text, 0, [
+    "Past a clear area",
+    "3 strips (A to C) of 5 holes (1 to 5), 0 cuts, 1 jumper",
+    complete,
+  ]))
+}
+
+test "a fix that would mirror a chip exits with 2" with scenarios {
+  with_tool(() => {
+    expect lay_out("part U1 dip pins=8\nfix U1 1=E8 2=F8 8=E5\nnet X U1.1 U1.8\n")
+      == CommandResult {
+        exit_code: 2,
+        stderr: "stripboard: line 2: U1 won't go in those holes, since its pins would be mirrored or bent\n",
+      }
+  })
+}
+
 test "clear areas are shaded on both sides, and a cut in one can be seen" with scenarios {
   set_time_limit(120s)
 

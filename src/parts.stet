@@ -88,6 +88,18 @@ pub fn Part.spans(self) -> (Int, Int) {
   }
 }
 
+// Each span at each turn, with the origin at row 0 and column 0. The first is unturned.
+pub fn Part.poses(self) -> List<Pose> {
+  var poses = List<Pose>()
+  for span in @spans().0..=@spans().1 {
+    for turn in Turn.all {
+      poses.push(Pose { origin: Hole { row: 0, column: 0 }, turn, span })
+    }
+  }
+
+  poses
+}
+
 pub fn Part.can_take(self, pose: Pose) -> Bool {
   claim result == is_span_allowed(self, pose.span)
 

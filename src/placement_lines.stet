@@ -1,13 +1,61 @@
 // Reads the lines that say where things go.
 part of circuit
 
-fn is_placement(keyword: Str) -> Bool { keyword is "clear" }
+fn is_placement(keyword: Str) -> Bool { keyword is "fix" | "clear" }
+
+// A line can only add to a conflict, so the first that can't be obeyed along with those above it is
+// the latest one of its conflict.
+fn Circuit.check_placements(self, lines: [Str]) {
+  if @conflict_up_to(@placements.size) is none { return }
+  numbers = List
+    .filled_by(lines.size, index => index + 1)
+    .filter(number => is_placement(words_before_comment(lines[number - 1]).first() else ""))
+  latest = List
+    .filled_by(@placements.size, index => index + 1)
+    .partition_point(count => @conflict_up_to(count) is none)
+  reason = @conflict_up_to(latest + 1) else panic("the conflict starts at some line")
+  fail InvalidCircuit { line: numbers[latest], reason }
+}
+
+fn Circuit.conflict_up_to(self, count: Size) -> Text? {
+  _ = groups_of(@parts, @placements[..count]) catch e { return e.reason }
+  none
+}
+
+fn Circuit.add_fix(edit self, words: [Str]) {
+  [name, ..] = words else fail mistake("expected fix PART PIN=HOLE PIN=HOLE ...")
+  part = find_part(@parts, name)
+  if @placements.any(other => other is :fix(fix) and fix.part == part) {
+    fail mistake("{name} is fixed already")
+  }
+
+  var pins = List<FixedPin>()
+  for word in words[1..] {
+    (pin_name, some(label)) =
+      word.cut_last('=') else fail mistake("expected PIN=HOLE for {name}, but found {word}")
+    pin = find_pin(@parts[part], pin_name)
+    if pins.any(fixed => fixed.pin == pin) { fail mistake("{name}.{pin_name} is given two holes") }
+    pins.push(FixedPin {
+      pin,
+      hole: parse_hole(label) catch e { fail mistake("{name}.{pin_name}: {e.reason}") },
+    })
+  }
+
+  needed = min(@parts[part].pins.size, 2)
+  if pins.size < needed {
+    fail mistake("expected PIN=HOLE for {needed.with_noun("pin", "pins")} of {name}")
+  }
+
+  @placements.push(:fix(Fix { part, pins }))
+}
 
 fn Circuit.add_clear(edit self, words: [Str]) {
   if words.size is not 1 | 2 { fail mistake("expected clear HOLE or clear CORNER CORNER") }
   corners = words.map(word => parse_hole(word))
   @placements.push(:clear(Area.between(corners[0], corners[corners.size - 1])))
 }
+
+const strip_labels: List<Text> = List.filled_by(parts.max_length, row => row_label(row))
 
 // Reads a label such as C12.
 fn parse_hole(label: Str) -> Hole {
@@ -20,7 +68,7 @@ fn parse_hole(label: Str) -> Hole {
   }
 
   last = Hole { row: parts.max_length - 1, column: parts.max_length - 1 }
-  row = List.filled_by(parts.max_length, row => row_label(row)).find_where(text => text == letters)
+  row = strip_labels.find_where(text => text == letters)
   if row is some(strip) and digits.parse_digits(10) is some(number) and number <= parts.max_length {
     return Hole { row: strip, column: number - 1 }
   }

@@ -1,9 +1,15 @@
 // The lines of a circuit that say where things go, and the check that a board obeys them.
 import ./board { Board }
-import ./holes { Area }
+import ./holes { Area, Hole }
 import ./parts { Footprint }
 
-pub type Placement = | clear(Area)
+// Parts and pins are given by their indexes.
+pub data FixedPin { pin: Size, hole: Hole }
+
+// Two pins settle a part's turn and span. One is only for a part that has no other.
+pub data Fix { part: Size, pins: List<FixedPin> } where pins.size >= 1
+
+pub type Placement = fix(Fix) | clear(Area)
 
 pub fn clear_areas(placements: [Placement]) -> List<Area> {
   placements.filter_map(placement => if placement is :clear(area) { area } else { none })
@@ -11,6 +17,8 @@ pub fn clear_areas(placements: [Placement]) -> List<Area> {
 
 pub fn Placement.is_obeyed(self, board: Board, footprints: [Footprint]) -> Bool {
   match self {
+    :fix(fix) => fix.pins.all(fixed => footprints[fix.part].leads[fixed.pin] == fixed.hole)
+      and (fix.pins.size > 1 or board.poses[fix.part].turn == :unturned)
     :clear(area) => board.area().contains(area)
       and not footprints.any(footprint => footprint.is_over(area))
       and not board.jumpers.any(jumper => jumper.area().overlaps(area))

@@ -150,6 +150,7 @@ fn stretch(edit draft: Draft, netlist: Netlist, from: Hole, step: Hole, amount: 
 fn shift(edit draft: Draft, netlist: Netlist, from: Hole, step: Hole, offset: Hole) {
   for component in 0..draft.spots.size {
     spot = draft.spots[component] else continue
+    if netlist.components[component].fixed_origin is not none { continue }
     leads = spot.stance_in(netlist, component).footprint.leads
     first = leads[0].plus(spot.origin)
     var stance = spot.stance

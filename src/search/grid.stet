@@ -36,7 +36,7 @@ pub type Grid {
 }
 
 // Leaves out whatever is off the canvas, or clashes. A large part wins over a small one, and any
-// part over a jumper.
+// part over a jumper. Fixed parts go where they belong, whatever the draft says.
 pub fn Grid.new(netlist: Netlist, draft: Draft, wanted_canvas: Area) -> Grid {
   canvas = netlist.framed(wanted_canvas)
   stride = canvas.columns() + 2
@@ -55,6 +55,12 @@ pub fn Grid.new(netlist: Netlist, draft: Draft, wanted_canvas: Area) -> Grid {
   }
 
   for area in netlist.clear_areas { grid.cover(area) }
+  for index, component in netlist.components {
+    if component.fixed_origin is some(origin) {
+      grid.put_part(netlist, index, Spot { stance: 0, origin })
+    }
+  }
+
   for component in netlist.largest_first {
     if draft.spots[component] is some(spot) and grid.has_room(netlist, component, spot) {
       grid.put_part(netlist, component, spot)

@@ -1,6 +1,7 @@
 // A circuit as the search sees it: nets are numbers, and each way to fit a part is worked out once.
 import ../circuit { BoardSize, Circuit }
-import ../holes { Area, Hole, Turn }
+import ../groups { Group, groups_of }
+import ../holes { Area, Hole }
 import ../parts { Footprint, Part, Pose }
 import ../placements { clear_areas }
 import ./costs
@@ -18,14 +19,14 @@ pub data Stance {
   knife_cost: Int,
 }
 
-// `nets` has the net of each pin.
-pub data Component { nets: List<Int>, stances: List<Stance> }
+// `nets` has the net of each pin. One that's fixed has just one stance.
+pub data Component { nets: List<Int>, stances: List<Stance>, fixed_origin: Hole? }
 
 pub data Netlist {
   components: List<Component>,
   // The component of each pin in a net. A pin that's joined to nothing has a net to itself.
   members: List<List<Int>>,
-  // The indexes of the components.
+  // The indexes of the components that aren't fixed.
   largest_first: List<Int>,
   largest_board: BoardSize?,
   clear_areas: List<Area>,
@@ -36,7 +37,12 @@ pub data Netlist {
 
 pub fn Netlist.new(circuit: Circuit) -> Netlist {
   var numbers = Map<Text, Int>(), members = List<List<Int>>(), components = List<Component>()
-  for index, part in circuit.parts {
+  groups = groups_of(circuit.parts, circuit.placements) catch e {
+    panic("a conflict is refused as it's read: {e.reason}")
+  }
+
+  for index, group in groups {
+    part = circuit.parts[group.part]
     var nets = List<Int>()
     for pin in part.pins {
       net = if pin.net is some(name) {
@@ -50,22 +56,26 @@ pub fn Netlist.new(circuit: Circuit) -> Netlist {
       nets.push(net)
     }
 
-    components.push(Component { nets, stances: stances_of(part) })
+    fixed_origin = if group.is_fixed { some(group.poses[0].origin) } else { none }
+    components.push(Component { nets, stances: stances_of(part, group), fixed_origin })
   }
 
-  largest_first = List.filled_by(components.size, index => index).sorted_by(index => {
+  loose = List.filled_by(groups.size, index => index).filter(index => not groups[index].is_fixed)
+  largest_first = loose.sorted_by(index => {
     bounds = components[index].stances[0].bounds
     -bounds.rows() * bounds.columns()
   })
 
   areas = clear_areas(circuit.placements)
+  fixed =
+    components.filter_map(component => component.stances[0].bounds.plus(try component.fixed_origin))
   Netlist {
     components,
     members,
     largest_first,
     largest_board: circuit.largest_board,
     clear_areas: areas,
-    frame: frame_around(areas),
+    frame: frame_around(areas + fixed),
   }
 }
 
@@ -81,30 +91,25 @@ pub fn Netlist.framed(self, area: Area) -> Area {
   Area { ..area.including(frame), top: 0, left: 0 }
 }
 
-fn stances_of(part: Part) -> List<Stance> {
-  (min_span, max_span) = part.spans()
-  var stances = List<Stance>()
-  for span in min_span..=max_span {
-    is_standing = part.shape is :flexible(flexible) and flexible.stands_at(span)
-    for turn in Turn.all {
-      pose = Pose { origin: Hole { row: 0, column: 0 }, turn, span }
-      footprint = part.footprint(pose)
-      exits = footprint.leads.map(lead => exits_of(footprint, lead))
-      side_by_side =
-        footprint.leads.count(lead => footprint.leads.has(Hole { ..lead, column: lead.column + 1 }))
-      cost = span * costs.wire + if is_standing { costs.standing } else { 0 }
-      stances.push(Stance {
-        pose,
-        footprint,
-        bounds: footprint.bounds(),
-        exits,
-        cost,
-        knife_cost: side_by_side * costs.knife_cut,
-      })
-    }
-  }
+fn stances_of(part: Part, group: Group) -> List<Stance> {
+  group.poses.map(pose => stance_of(part, Pose { ..pose, origin: Hole { row: 0, column: 0 } }))
+}
 
-  stances
+fn stance_of(part: Part, pose: Pose) -> Stance {
+  is_standing = part.shape is :flexible(flexible) and flexible.stands_at(pose.span)
+  footprint = part.footprint(pose)
+  exits = footprint.leads.map(lead => exits_of(footprint, lead))
+  side_by_side =
+    footprint.leads.count(lead => footprint.leads.has(Hole { ..lead, column: lead.column + 1 }))
+  cost = pose.span * costs.wire + if is_standing { costs.standing } else { 0 }
+  Stance {
+    pose,
+    footprint,
+    bounds: footprint.bounds(),
+    exits,
+    cost,
+    knife_cost: side_by_side * costs.knife_cut,
+  }
 }
 
 // A pin has no exit on a side where another of the part's pins is in the way.

@@ -14,6 +14,9 @@ const cut_off_cost = 400
 // The most that's added at random to a spot's cost, so that a second try can differ from the first.
 const noise = 12
 
+// How many spare strips and columns a first draft has around it, for jumpers.
+const wiring_room = 4
+
 pub type Builder {
   pub rng: Rng,
   router: Router = Router(),
@@ -28,16 +31,24 @@ pub fn Builder.work(self) -> Int { @router.visits + @cells_scanned + @spots_trie
 
 // Places every part of the circuit. Each one gets a canvas with room for it on every side.
 pub fn Builder.first_draft(edit self, netlist: Netlist) -> Draft {
-  var draft = Draft.empty(netlist)
+  var draft = @fixed_draft(netlist)
   while @next_component(netlist, draft) is some(component) {
     shape = netlist.components[component].stances[0].bounds
-    margin = max(shape.rows(), shape.columns()) + 4
+    margin = max(shape.rows(), shape.columns()) + wiring_room
     var grid = Grid(netlist, draft, (draft.bounds(netlist) else shape).grown(margin, margin))
     if not @place(edit grid, netlist, component) { panic("there's room in the margin") }
     draft = grid.draft
   }
 
   draft
+}
+
+// Just the parts that are fixed, wired to each other.
+fn Builder.fixed_draft(edit self, netlist: Netlist) -> Draft {
+  frame = netlist.frame else return Draft.empty(netlist)
+  var grid = Grid(netlist, Draft.empty(netlist), frame.grown(wiring_room, wiring_room))
+  @connect_all(edit grid, netlist)
+  grid.draft
 }
 
 // Places the parts that the draft lacks, and joins what it can of the nets that are split. Returns
@@ -49,10 +60,14 @@ pub fn Builder.complete(edit self, netlist: Netlist, draft: Draft, canvas: Area)
     if not @place(edit grid, netlist, component) { return none }
   }
 
+  @connect_all(edit grid, netlist)
+  grid.draft
+}
+
+fn Builder.connect_all(edit self, edit grid: Grid, netlist: Netlist) {
   var nets = List.filled_by(netlist.members.size, net => net)
   @rng.shuffle(edit nets)
   for net in nets { _ = @router.connect(edit grid, net) }
-  grid.draft
 }
 
 // Prefers a part that has many pins, and many of them in nets that are on the board already.

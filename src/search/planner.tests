@@ -56,3 +56,13 @@ test "a circuit is laid out around its clear areas" {
   layout = plan(parse("clear A1 C3\nclear E6 F7\n{blinker}"), 1, 15)
   expect layout.is_complete() and area(layout) <= 140
 }
+
+test "fixed pins that are side by side get a knife cut" {
+  layout = plan(parse("part A header pins=1\npart B header pins=1\nfix A 1=B2\nfix B 1=B3"), 1, 1)
+  expect layout.is_complete() and layout.board.cuts.map(cut => cut.tool) == [:knife]
+}
+
+test "the rest of a circuit is laid out around its fixed parts" {
+  layout = plan(parse("fix J1 VCC=A1 GND=B1\nfix D1 A=G12 K=H12\n{blinker}"), 1, 15)
+  expect layout.is_complete() and area(layout) <= 130
+}

@@ -1,0 +1,60 @@
+import ./circuit { parse }
+
+const stock = """
+  part U1 dip pins=8
+  part R1 resistor
+  part D1 led
+  part Q1 transistor pins=E,B,C
+  part T1 header pins=1
+
+  """
+
+// The parts come last, so the first of these is line 1.
+fn verdict(lines: Str) -> Text {
+  _ = parse("{lines.replace("; ", "\n")}\n{stock}") catch e { return "{e.line else 0}: {e.reason}" }
+  "accepted"
+}
+
+test "a part can be fixed at any turn and span that it has" {
+  expect verdict(
+    each(
+      "fix U1 1=A1 8=A4",
+      "fix U1 1=E8 2=E7 8=H8",
+      "fix U1 5=A1 1=D4",
+      "fix R1 2=A1 1=A4",
+      "fix R1 1=A1 2=I1",
+      "fix Q1 C=A1 E=A3",
+      "fix T1 1=GR200",
+    )
+  ) == "accepted"
+}
+
+test "a fix can't mirror, bend or overstretch its part" {
+  pins = each("1=E8 2=F8 8=E5", "1=A1 2=C1", "1=A1 2=A1", "1=A1 2=B1 3=C2")
+  expect verdict("fix U1 {pins}")
+    == "1: U1 won't go in those holes, since its pins would be mirrored or bent"
+
+  leads = each("1=A1 2=A3", "1=A1 2=A10", "1=A1 2=D4", "1=A1 2=A1")
+  expect verdict("fix R1 {leads}")
+    == "1: R1 won't go in those holes, since its leads have to be in line, with a span of 3..8"
+}
+
+test "a fixed part's body and bare leads need room" {
+  (lines, expected) = each(
+    ("fix D1 A=A1 K=B1", "1: D1 would be off the top or left of the board"),
+    ("fix Q1 E=A1 C=A3", "1: Q1 would be off the top or left of the board"),
+    ("fix D1 A=A2 K=B2; fix T1 1=A3", "2: D1, T1 would be on top of each other"),
+    ("fix D1 A=A2 K=B2; fix T1 1=A4", "accepted"),
+    ("fix R1 1=A1 2=A9; fix T1 1=A2", "2: R1, T1 would be on top of each other"),
+    ("fix R1 1=A1 2=A9; clear A2", "2: R1 would be in a clear area"),
+    ("clear B1 B9; fix R1 1=A1 2=A9; clear B2 C3", "accepted"),
+  )
+  expect verdict(lines) == expected
+}
+
+test "a conflict is reported at its latest line, with every part at fault" {
+  expect verdict("fix T1 1=C3; clear H8; fix R1 1=A1 2=A4; clear C3 A4; clear J9; fix D1 A=A1 K=B1")
+    == "4: R1, T1 would be in a clear area"
+  expect verdict("clear B2; fix T1 1=A2; fix D1 A=A1 K=B1")
+    == "3: D1 would be off the top or left of the board; D1 would be in a clear area; D1, T1 would be on top of each other"
+}
