@@ -5,7 +5,7 @@ import unicode
 import ./groups { groups_of }
 import ./holes { Area, Hole, row_label }
 import ./parts { Flexible, Kind, Length, Part, Pin, Rigid, Shape }
-import ./placements { Fix, FixedPin, Placement }
+import ./placements { Fix, FixedPin, Placement, Row }
 
 pub data BoardSize { rows: Int, columns: Int }
 
@@ -189,8 +189,9 @@ fn Circuit.read_line(edit self, keyword: Str, words: [Str]) {
     "part" => @add_part(words)
     "net" => @add_net(words)
     "fix" => @add_fix(words)
+    "row" => @add_row(words)
     "clear" => @add_clear(words)
-    else => fail mistake("expected title, board, part, net, fix or clear, but found {keyword}")
+    else => fail mistake("expected title, board, part, net, fix, row or clear, but found {keyword}")
   }
 }
 

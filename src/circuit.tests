@@ -158,7 +158,7 @@ test "of the nets with one pin, the one on the earliest line is reported" {
 
 test "any other mistake is reported before a net with one pin" {
   (line, reason) = each(
-    ("wire R1.2", "expected title, board, part, net, fix or clear, but found wire"),
+    ("wire R1.2", "expected title, board, part, net, fix, row or clear, but found wire"),
     ("net B R3.1", "there's no part R3"),
     (
       "fix R2 1=A1 2=A2",
@@ -187,7 +187,7 @@ expect refusal("board 9x9\nboard 5x5") == "2: there's a board size already"
 
 test "each mistake is reported with its line" {
   (line, reason) = each(
-    ("wire R1.1", "expected title, board, part, net, fix or clear, but found wire"),
+    ("wire R1.1", "expected title, board, part, net, fix, row or clear, but found wire"),
     ("title a\u{1}b", "there's a character here that can't be printed"),
     ("board 0x5", "expected board STRIPSxHOLES, such as board 24x37"),
     ("part R1 diode", "there's a part R1 already"),
@@ -220,6 +220,13 @@ test "each mistake is reported with its line" {
     ("fix R1 1=A1 1=A1", "R1.1 is given two holes"),
     ("fix R1 1=A1 2=", "R1.2: expected a hole such as C12, but found "),
     ("fix R1 1=A198 2=A201", "R1.2: A201 is beyond strip or column 200, which meet at GR200"),
+    ("row right 4 R1", "expected row right|down PITCH PART PART ..."),
+    ("row left 4 R1 R2", "a row runs right or down, not left"),
+    ("row down R1 R2 R3", "expected a number of holes, but found \"R1\""),
+    ("row down 0 R1 R2", "a length is 1 to 200 holes, not 0"),
+    ("row right 201 R1 R2", "a length is 1 to 200 holes, not 201"),
+    ("row right 4 R1 R2", "there's no part R2"),
+    ("row right 4 R1 R1", "R1 is in a row already"),
     ("net B R2.1", "there's no part R2"),
     ("net B R1.3", "R1 has no pin 3, only 1 2"),
     ("net B R1.1", "R1.1 is in net A already"),
@@ -260,3 +267,24 @@ expect refusal("clear A1 B2 C3") == "1: expected clear HOLE or clear CORNER CORN
 expect refusal("part T header pins=1\nfix T") == "2: expected PIN=HOLE for 1 pin of T"
 expect refusal("fix T 1=A1\npart T header pins=1\nfix T 1=A1") == "3: T is fixed already"
 expect refusal("part J header pins=A=1,B\nfix J A=1=A1 B=A2") == "accepted"
+expect refusal("{two_resistors}row down 1 R1 R2\nrow down 1 R2 R1") == "4: R2 is in a row already"
+
+test "the parts of a row are alike in all but their names, values and nets" {
+  (first, second, is_alike) = each(
+    ("header pins=A,B value=in", "header pins=2", true),
+    ("resistor", "resistor span=3..8 body=3x1", true),
+    ("led", "electrolytic", false),
+    ("header pins=2", "custom pins=2", false),
+    ("header pins=A,.,B", "header pins=A,B,.", false),
+    ("header pins=A,B", "header pins=A,B,.", false),
+    ("dip pins=8", "dip pins=8 span=6", false),
+    ("resistor", "resistor span=3..7", false),
+    ("resistor", "resistor body=3x2", false),
+  )
+  expect refusal("row down 200 X Y\npart X {first}\npart Y {second}")
+    == if is_alike {
+      "accepted"
+    } else {
+      "1: Y can't be in a row with X, which has another kind, pin positions, span or body"
+    }
+}

@@ -4,6 +4,8 @@ const stock = """
   part U1 dip pins=8
   part R1 resistor
   part D1 led
+  part D2 led value=green
+  part D3 led pins=K,A
   part Q1 transistor pins=E,B,C
   part T1 header pins=1
 
@@ -57,4 +59,34 @@ test "a conflict is reported at its latest line, with every part at fault" {
     == "4: R1, T1 would be in a clear area"
   expect verdict("clear B2; fix T1 1=A2; fix D1 A=A1 K=B1")
     == "3: D1 would be off the top or left of the board; D1 would be in a clear area; D1, T1 would be on top of each other"
+}
+
+test "a row needs some turn and span at which its parts have room" {
+  (lines, expected) = each(
+    ("row right 2 D1 D2 D3", "accepted"),
+    ("row down 1 D1 D2 D3", "1: D1, D2, D3 would be on top of each other"),
+    ("row right 2 D1 D2; fix D2 A=B4 K=B5", "accepted"),
+    ("row right 2 D1 D2; fix D2 A=B4 K=B6", "2: D1, D2 would be on top of each other"),
+    ("fix D2 A=B4 K=C4; row right 2 D1 D2", "2: D1, D2 would be on top of each other"),
+  )
+  expect verdict(lines) == expected
+}
+
+test "a fix on any part of a row governs the rest" {
+  (lines, expected) = each(
+    ("fix D2 A=A5 K=B5", "accepted"),
+    ("fix D2 A=A4 K=B4", "2: D1 would be off the top or left of the board"),
+    ("fix D1 A=A200 K=B200", "accepted"),
+    ("fix D1 A=A2 K=B2; fix T1 1=B9", "3: D3, T1 would be on top of each other"),
+    ("fix D1 A=A2 K=B2; clear A6 A7", "3: D2, D3 would be in a clear area"),
+    // D3's first pin is the one that's called K.
+    ("fix D1 A=A2 K=B2; fix D3 K=A8 A=B8", "accepted"),
+  )
+  expect verdict("row right 3 D1 D2 D3; {lines}") == expected
+}
+
+test "two fixes in a row have to agree on its place, turn and span" {
+  pins = each("K=A9 A=B9", "K=B8 A=A8", "K=A8 A=C8")
+  expect verdict("fix D1 A=A2 K=B2; row right 3 D1 D2 D3; fix D3 {pins}")
+    == "3: what's asked of D1, D3 can't all hold in their row"
 }

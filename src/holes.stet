@@ -11,6 +11,8 @@ pub fn Hole.minus(self, offset: Hole) -> Hole {
   Hole { row: @row - offset.row, column: @column - offset.column }
 }
 
+pub fn Hole.times(self, count: Int) -> Hole { Hole { row: @row * count, column: @column * count } }
+
 // A rotation, clockwise.
 pub table Turn   | degrees: Int {
   unturned       | 0

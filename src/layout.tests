@@ -143,3 +143,17 @@ test "a fixed part with one pin has to be unturned" {
   expect (inspect(parse("part T custom pins=1,.\nfix T 1=B2"), board) is not none)
     == (turn == :unturned)
 }
+
+test "a board is refused unless a row's parts are a pitch apart, at one turn and span" {
+  (second, is_obeyed) = each(
+    (Pose { origin: at(4, 2), span: 1 }, true),
+    (Pose { origin: at(0, 2), span: 1 }, false),
+    (Pose { origin: at(4, 3), span: 1 }, false),
+    (Pose { origin: at(4, 2), span: 2 }, false),
+    (Pose { origin: at(4, 2), turn: :half, span: 1 }, false),
+  )
+  pair = parse("part C1 capacitor\npart C2 capacitor\nrow down 2 C1 C2")
+  poses: List<Pose> = [Pose { origin: at(2, 2), span: 1 }, second]
+  board = Board { rows: 5, columns: 5, poses, jumpers: [], cuts: [] }
+  expect (inspect(pair, board) is not none) == is_obeyed
+}

@@ -308,6 +308,41 @@ test "a fix that would mirror a chip exits with 2" with scenarios {
   })
 }
 
+test "a row's parts are a pitch apart" with scenarios {
+  set_time_limit(120s)
+
+  text = """
+    title Three lamps
+    part D1 led value=red
+    part D2 led value=amber
+    part D3 led value=green
+    row right 4 D1 D2 D3
+    net A D1.A D2.A D3.A
+    net K D1.K D2.K D3.K
+    """
+  with_tool(() => expect_layout(text, 0, [
+    "Three lamps",
+    "2 strips (A to B) of 11 holes (1 to 11), 0 cuts, 0 jumpers",
+    complete,
+  ]))
+}
+
+test "a row that runs into a clear area exits with 2" with scenarios {
+  text = """
+    part D1 led
+    part D2 led
+    clear A6
+    fix D1 A=A2 K=B2
+    row right 3 D1 D2
+    net A D1.A D2.A
+    net K D1.K D2.K
+    """
+  with_tool(() => {
+    expect lay_out(text)
+      == CommandResult { exit_code: 2, stderr: "stripboard: line 5: D2 would be in a clear area\n" }
+  })
+}
+
 test "clear areas are shaded on both sides, and a cut in one can be seen" with scenarios {
   set_time_limit(120s)
 

@@ -41,6 +41,8 @@ pub data Part { name: Text, kind: Kind, value: Text, pins: List<Pin>, shape: Sha
 // holes to the right. A rigid part's span is 0.
 pub data Pose { origin: Hole, turn: Turn = :unturned, span: Int = 0 }
 
+pub fn Pose.plus(self, offset: Hole) -> Pose { Pose { ..self, origin: @origin.plus(offset) } }
+
 // `leads` has a hole for each pin, in order. `reach` is what the bare leads pass over.
 pub data Footprint { leads: List<Hole>, body: Area, reach: Area }
 

@@ -1,7 +1,7 @@
 // Reads the lines that say where things go.
 part of circuit
 
-fn is_placement(keyword: Str) -> Bool { keyword is "fix" | "clear" }
+fn is_placement(keyword: Str) -> Bool { keyword is "fix" | "row" | "clear" }
 
 // A line can only add to a conflict, so the first that can't be obeyed along with those above it is
 // the latest one of its conflict.
@@ -47,6 +47,38 @@ fn Circuit.add_fix(edit self, words: [Str]) {
   }
 
   @placements.push(:fix(Fix { part, pins }))
+}
+
+fn Circuit.add_row(edit self, words: [Str]) {
+  [direction, pitch, _, _, ..] =
+    words else fail mistake("expected row right|down PITCH PART PART ...")
+  step = match direction {
+    "right" => Hole { row: 0, column: parse_length(pitch) }
+    "down" => Hole { row: parse_length(pitch), column: 0 }
+    else => fail mistake("a row runs right or down, not {direction}")
+  }
+
+  var members = List<Size>()
+  for name in words[2..] {
+    part = find_part(@parts, name)
+    if members.has(part) or @placements.any(other => other is :row(row) and row.parts.has(part)) {
+      fail mistake("{name} is in a row already")
+    }
+
+    members.push(part)
+  }
+
+  first = @parts[members[0]]
+  unlike =
+    members.filter(part => @parts[part].kind != first.kind or @parts[part].shape != first.shape)
+  if not unlike.is_empty() {
+    names = unlike.map(part => @parts[part].name).join(", ")
+    fail mistake(
+      "{names} can't be in a row with {first.name}, which has another kind, pin positions, span or body"
+    )
+  }
+
+  @placements.push(:row(Row { parts: members, step }))
 }
 
 fn Circuit.add_clear(edit self, words: [Str]) {

@@ -9,7 +9,10 @@ pub data FixedPin { pin: Size, hole: Hole }
 // Two pins settle a part's turn and span. One is only for a part that has no other.
 pub data Fix { part: Size, pins: List<FixedPin> } where pins.size >= 1
 
-pub type Placement = fix(Fix) | clear(Area)
+// `step` is the way from each part to the next.
+pub data Row { parts: List<Size>, step: Hole } where parts.size >= 2
+
+pub type Placement = fix(Fix) | row(Row) | clear(Area)
 
 pub fn clear_areas(placements: [Placement]) -> List<Area> {
   placements.filter_map(placement => if placement is :clear(area) { area } else { none })
@@ -19,6 +22,9 @@ pub fn Placement.is_obeyed(self, board: Board, footprints: [Footprint]) -> Bool 
   match self {
     :fix(fix) => fix.pins.all(fixed => footprints[fix.part].leads[fixed.pin] == fixed.hole)
       and (fix.pins.size > 1 or board.poses[fix.part].turn == :unturned)
+    :row(row) => every at in 1..row.parts.size {
+      board.poses[row.parts[at]] == board.poses[row.parts[at - 1]].plus(row.step)
+    }
     :clear(area) => board.area().contains(area)
       and not footprints.any(footprint => footprint.is_over(area))
       and not board.jumpers.any(jumper => jumper.area().overlaps(area))

@@ -50,7 +50,7 @@ fn free_net(edit draft: Draft, netlist: Netlist, bounds: Area, net: Int, edit rn
   stance = spot.stance_in(netlist, component)
   pin = netlist.components[component].nets.find(net) else panic("a member has a pin in its net")
   exit = rng.choice(stance.exits[pin]) else 0
-  hole = stance.footprint.leads[pin].plus(spot.origin).plus(Hole { row: 0, column: exit })
+  hole = stance.leads[pin].plus(spot.origin).plus(Hole { row: 0, column: exit })
   match rng.below(4) {
     0 => clear_neighbours(edit draft, netlist, component, edit rng)
     1 => clear_around(edit draft, netlist, hole, edit rng)
@@ -150,8 +150,8 @@ fn stretch(edit draft: Draft, netlist: Netlist, from: Hole, step: Hole, amount: 
 fn shift(edit draft: Draft, netlist: Netlist, from: Hole, step: Hole, offset: Hole) {
   for component in 0..draft.spots.size {
     spot = draft.spots[component] else continue
-    if netlist.components[component].fixed_origin is not none { continue }
-    leads = spot.stance_in(netlist, component).footprint.leads
+    if netlist.components[component].group.is_fixed { continue }
+    leads = spot.stance_in(netlist, component).leads
     first = leads[0].plus(spot.origin)
     var stance = spot.stance
     if leads.size == 2 {
@@ -159,9 +159,8 @@ fn shift(edit draft: Draft, netlist: Netlist, from: Hole, step: Hole, offset: Ho
         .minus(shifted(first, from, step, offset))
       if wanted != leads[1].minus(leads[0]) {
         stances = netlist.components[component].stances
-        stance = stances.find_where(
-          other => other.pose.span > 0 and other.footprint.leads[1] == wanted
-        ) else stance
+        stance =
+          stances.find_where(other => other.pose.span > 0 and other.leads[1] == wanted) else stance
       }
     }
 

@@ -53,7 +53,7 @@ fn Draft.sorted_leads(self, netlist: Netlist) -> List<Lead> {
   for component, placed in @spots {
     spot = placed else continue
     nets = netlist.components[component].nets
-    for pin, offset in spot.stance_in(netlist, component).footprint.leads {
+    for pin, offset in spot.stance_in(netlist, component).leads {
       leads.push(Lead { hole: offset.plus(spot.origin), net: nets[pin], link: none })
     }
   }
@@ -198,11 +198,16 @@ pub fn Draft.cost(self, netlist: Netlist, survey: Survey) -> Int {
 pub fn Draft.to_board(self, netlist: Netlist) -> Board {
   bounds = @bounds(netlist) else panic("a circuit has a part")
   shift = Hole { row: -bounds.top, column: -bounds.left }
-  poses = List.filled_by(@spots.size, component => {
-    spot = @spots[component] else panic("every component is placed")
-    Pose { ..spot.stance_in(netlist, component).pose, origin: spot.origin.plus(shift) }
-  })
+  var placed = List<(Size, Pose)>()
+  for index, component in netlist.components {
+    spot = @spots[index] else panic("every component is placed")
+    first = spot.stance_in(netlist, index).pose.plus(spot.origin.plus(shift))
+    for at, offset in component.group.offsets() {
+      placed.push((component.group.parts[at], first.plus(offset)))
+    }
+  }
 
+  poses = placed.sorted_by(((part, _)) => part).map(((_, pose)) => pose)
   jumpers =
     @links.map(link => link.jumper.plus(shift)).sorted_by(jumper => (jumper.column, jumper.top))
   cuts = @survey(netlist).cuts.map(cut => Cut { ..cut, hole: cut.hole.plus(shift) })

@@ -56,7 +56,7 @@ pub fn Grid.new(netlist: Netlist, draft: Draft, wanted_canvas: Area) -> Grid {
 
   for area in netlist.clear_areas { grid.cover(area) }
   for index, component in netlist.components {
-    if component.fixed_origin is some(origin) {
+    if component.fixed_origin() is some(origin) {
       grid.put_part(netlist, index, Spot { stance: 0, origin })
     }
   }
@@ -95,12 +95,11 @@ pub fn Grid.has_room(self, netlist: Netlist, component: Int, spot: Spot) -> Bool
   stance = spot.stance_in(netlist, component)
   if not @canvas.contains(stance.bounds.plus(spot.origin)) { return false }
   nets = netlist.components[component].nets
-  for pin, offset in stance.footprint.leads {
+  for pin, offset in stance.leads {
     if not @cells[@cell_at(offset.plus(spot.origin))].admits(nets[pin]) { return false }
   }
 
-  @is_clear(stance.footprint.reach.plus(spot.origin))
-    and @is_clear(stance.footprint.body.plus(spot.origin))
+  stance.covered.all(area => @is_clear(area.plus(spot.origin)))
 }
 
 fn Grid.has_room_for_link(self, link: Link) -> Bool {
@@ -132,7 +131,7 @@ pub fn Grid.add_part(edit self, netlist: Netlist, component: Int, spot: Spot) {
   used = @used
   @put_part(netlist, component, spot)
   if @used != used { @mark_used() }
-  for offset in spot.stance_in(netlist, component).footprint.leads {
+  for offset in spot.stance_in(netlist, component).leads {
     @join_to_strip(offset.plus(spot.origin))
   }
 }
@@ -148,10 +147,9 @@ pub fn Grid.add_link(edit self, link: Link) {
 }
 
 fn Grid.put_part(edit self, netlist: Netlist, component: Int, spot: Spot) {
-  footprint = spot.stance_in(netlist, component).footprint
-  @cover(footprint.body.plus(spot.origin))
-  @cover(footprint.reach.plus(spot.origin))
-  for pin, offset in footprint.leads {
+  stance = spot.stance_in(netlist, component)
+  for area in stance.covered { @cover(area.plus(spot.origin)) }
+  for pin, offset in stance.leads {
     @put_lead(@cell_at(offset.plus(spot.origin)), netlist.components[component].nets[pin])
   }
 

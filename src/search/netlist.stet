@@ -9,18 +9,26 @@ import ./costs
 // How far along its strip a pin's copper comes out from under the part. Leftward is negative.
 pub type Exit = Int
 
-// One way to fit a part, with its origin at row 0 and column 0. `exits` has a list for each pin.
+// One way to fit a component. `pose` is that of its first part, whose origin is at row 0 and column
+// 0. `leads` has a hole for each pin, and `exits` a list.
 pub data Stance {
   pose: Pose,
-  footprint: Footprint,
+  leads: List<Hole>,
+  covered: List<Area>,
   bounds: Area,
   exits: List<List<Exit>>,
   cost: Int,
   knife_cost: Int,
 }
 
-// `nets` has the net of each pin. One that's fixed has just one stance.
-pub data Component { nets: List<Int>, stances: List<Stance>, fixed_origin: Hole? }
+// A part, or a whole row, which the search moves as if it were one part. `nets` has the net of each
+// pin.
+pub data Component { group: Group, nets: List<Int>, stances: List<Stance> }
+
+// A component that's fixed has just one stance.
+pub fn Component.fixed_origin(self) -> Hole? {
+  if @group.is_fixed { @group.poses[0].origin } else { none }
+}
 
 pub data Netlist {
   components: List<Component>,
@@ -42,9 +50,8 @@ pub fn Netlist.new(circuit: Circuit) -> Netlist {
   }
 
   for index, group in groups {
-    part = circuit.parts[group.part]
     var nets = List<Int>()
-    for pin in part.pins {
+    for pin in group.parts.flat_map(part => circuit.parts[part].pins) {
       net = if pin.net is some(name) {
         numbers.get_or_insert(name, members.size)
       } else {
@@ -56,8 +63,11 @@ pub fn Netlist.new(circuit: Circuit) -> Netlist {
       nets.push(net)
     }
 
-    fixed_origin = if group.is_fixed { some(group.poses[0].origin) } else { none }
-    components.push(Component { nets, stances: stances_of(part, group), fixed_origin })
+    components.push(Component {
+      group,
+      nets,
+      stances: stances_of(circuit.parts[group.parts[0]], group),
+    })
   }
 
   loose = List.filled_by(groups.size, index => index).filter(index => not groups[index].is_fixed)
@@ -67,8 +77,9 @@ pub fn Netlist.new(circuit: Circuit) -> Netlist {
   })
 
   areas = clear_areas(circuit.placements)
-  fixed =
-    components.filter_map(component => component.stances[0].bounds.plus(try component.fixed_origin))
+  fixed = components.filter_map(
+    component => component.stances[0].bounds.plus(try component.fixed_origin())
+  )
   Netlist {
     components,
     members,
@@ -92,10 +103,14 @@ pub fn Netlist.framed(self, area: Area) -> Area {
 }
 
 fn stances_of(part: Part, group: Group) -> List<Stance> {
-  group.poses.map(pose => stance_of(part, Pose { ..pose, origin: Hole { row: 0, column: 0 } }))
+  offsets = group.offsets()
+  group.poses.map(
+    pose => stance_of(part, Pose { ..pose, origin: Hole { row: 0, column: 0 } }, offsets)
+  )
 }
 
-fn stance_of(part: Part, pose: Pose) -> Stance {
+// There's a part like this one at each offset.
+fn stance_of(part: Part, pose: Pose, offsets: [Hole]) -> Stance {
   is_standing = part.shape is :flexible(flexible) and flexible.stands_at(pose.span)
   footprint = part.footprint(pose)
   exits = footprint.leads.map(lead => exits_of(footprint, lead))
@@ -104,11 +119,15 @@ fn stance_of(part: Part, pose: Pose) -> Stance {
   cost = pose.span * costs.wire + if is_standing { costs.standing } else { 0 }
   Stance {
     pose,
-    footprint,
-    bounds: footprint.bounds(),
-    exits,
-    cost,
-    knife_cost: side_by_side * costs.knife_cut,
+    leads: offsets.flat_map(offset => footprint.leads.map(lead => lead.plus(offset))),
+    covered: offsets.flat_map(offset => [
+      footprint.reach.plus(offset),
+      footprint.body.plus(offset),
+    ]),
+    bounds: footprint.bounds().including(footprint.bounds().plus(offsets[offsets.size - 1])),
+    exits: offsets.flat_map(_ => exits),
+    cost: offsets.size * cost,
+    knife_cost: offsets.size * side_by_side * costs.knife_cut,
   }
 }
 

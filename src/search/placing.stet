@@ -34,8 +34,13 @@ pub fn Builder.first_draft(edit self, netlist: Netlist) -> Draft {
   var draft = @fixed_draft(netlist)
   while @next_component(netlist, draft) is some(component) {
     shape = netlist.components[component].stances[0].bounds
-    margin = max(shape.rows(), shape.columns()) + wiring_room
-    var grid = Grid(netlist, draft, (draft.bounds(netlist) else shape).grown(margin, margin))
+    group = netlist.components[component].group
+
+    // A row's parts may be at any turn, but it only runs one way.
+    run = group.step.times(group.parts.size - 1)
+    margin = max(shape.rows() - run.row, shape.columns() - run.column) + wiring_room
+    canvas = (draft.bounds(netlist) else shape).grown(margin + run.row, margin + run.column)
+    var grid = Grid(netlist, draft, canvas)
     if not @place(edit grid, netlist, component) { panic("there's room in the margin") }
     draft = grid.draft
   }
@@ -119,7 +124,7 @@ fn Builder.best_spot(edit self, grid: Grid, netlist: Netlist, index: Int) -> Spo
     hole = grid.hole_at(cell)
     @spots_tried += component.stances.size
     for number, stance in component.stances {
-      origin = hole.minus(stance.footprint.leads[anchor])
+      origin = hole.minus(stance.leads[anchor])
       var cost = estimate(grid, netlist, component, stance, origin, needs, best_cost) else continue
       spot = Spot { stance: number, origin }
       if not grid.has_room(netlist, index, spot) { continue }
@@ -148,7 +153,7 @@ inline fn estimate(
     cost += netlist.board_cost(used.including(bounds)) - netlist.board_cost(used)
   }
 
-  for pin, offset in stance.footprint.leads {
+  for pin, offset in stance.leads {
     if cost >= limit { return none }
     cell = grid.cell_at(offset.plus(origin))
     if grid.cells[cell].is_covered { return none }
