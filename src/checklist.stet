@@ -58,6 +58,8 @@ fn describe(layout: Layout, fault: Fault) -> Text {
       "Net {net} is in {groups.size} pieces: {groups.values().map(group => group.join(", ")).join(" | ")}"
     }
     :shorted(a, b) => "{pin_at_hole(a)} is shorted to {pin_at_hole(b)}"
+    :off_edge(edge) =>
+      "Part {layout.circuit.parts[edge.part].name} isn't on the {edge.side.name} edge."
     :too_large => "No layout was found that fits the board size given. This one is larger."
   }
 }

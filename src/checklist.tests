@@ -52,3 +52,13 @@ test "clear areas come first, in the file's order and from their top left" {
   layout = sample_layout(has_jumpers: true, more_lines: "clear D6\nclear D5 B6\nclear B3 B3")
   expect text(layout).split_text("\n\n").get(1) == "Keep clear\n[ ] D6\n[ ] B5 to D6\n[ ] B3"
 }
+
+test "missed edges come between the nets and the size, in the order of the parts" {
+  lines = "edge D1 bottom\nboard 1x1\nedge R1 top\nedge J1 right"
+  expect problems(sample_layout(has_jumpers: false, more_lines: lines)) == [
+    "Net OUT is in 2 pieces: J1.OUT at C1, D1.K at C3 | R1.2 at A6",
+    "Part J1 isn't on the right edge.",
+    "Part D1 isn't on the bottom edge.",
+    "No layout was found that fits the board size given. This one is larger.",
+  ]
+}

@@ -3,9 +3,9 @@ part placement_lines
 
 import unicode
 import ./groups { groups_of }
-import ./holes { Area, Hole, row_label }
+import ./holes { Area, Hole, Side, row_label }
 import ./parts { Flexible, Kind, Length, Part, Pin, Rigid, Shape }
-import ./placements { Fix, FixedPin, Placement, Row }
+import ./placements { Edge, Fix, FixedPin, Placement, Row }
 
 pub data BoardSize { rows: Int, columns: Int }
 
@@ -189,9 +189,11 @@ fn Circuit.read_line(edit self, keyword: Str, words: [Str]) {
     "part" => @add_part(words)
     "net" => @add_net(words)
     "fix" => @add_fix(words)
+    "edge" => @add_edge(words)
     "row" => @add_row(words)
     "clear" => @add_clear(words)
-    else => fail mistake("expected title, board, part, net, fix, row or clear, but found {keyword}")
+    else =>
+      fail mistake("expected title, board, part, net, fix, edge, row or clear, but found {keyword}")
   }
 }
 

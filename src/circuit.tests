@@ -117,16 +117,17 @@ test "a zero-width space doesn't make a second ground" {
     == "4: this net's name looks like the one on line 3, but has other characters"
 }
 
-// All that decides the board: each part's shape, and which pins are in one net.
-fn demands(circuit: Circuit) -> (BoardSize?, List<Shape>, List<Int?>) {
+// All that decides the board: each part's shape, which pins are in one net, and what goes where.
+fn demands(circuit: Circuit) -> (BoardSize?, List<Shape>, List<Int?>, List<Placement>) {
   pins = circuit.parts.flat_map(part => part.pins)
   first_in_net =
     pins.map(pin => pins.find_where(other => pin.net is not none and other.net == pin.net))
-  (circuit.largest_board, circuit.parts.map(part => part.shape), first_in_net)
+  (circuit.largest_board, circuit.parts.map(part => part.shape), first_in_net, circuit.placements)
 }
 
 test "a slip at any one space is refused, or leaves the board as it was" {
   text = "{sample}\npart J2 header pins=A,B value=in\npart C2 led value=red body=3x3 pins=K,A"
+    + "\nfix J2 A=A1 B=A2\nedge U1 left front=top\npart C3 led body=3x3\nrow down 4 C2 C3\nclear F1 G2"
   slip = each("", ",", ":", ";", "=", "/", "-", "\u{200b}")
   for at, byte in text.bytes {
     if byte != ' ' { continue }
@@ -158,7 +159,7 @@ test "of the nets with one pin, the one on the earliest line is reported" {
 
 test "any other mistake is reported before a net with one pin" {
   (line, reason) = each(
-    ("wire R1.2", "expected title, board, part, net, fix, row or clear, but found wire"),
+    ("wire R1.2", "expected title, board, part, net, fix, edge, row or clear, but found wire"),
     ("net B R3.1", "there's no part R3"),
     (
       "fix R2 1=A1 2=A2",
@@ -187,7 +188,7 @@ expect refusal("board 9x9\nboard 5x5") == "2: there's a board size already"
 
 test "each mistake is reported with its line" {
   (line, reason) = each(
-    ("wire R1.1", "expected title, board, part, net, fix, row or clear, but found wire"),
+    ("wire R1.1", "expected title, board, part, net, fix, edge, row or clear, but found wire"),
     ("title a\u{1}b", "there's a character here that can't be printed"),
     ("board 0x5", "expected board STRIPSxHOLES, such as board 24x37"),
     ("part R1 diode", "there's a part R1 already"),
@@ -220,6 +221,12 @@ test "each mistake is reported with its line" {
     ("fix R1 1=A1 1=A1", "R1.1 is given two holes"),
     ("fix R1 1=A1 2=", "R1.2: expected a hole such as C12, but found "),
     ("fix R1 1=A198 2=A201", "R1.2: A201 is beyond strip or column 200, which meet at GR200"),
+    ("edge R1", "expected edge PART SIDE or edge PART SIDE front=SIDE"),
+    ("edge R1 top front=top front=top", "expected edge PART SIDE or edge PART SIDE front=SIDE"),
+    ("edge R2 top", "there's no part R2"),
+    ("edge R1 up", "expected left, right, top or bottom for R1, but found up"),
+    ("edge R1 top left", "expected front=SIDE for R1, but found left"),
+    ("edge R1 top front=down", "expected left, right, top or bottom for R1, but found down"),
     ("row right 4 R1", "expected row right|down PITCH PART PART ..."),
     ("row left 4 R1 R2", "a row runs right or down, not left"),
     ("row down R1 R2 R3", "expected a number of holes, but found \"R1\""),
@@ -262,6 +269,7 @@ test "a strip or a column beyond 200 is refused, however far" {
     == "3: {label} is beyond strip or column 200, which meet at GR200"
 }
 
+expect refusal("{two_resistors}edge R1 top\nedge R1 left") == "4: R1 has an edge already"
 expect refusal("clear") == "1: expected clear HOLE or clear CORNER CORNER"
 expect refusal("clear A1 B2 C3") == "1: expected clear HOLE or clear CORNER CORNER"
 expect refusal("part T header pins=1\nfix T") == "2: expected PIN=HOLE for 1 pin of T"

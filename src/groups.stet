@@ -2,7 +2,7 @@
 import ./clearance { touch }
 import ./holes { Hole }
 import ./parts { Footprint, Part, Pose }
-import ./placements { Fix, Placement, Row, clear_areas }
+import ./placements { Fix, Placement, Row, clear_areas, edges }
 
 // Parts that move as one: a row, or a part that's in none. They all have the same shape.
 pub data Group {
@@ -42,7 +42,7 @@ pub fn groups_of(parts: [Part], placements: [Placement]) -> List<Group> {
   groups
 }
 
-// Keeps the poses that obey every fix on its parts.
+// Keeps the poses that obey every fix and front on its parts.
 fn Group.settle(edit self, parts: [Part], placements: [Placement]) {
   var named = List<Size>()
   for placement in placements {
@@ -54,8 +54,16 @@ fn Group.settle(edit self, parts: [Part], placements: [Placement]) {
     @is_fixed = true
   }
 
+  for edge in edges(placements) {
+    if edge.front is none or not @parts.has(edge.part) { continue }
+    named.push_unique(edge.part)
+    @poses.retain(pose => edge.allows(pose.turn))
+  }
+
   if @poses.is_empty() {
-    fail Conflict { reason: "what's asked of {names(parts, named)} can't all hold in their row" }
+    fail Conflict {
+      reason: "no one place, turn and span suits all that's asked of {names(parts, named)}",
+    }
   }
 }
 

@@ -88,5 +88,23 @@ test "a fix on any part of a row governs the rest" {
 test "two fixes in a row have to agree on its place, turn and span" {
   pins = each("K=A9 A=B9", "K=B8 A=A8", "K=A8 A=C8")
   expect verdict("fix D1 A=A2 K=B2; row right 3 D1 D2 D3; fix D3 {pins}")
-    == "3: what's asked of D1, D3 can't all hold in their row"
+    == "3: no one place, turn and span suits all that's asked of D1, D3"
+}
+
+test "a front has to agree with a fix, and with the other fronts of its row" {
+  no_pose = "no one place, turn and span suits all that's asked of"
+  (lines, expected) = each(
+    ("edge R1 top front=left; fix R1 1=A1 2=D1", "accepted"),
+    ("edge R1 top front=right; fix R1 1=A1 2=D1", "2: {no_pose} R1"),
+    ("fix T1 1=A1; edge T1 left front=left", "accepted"),
+    ("fix T1 1=A1; edge T1 left front=top", "2: {no_pose} T1"),
+    ("edge D1 left front=top; edge D2 right front=bottom; row down 4 D1 D2", "accepted"),
+    ("edge D1 left front=top; edge D2 right front=top; row down 4 D1 D2", "3: {no_pose} D1, D2"),
+    ("row right 2 D1 D2; edge D2 left front=top", "2: D1, D2 would be on top of each other"),
+  )
+  expect verdict(lines) == expected
+}
+
+test "an edge that can't be reached isn't refused" {
+  expect verdict(each("fix T1 1=B2; edge T1 left", "row right 3 D1 D2; edge D2 left")) == "accepted"
 }

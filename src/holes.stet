@@ -100,6 +100,17 @@ proof fn strips_have_their_own_letters(a: Int, b: Int) {
   if a >= 26 and b >= 26 { strips_have_their_own_letters(a / 26 - 1, b / 26 - 1) }
 }
 
+// A side of a part or of the board.
+pub type Side = left | right | top | bottom
+
+// One hole in that direction.
+pub table outward(side: Side) -> Hole {
+  :left   => Hole { row: 0, column: -1 }
+  :right  => Hole { row: 0, column: 1 }
+  :top    => Hole { row: -1, column: 0 }
+  :bottom => Hole { row: 1, column: 0 }
+}
+
 // A rectangle of holes, which includes all four of its edges.
 pub data Area { top: Int, left: Int, bottom: Int, right: Int }
 
@@ -123,6 +134,16 @@ pub fn Area.has(self, hole: Hole) -> Bool {
 }
 
 pub fn Area.contains(self, other: Area) -> Bool { @has(other.first()) and @has(other.last()) }
+
+// How many columns or strips the outer area has beyond this one, on that side.
+pub fn Area.gap_to(self, outer: Area, side: Side) -> Int {
+  match side {
+    :left => @left - outer.left
+    :right => outer.right - @right
+    :top => @top - outer.top
+    :bottom => outer.bottom - @bottom
+  }
+}
 
 pub fn Area.overlaps(self, other: Area) -> Bool {
   max(@top, other.top) <= min(@bottom, other.bottom)

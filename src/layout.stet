@@ -8,6 +8,7 @@ import ./enclosure { is_shut_in_at_every_turn, is_turned_and_moved }
 import ./fitting { goes_in_as_it_is }
 import ./holes { Hole }
 import ./parts { Footprint, Part, Pin }
+import ./placements { Edge, edges }
 import ./rules { can_be_built }
 import ./shut_in { is_always_shut_in }
 
@@ -15,7 +16,7 @@ import ./shut_in { is_always_shut_in }
 pub data Terminal { part: Text, pin: Pin, hole: Hole }
 
 // A way in which a board that can be built isn't the one that was asked for.
-pub type Fault = split(net: Text) | shorted(Terminal, Terminal) | too_large
+pub type Fault = split(net: Text) | shorted(Terminal, Terminal) | off_edge(Edge) | too_large
 
 pub type Layout {
   pub readonly circuit: Circuit,
@@ -42,7 +43,9 @@ pub type Layout {
     == @footprints.flat_map(footprint => footprint.leads)
   claim can_be_built(@board, @footprints)
   claim @faults.is_empty()
-    == (joins_as_requested(@board, @terminals) and is_within_limit(@circuit, @board))
+    == (joins_as_requested(@board, @terminals)
+      and is_within_limit(@circuit, @board)
+      and edges(@circuit.placements).all(edge => edge.is_reached(@board, @footprints)))
   claim @is_shut_in.size == @circuit.parts.size
   claim every i, flag in @is_shut_in { flag == is_shut_in_at_every_turn(@circuit.parts, i) }
 
@@ -87,9 +90,17 @@ pub fn inspect(take circuit: Circuit, take board: Board) -> Layout? {
   if not is_buildable(board, footprints) { return none }
   if not circuit.placements.all(placement => placement.is_obeyed(board, footprints)) { return none }
   var faults = wiring_faults(board, terminals)
+  faults.append(missed_edges(circuit, board, footprints).map(edge => Fault.off_edge(edge)))
   if not fits(circuit, board) { faults.push(:too_large) }
   is_shut_in = List.filled_by(circuit.parts.size, i => is_always_shut_in(circuit.parts, i))
   Layout { circuit, board, footprints, terminals, faults, is_shut_in }
+}
+
+// In the order of the parts.
+fn missed_edges(circuit: Circuit, board: Board, footprints: [Footprint]) -> List<Edge> {
+  edges(circuit.placements)
+    .filter(edge => not edge.is_reached(board, footprints))
+    .sorted_by(edge => edge.part)
 }
 
 fn terminals_of(parts: [Part], footprints: [Footprint]) -> List<Terminal> {

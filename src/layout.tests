@@ -1,6 +1,6 @@
 import ./board { Cut, Jumper }
 import ./circuit { BoardSize, parse }
-import ./holes { Turn }
+import ./holes { Side, Turn }
 import ./parts { Pose }
 
 fn at(row: Int, column: Int) -> Hole { Hole { row, column } }
@@ -156,4 +156,20 @@ test "a board is refused unless a row's parts are a pitch apart, at one turn and
   poses: List<Pose> = [Pose { origin: at(2, 2), span: 1 }, second]
   board = Board { rows: 5, columns: 5, poses, jumpers: [], cuts: [] }
   expect (inspect(pair, board) is not none) == is_obeyed
+}
+
+test "a board is refused unless a front points out through its edge" {
+  // J1 has a quarter turn.
+  (side, front) = (each(Side.all), each("left", "right", "top", "bottom"))
+  is_obeyed =
+    (front, side) is ("left", :top) | ("top", :right) | ("right", :bottom) | ("bottom", :left)
+  requested = sample_circuit("edge J1 {side.name} front={front}")
+  expect (inspect(requested, sample_board()) is not none) == is_obeyed
+}
+
+test "a part is on an edge if it takes up a hole there, and a jumper can keep it off" {
+  (part, side) = (each("J1", "R1"), each(Side.all))
+  is_reached = side == :top or (part == "J1" and side != :right)
+  expect inspect(sample_circuit("edge {part} {side.name}"), sample_board())?.is_complete()
+    == is_reached
 }

@@ -1,7 +1,7 @@
 // Reads the lines that say where things go.
 part of circuit
 
-fn is_placement(keyword: Str) -> Bool { keyword is "fix" | "row" | "clear" }
+fn is_placement(keyword: Str) -> Bool { keyword is "fix" | "edge" | "row" | "clear" }
 
 // A line can only add to a conflict, so the first that can't be obeyed along with those above it is
 // the latest one of its conflict.
@@ -47,6 +47,32 @@ fn Circuit.add_fix(edit self, words: [Str]) {
   }
 
   @placements.push(:fix(Fix { part, pins }))
+}
+
+fn Circuit.add_edge(edit self, words: [Str]) {
+  if words.size is not 2 | 3 {
+    fail mistake("expected edge PART SIDE or edge PART SIDE front=SIDE")
+  }
+
+  name = words[0]
+  part = find_part(@parts, name)
+  if @placements.any(other => other is :edge(edge) and edge.part == part) {
+    fail mistake("{name} has an edge already")
+  }
+
+  var edge = Edge { part, side: parse_side(name, words[1]), front: none }
+  if words.get(2) is some(word) {
+    side = word.strip_prefix("front=")
+      else fail mistake("expected front=SIDE for {name}, but found {word}")
+    edge.front = parse_side(name, side)
+  }
+
+  @placements.push(:edge(edge))
+}
+
+fn parse_side(part_name: Str, word: Str) -> Side {
+  Side.from_name(word)
+    else fail mistake("expected left, right, top or bottom for {part_name}, but found {word}")
 }
 
 fn Circuit.add_row(edit self, words: [Str]) {

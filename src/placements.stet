@@ -1,6 +1,6 @@
 // The lines of a circuit that say where things go, and the check that a board obeys them.
 import ./board { Board }
-import ./holes { Area, Hole }
+import ./holes { Area, Hole, Side, Turn, outward }
 import ./parts { Footprint }
 
 // Parts and pins are given by their indexes.
@@ -9,19 +9,37 @@ pub data FixedPin { pin: Size, hole: Hole }
 // Two pins settle a part's turn and span. One is only for a part that has no other.
 pub data Fix { part: Size, pins: List<FixedPin> } where pins.size >= 1
 
+// `front` is the side of the unturned part that points out through the board's `side`.
+pub data Edge { part: Size, side: Side, front: Side? }
+
 // `step` is the way from each part to the next.
 pub data Row { parts: List<Size>, step: Hole } where parts.size >= 2
 
-pub type Placement = fix(Fix) | row(Row) | clear(Area)
+pub type Placement = fix(Fix) | edge(Edge) | row(Row) | clear(Area)
 
 pub fn clear_areas(placements: [Placement]) -> List<Area> {
   placements.filter_map(placement => if placement is :clear(area) { area } else { none })
 }
 
+pub fn edges(placements: [Placement]) -> List<Edge> {
+  placements.filter_map(placement => if placement is :edge(edge) { edge } else { none })
+}
+
+pub fn Edge.allows(self, turn: Turn) -> Bool {
+  front = @front else return true
+  outward(front).turned(turn) == outward(@side)
+}
+
+pub fn Edge.is_reached(self, board: Board, footprints: [Footprint]) -> Bool {
+  footprints[@part].bounds().gap_to(board.area(), @side) == 0
+}
+
+// An edge may be missed, so only its front counts here.
 pub fn Placement.is_obeyed(self, board: Board, footprints: [Footprint]) -> Bool {
   match self {
     :fix(fix) => fix.pins.all(fixed => footprints[fix.part].leads[fixed.pin] == fixed.hole)
       and (fix.pins.size > 1 or board.poses[fix.part].turn == :unturned)
+    :edge(edge) => edge.allows(board.poses[edge.part].turn)
     :row(row) => every at in 1..row.parts.size {
       board.poses[row.parts[at]] == board.poses[row.parts[at - 1]].plus(row.step)
     }
