@@ -343,6 +343,51 @@ test "a row that runs into a clear area exits with 2" with scenarios {
   })
 }
 
+test "two connectors face out through opposite edges" with scenarios {
+  set_time_limit(120s)
+
+  text = """
+    title Back to back
+    part J1 header pins=A,B
+    part J2 header pins=A,B
+    edge J1 left front=bottom
+    edge J2 right front=bottom
+    net A J1.A J2.A
+    net B J1.B J2.B
+    """
+  with_tool(() => expect_layout(text, 0, [
+    "Back to back",
+    "3 strips (A to C) of 3 holes (1 to 3), 0 cuts, 1 jumper",
+    complete,
+  ]))
+}
+
+test "all four kinds of line work together" with scenarios {
+  set_time_limit(120s)
+
+  text = """
+    title Panel
+    board 6x9
+    part J1 header pins=A,K
+    part D1 led
+    part D2 led
+    row right 3 D1 D2
+    fix D2 A=B5 K=C5
+    clear F9
+    edge J1 right
+    net A J1.A D1.A D2.A
+    net K J1.K D1.K D2.K
+    """
+  with_tool(() => {
+    expect_layout(text, 0, [
+      "Panel",
+      "6 strips (A to F) of 9 holes (1 to 9), 0 cuts, 0 jumpers",
+      complete,
+    ])
+    expect saved("board/checklist.txt").contains("(header): A=B9 K=C9\n[ ] D1 (led): A=B2 K=C2\n")
+  })
+}
+
 test "clear areas are shaded on both sides, and a cut in one can be seen" with scenarios {
   set_time_limit(120s)
 

@@ -7,4 +7,6 @@ pub const jumper = 50
 pub const wire = 3  // for each hole that a jumper or a stretched lead passes over
 pub const drilled_cut = 12
 pub const knife_cut = 90
-pub const standing = 20  // for an axial part that stands on end
+pub const missed_edge = 200  // for a part that isn't on its edge
+pub const edge_gap = 50      // for each strip or column between them
+pub const standing = 20      // for an axial part that stands on end

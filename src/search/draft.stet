@@ -44,6 +44,14 @@ pub fn Draft.bounds(self, netlist: Netlist) -> Area? {
   bounds
 }
 
+// For each goal, how many strips or columns its component is from that edge of the board.
+pub fn Draft.gaps(self, netlist: Netlist, board: Area) -> List<Int> {
+  netlist.goals.map(goal => {
+    spot = @spots[goal.component] else panic("every component is placed")
+    spot.bounds(netlist, goal.component).gap_to(board, goal.side)
+  })
+}
+
 // `link` is the jumper that the lead is an end of, or none for a pin.
 data Lead { hole: Hole, net: Int, link: Int? }
 
@@ -172,7 +180,7 @@ pub fn Draft.prune(edit self, netlist: Netlist) -> Survey {
   }
 }
 
-// The cost of all but the split nets.
+// The cost of all but the split nets and the missed edges.
 pub fn Draft.cost(self, netlist: Netlist, survey: Survey) -> Int {
   bounds = @bounds(netlist) else return 0
   var total = netlist.board_cost(bounds) + survey.copper_length

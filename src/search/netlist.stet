@@ -1,9 +1,9 @@
 // A circuit as the search sees it: nets are numbers, and each way to fit a part is worked out once.
 import ../circuit { BoardSize, Circuit }
 import ../groups { Group, groups_of }
-import ../holes { Area, Hole }
+import ../holes { Area, Hole, Side }
 import ../parts { Footprint, Part, Pose }
-import ../placements { clear_areas }
+import ../placements { Edge, clear_areas, edges }
 import ./costs
 
 // How far along its strip a pin's copper comes out from under the part. Leftward is negative.
@@ -30,6 +30,9 @@ pub fn Component.fixed_origin(self) -> Hole? {
   if @group.is_fixed { @group.poses[0].origin } else { none }
 }
 
+// A side of a component that belongs on the same side of the board.
+pub data Goal { component: Int, side: Side }
+
 pub data Netlist {
   components: List<Component>,
   // The component of each pin in a net. A pin that's joined to nothing has a net to itself.
@@ -41,6 +44,8 @@ pub data Netlist {
   // If the circuit names any hole, this runs from A1 as far as all that can't move. The board has
   // to hold it, and can only grow down and to the right.
   frame: Area?,
+  // The edges that were asked for, apart from those that plainly can't be reached.
+  goals: List<Goal>,
 }
 
 pub fn Netlist.new(circuit: Circuit) -> Netlist {
@@ -80,14 +85,33 @@ pub fn Netlist.new(circuit: Circuit) -> Netlist {
   fixed = components.filter_map(
     component => component.stances[0].bounds.plus(try component.fixed_origin())
   )
+  frame = frame_around(areas + fixed)
+  goals = edges(circuit.placements).filter_map(edge => goal_of(edge, components, frame))
   Netlist {
     components,
     members,
     largest_first,
     largest_board: circuit.largest_board,
     clear_areas: areas,
-    frame: frame_around(areas + fixed),
+    frame,
+    goals,
   }
+}
+
+// Returns none if the rest of the part's row is in the way, or if it's fixed inside the frame.
+fn goal_of(edge: Edge, components: [Component], frame: Area?) -> Goal? {
+  index = components.find_where(component => component.group.parts.has(edge.part))
+    else panic("every part is in a group")
+  component = components[index]
+  offsets = component.group.offsets()
+  own = offsets[component.group.parts.find(edge.part) else panic("it's in this one")]
+  run = Area.between(offsets[0], offsets[offsets.size - 1])
+  if Area.between(own, own).gap_to(run, edge.side) > 0 { return none }
+  if component.fixed_origin() is some(origin) and frame is some(least) {
+    if component.stances[0].bounds.plus(origin).gap_to(least, edge.side) > 0 { return none }
+  }
+
+  Goal { component: index, side: edge.side }
 }
 
 fn frame_around(areas: [Area]) -> Area? {
@@ -157,4 +181,9 @@ pub fn Netlist.board_cost(self, board: Area) -> Int {
   board.rows() * board.columns() * costs.hole
     + (board.rows() + board.columns()) * costs.edge
     + (extra_rows + extra_columns) * @members.size * costs.excess_line
+}
+
+// The cost of a part that has this many strips or columns between it and its edge.
+pub fn gap_cost(gap: Int) -> Int {
+  if gap > 0 { costs.missed_edge + gap * costs.edge_gap } else { 0 }
 }

@@ -1,10 +1,10 @@
 // Puts parts on a grid one at a time, each where it looks cheapest, and wires them up.
 import random { Rng }
-import ../holes { Area, Hole }
+import ../holes { Area, Hole, Side }
 import ./costs
 import ./draft { Draft, Spot }
 import ./grid { Grid }
-import ./netlist { Component, Exit, Netlist, Stance }
+import ./netlist { Component, Exit, Netlist, Stance, gap_cost }
 import ./routing { Router }
 
 // How far to look for a way to a pin, and the cost of a pin to which none was found.
@@ -110,9 +110,30 @@ fn Builder.need_of(edit self, grid: Grid, netlist: Netlist, net: Int) -> Need {
   :net(@router.cost_map(grid, net, max_route_cost))
 }
 
+// A goal that placing a component can meet or spoil: its own, or that of one that's on the board.
+type Aim = own(Side) | other(Side, Area)
+
+fn aims_of(draft: Draft, netlist: Netlist, component: Int) -> List<Aim> {
+  netlist.goals.filter_map(goal => {
+    if goal.component == component { return Aim.own(goal.side) }
+    Aim.other(goal.side, (try draft.spots[goal.component]).bounds(netlist, goal.component))
+  })
+}
+
+// What's added to the cost of missed edges if a component goes in `bounds`.
+fn cost_to_edges(aims: [Aim], used: Area, bounds: Area) -> Int {
+  board = used.including(bounds)
+  aims.sum(aim => match aim {
+    :own(side) => gap_cost(bounds.gap_to(board, side))
+    :other(side, area) => gap_cost(area.gap_to(board, side)) - gap_cost(area.gap_to(used, side))
+  })
+}
+
 fn Builder.best_spot(edit self, grid: Grid, netlist: Netlist, index: Int) -> Spot? {
   component = netlist.components[index]
   needs = component.nets.map(net => @need_of(grid, netlist, net))
+
+  aims = aims_of(grid.draft, netlist, index)
 
   // Each hole is tried for one pin, the anchor, whose own cost rules most holes out at once.
   anchor = needs.find_where(need => need is :net(_)) else 0
@@ -125,7 +146,8 @@ fn Builder.best_spot(edit self, grid: Grid, netlist: Netlist, index: Int) -> Spo
     @spots_tried += component.stances.size
     for number, stance in component.stances {
       origin = hole.minus(stance.leads[anchor])
-      var cost = estimate(grid, netlist, component, stance, origin, needs, best_cost) else continue
+      var cost =
+        estimate(grid, netlist, component, stance, origin, needs, aims, best_cost) else continue
       spot = Spot { stance: number, origin }
       if not grid.has_room(netlist, index, spot) { continue }
       cost += @rng.below(noise)
@@ -144,6 +166,7 @@ inline fn estimate(
   stance: Stance,
   origin: Hole,
   needs: [Need],
+  aims: [Aim],
   limit: Int,
 ) -> Int? {
   bounds = stance.bounds.plus(origin)
@@ -153,6 +176,7 @@ inline fn estimate(
     cost += netlist.board_cost(used.including(bounds)) - netlist.board_cost(used)
   }
 
+  if not aims.is_empty() and grid.used is some(used) { cost += cost_to_edges(aims, used, bounds) }
   for pin, offset in stance.leads {
     if cost >= limit { return none }
     cell = grid.cell_at(offset.plus(origin))

@@ -6,7 +6,7 @@ import ../circuit { Circuit }
 import ../layout { Layout, inspect }
 import ./changes
 import ./draft { Draft }
-import ./netlist { Netlist }
+import ./netlist { Netlist, gap_cost }
 import ./placing { Builder }
 
 // Chains run side by side. Their number is fixed, so that the result is the same on any machine.
@@ -20,22 +20,34 @@ const max_work_per_step = 250_000
 const first_temperature = 200.0
 const last_temperature = 8.0
 
-data Candidate { draft: Draft, split_nets: List<Int>, is_oversize: Bool, cost: Int }
+data Candidate {
+  draft: Draft,
+  split_nets: List<Int>,
+  missed_edges: Int,
+  gap_cost: Int,
+  is_oversize: Bool,
+  cost: Int,
+}
 
 fn Candidate.new(netlist: Netlist, take draft: Draft) -> Candidate {
   survey = draft.prune(netlist)
   bounds = draft.bounds(netlist) else panic("a circuit has a part")
   cost = draft.cost(netlist, survey)
+  gaps = draft.gaps(netlist, bounds)
   Candidate {
     draft,
     split_nets: survey.split_nets,
+    missed_edges: gaps.count(gap => gap > 0),
+    gap_cost: gaps.sum(gap => gap_cost(gap)),
     is_oversize: netlist.excess(bounds) != (0, 0),
     cost,
   }
 }
 
 // Lower is better.
-fn Candidate.rank(self) -> (Int, Bool, Int) { (@split_nets.size, @is_oversize, @cost) }
+fn Candidate.rank(self) -> (Int, Int, Bool, Int) {
+  (@split_nets.size, @missed_edges, @is_oversize, @cost)
+}
 
 type Chain {
   builder: Builder,
@@ -43,6 +55,7 @@ type Chain {
   best: Candidate,
   work_limit: Int,
   split_cost: F64 = 500.0,
+  gap_weight: F64 = 1.0,
 }
 
 fn Chain.new(netlist: Netlist, seed: Int, index: Int) -> Chain {
@@ -58,8 +71,15 @@ fn Chain.adjust_split_cost(edit self) {
   @split_cost = (@split_cost * factor).clamp(100.0, 100_000.0)
 }
 
+// So does a missed edge, except that it gives way while a connection is missing.
+fn Chain.adjust_gap_weight(edit self) {
+  is_due = @current.missed_edges > 0 and @current.split_nets.size <= @best.split_nets.size
+  @gap_weight = (@gap_weight * if is_due { 1.004 } else { 0.998 }).clamp(0.25, 400.0)
+}
+
 fn Chain.step(edit self, netlist: Netlist, temperature: F64) {
   @adjust_split_cost()
+  @adjust_gap_weight()
   var draft = copy @current.draft
   canvas = changes.disturb(edit draft, netlist, @current.split_nets, edit @builder.rng)
   _ = draft.prune(netlist)
@@ -68,6 +88,7 @@ fn Chain.step(edit self, netlist: Netlist, temperature: F64) {
 
   rise = F64(next.cost - @current.cost)
     + F64(next.split_nets.size - @current.split_nets.size) * @split_cost
+    + F64(next.gap_cost - @current.gap_cost) * @gap_weight
   if @builder.rng.float() < (-rise / temperature).exp() { @current = next }
 }
 

@@ -66,3 +66,27 @@ test "the rest of a circuit is laid out around its fixed parts" {
   layout = plan(parse("fix J1 VCC=A1 GND=B1\nfix D1 A=G12 K=H12\n{blinker}"), 1, 15)
   expect layout.is_complete() and area(layout) <= 130
 }
+
+test "parts reach all four edges" {
+  edges = "edge J1 left\nedge D1 right\nedge C1 top\nedge R2 bottom\n"
+  layout = plan(parse(edges + blinker), 1, 50)
+  expect layout.is_complete() and area(layout) <= 125
+}
+
+test "connections come before edges" {
+  // On the left edge, the pins on the chip's left have no way out.
+  layout = plan(parse("edge U1 left front=left\n{blinker}"), 1, 30)
+  expect layout.faults is [:off_edge(_)] and area(layout) <= 120
+}
+
+test "edges come before fitting the board" {
+  // Either part could be at the top, but both can only be there side by side.
+  text = "board 9x1\npart A header pins=1\npart B header pins=1\nedge A top\nedge B top"
+  expect plan(parse(text), 1, 30).faults == [:too_large]
+}
+
+test "an edge that can't be reached doesn't cost the others theirs" {
+  text =
+    "part A led\npart B led\npart C led\nrow right 3 A B\nedge A right\nedge B right\nedge C right"
+  expect plan(parse(text), 1, 5).faults is [:off_edge(edge)] and edge.part == 0
+}
