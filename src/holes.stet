@@ -164,6 +164,16 @@ pub fn Area.grown(self, rows: Int, columns: Int) -> Area {
   Area { top: @top - rows, left: @left - columns, bottom: @bottom + rows, right: @right + columns }
 }
 
+// Takes this many columns or strips off one side.
+pub fn Area.trimmed(self, side: Side, count: Int) -> Area {
+  match side {
+    :left => Area { ..self, left: @left + count }
+    :right => Area { ..self, right: @right - count }
+    :top => Area { ..self, top: @top + count }
+    :bottom => Area { ..self, bottom: @bottom - count }
+  }
+}
+
 pub fn Area.plus(self, offset: Hole) -> Area {
   Area {
     top: @top + offset.row,

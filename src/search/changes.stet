@@ -4,13 +4,23 @@ import random { Rng }
 import ../board { Jumper }
 import ../holes { Area, Hole }
 import ./draft { Draft, Link, Spot }
-import ./netlist { Netlist }
+import ./netlist { Goal, Netlist }
 
 // Disturbs the draft at random, and returns the canvas to rebuild it on.
-pub fn disturb(edit draft: Draft, netlist: Netlist, split_nets: [Int], edit rng: Rng) -> Area {
+pub fn disturb(
+  edit draft: Draft,
+  netlist: Netlist,
+  split_nets: [Int],
+  missed_goals: [Goal],
+  edit rng: Rng,
+) -> Area {
   bounds = draft.bounds(netlist) else panic("a circuit has a part")
   if rng.choice(split_nets) is some(net) and rng.chance(0.7) {
     return free_net(edit draft, netlist, bounds, net, edit rng)
+  }
+
+  if rng.choice(missed_goals) is some(goal) and rng.chance(0.3) {
+    return free_edge(edit draft, netlist, bounds, goal, edit rng)
   }
 
   component = rng.below(draft.spots.size)
@@ -62,6 +72,22 @@ fn free_net(edit draft: Draft, netlist: Netlist, bounds: Area, net: Int, edit rn
   }
 
   (draft.bounds(netlist) else bounds).including(bounds).grown(2 + rng.below(8), 2 + rng.below(8))
+}
+
+// Takes off a part that has missed its edge, or cuts the board back toward it. Either way, the
+// other sides get room to grow.
+fn free_edge(edit draft: Draft, netlist: Netlist, bounds: Area, goal: Goal, edit rng: Rng) -> Area {
+  spot = draft.spots[goal.component] else panic("every component is placed")
+  area = spot.bounds(netlist, goal.component)
+  roomy = bounds.grown(area.rows() + rng.below(8), area.columns() + rng.below(8))
+  if not netlist.components[goal.component].group.is_fixed and rng.chance(0.5) {
+    draft.spots[goal.component] = none
+    return roomy
+  }
+
+  gap = area.gap_to(bounds, goal.side)
+  cut = if rng.chance(0.5) { gap } else { 1 + rng.below(gap) }
+  roomy.trimmed(goal.side, bounds.gap_to(roomy, goal.side) + cut)
 }
 
 // Takes off what's in a small area. A part with many pins usually stays, since it's slow to fit

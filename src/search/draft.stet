@@ -6,7 +6,7 @@ import ../board { Board, Cut, Jumper }
 import ../holes { Area, Hole }
 import ../parts { Pose }
 import ./costs
-import ./netlist { Netlist, Stance }
+import ./netlist { Goal, Netlist, Stance }
 
 // `stance` is an index into the component's stances.
 pub data Spot { stance: Int, origin: Hole }
@@ -44,12 +44,10 @@ pub fn Draft.bounds(self, netlist: Netlist) -> Area? {
   bounds
 }
 
-// For each goal, how many strips or columns its component is from that edge of the board.
-pub fn Draft.gaps(self, netlist: Netlist, board: Area) -> List<Int> {
-  netlist.goals.map(goal => {
-    spot = @spots[goal.component] else panic("every component is placed")
-    spot.bounds(netlist, goal.component).gap_to(board, goal.side)
-  })
+// How many strips or columns the goal's component is from that edge of the board.
+pub fn Draft.gap(self, netlist: Netlist, goal: Goal, board: Area) -> Int {
+  spot = @spots[goal.component] else panic("every component is placed")
+  spot.bounds(netlist, goal.component).gap_to(board, goal.side)
 }
 
 // `link` is the jumper that the lead is an end of, or none for a pin.

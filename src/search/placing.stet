@@ -19,12 +19,23 @@ const wiring_room = 4
 
 pub type Builder {
   pub rng: Rng,
+  // What the cost of missed edges is multiplied by.
+  pub gap_weight: F64,
   router: Router = Router(),
   cells_scanned: Int = 0,
   spots_tried: Int = 0,
 }
 
-pub fn Builder.new(take rng: Rng) -> Builder { Builder { rng } }
+// Edges come before fitting, so at first a line short of an edge costs more than one over the size.
+pub fn Builder.new(netlist: Netlist, take rng: Rng) -> Builder {
+  excess_line = if netlist.largest_board is none {
+    0
+  } else {
+    netlist.members.size * costs.excess_line
+  }
+
+  Builder { rng, gap_weight: 8.0 + F64(excess_line) / F64(costs.edge_gap) }
+}
 
 // A measure of the work done so far, which is the same on every machine.
 pub fn Builder.work(self) -> Int { @router.visits + @cells_scanned + @spots_tried }
@@ -134,6 +145,7 @@ fn Builder.best_spot(edit self, grid: Grid, netlist: Netlist, index: Int) -> Spo
   needs = component.nets.map(net => @need_of(grid, netlist, net))
 
   aims = aims_of(grid.draft, netlist, index)
+  weight = @gap_weight.ceil().to_int() else panic("the weight is bounded")
 
   // Each hole is tried for one pin, the anchor, whose own cost rules most holes out at once.
   anchor = needs.find_where(need => need is :net(_)) else 0
@@ -146,8 +158,8 @@ fn Builder.best_spot(edit self, grid: Grid, netlist: Netlist, index: Int) -> Spo
     @spots_tried += component.stances.size
     for number, stance in component.stances {
       origin = hole.minus(stance.leads[anchor])
-      var cost =
-        estimate(grid, netlist, component, stance, origin, needs, aims, best_cost) else continue
+      var cost = estimate(grid, netlist, component, stance, origin, needs, aims, weight, best_cost)
+        else continue
       spot = Spot { stance: number, origin }
       if not grid.has_room(netlist, index, spot) { continue }
       cost += @rng.below(noise)
@@ -167,6 +179,7 @@ inline fn estimate(
   origin: Hole,
   needs: [Need],
   aims: [Aim],
+  gap_weight: Int,
   limit: Int,
 ) -> Int? {
   bounds = stance.bounds.plus(origin)
@@ -176,7 +189,10 @@ inline fn estimate(
     cost += netlist.board_cost(used.including(bounds)) - netlist.board_cost(used)
   }
 
-  if not aims.is_empty() and grid.used is some(used) { cost += cost_to_edges(aims, used, bounds) }
+  if not aims.is_empty() and grid.used is some(used) {
+    cost += gap_weight * cost_to_edges(aims, used, bounds)
+  }
+
   for pin, offset in stance.leads {
     if cost >= limit { return none }
     cell = grid.cell_at(offset.plus(origin))

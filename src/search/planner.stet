@@ -6,7 +6,7 @@ import ../circuit { Circuit }
 import ../layout { Layout, inspect }
 import ./changes
 import ./draft { Draft }
-import ./netlist { Netlist, gap_cost }
+import ./netlist { Goal, Netlist, gap_cost }
 import ./placing { Builder }
 
 // Chains run side by side. Their number is fixed, so that the result is the same on any machine.
@@ -23,7 +23,7 @@ const last_temperature = 8.0
 data Candidate {
   draft: Draft,
   split_nets: List<Int>,
-  missed_edges: Int,
+  missed_goals: List<Goal>,
   gap_cost: Int,
   is_oversize: Bool,
   cost: Int,
@@ -33,12 +33,13 @@ fn Candidate.new(netlist: Netlist, take draft: Draft) -> Candidate {
   survey = draft.prune(netlist)
   bounds = draft.bounds(netlist) else panic("a circuit has a part")
   cost = draft.cost(netlist, survey)
-  gaps = draft.gaps(netlist, bounds)
+  missed_goals = netlist.goals.filter(goal => draft.gap(netlist, goal, bounds) > 0)
+  missed_cost = missed_goals.sum(goal => gap_cost(draft.gap(netlist, goal, bounds)))
   Candidate {
     draft,
     split_nets: survey.split_nets,
-    missed_edges: gaps.count(gap => gap > 0),
-    gap_cost: gaps.sum(gap => gap_cost(gap)),
+    missed_goals,
+    gap_cost: missed_cost,
     is_oversize: netlist.excess(bounds) != (0, 0),
     cost,
   }
@@ -46,7 +47,7 @@ fn Candidate.new(netlist: Netlist, take draft: Draft) -> Candidate {
 
 // Lower is better.
 fn Candidate.rank(self) -> (Int, Int, Bool, Int) {
-  (@split_nets.size, @missed_edges, @is_oversize, @cost)
+  (@split_nets.size, @missed_goals.size, @is_oversize, @cost)
 }
 
 type Chain {
@@ -55,11 +56,10 @@ type Chain {
   best: Candidate,
   work_limit: Int,
   split_cost: F64 = 500.0,
-  gap_weight: F64 = 1.0,
 }
 
 fn Chain.new(netlist: Netlist, seed: Int, index: Int) -> Chain {
-  var builder = Builder(random.stream(seed, index))
+  var builder = Builder(netlist, random.stream(seed, index))
   first = Candidate(netlist, builder.first_draft(netlist))
   Chain { work_limit: builder.work(), builder, current: first, best: first }
 }
@@ -73,22 +73,30 @@ fn Chain.adjust_split_cost(edit self) {
 
 // So does a missed edge, except that it gives way while a connection is missing.
 fn Chain.adjust_gap_weight(edit self) {
-  is_due = @current.missed_edges > 0 and @current.split_nets.size <= @best.split_nets.size
-  @gap_weight = (@gap_weight * if is_due { 1.004 } else { 0.998 }).clamp(0.25, 400.0)
+  is_due =
+    not @current.missed_goals.is_empty() and @current.split_nets.size <= @best.split_nets.size
+  @builder.gap_weight =
+    (@builder.gap_weight * if is_due { 1.004 } else { 0.998 }).clamp(0.25, 2000.0)
 }
 
 fn Chain.step(edit self, netlist: Netlist, temperature: F64) {
   @adjust_split_cost()
   @adjust_gap_weight()
   var draft = copy @current.draft
-  canvas = changes.disturb(edit draft, netlist, @current.split_nets, edit @builder.rng)
+  canvas = changes.disturb(
+    edit draft,
+    netlist,
+    @current.split_nets,
+    @current.missed_goals,
+    edit @builder.rng,
+  )
   _ = draft.prune(netlist)
   next = Candidate(netlist, @builder.complete(netlist, draft, canvas) else return)
   if next.rank() < @best.rank() { @best = next }
 
   rise = F64(next.cost - @current.cost)
     + F64(next.split_nets.size - @current.split_nets.size) * @split_cost
-    + F64(next.gap_cost - @current.gap_cost) * @gap_weight
+    + F64(next.gap_cost - @current.gap_cost) * @builder.gap_weight
   if @builder.rng.float() < (-rise / temperature).exp() { @current = next }
 }
 

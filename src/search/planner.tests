@@ -90,3 +90,15 @@ test "an edge that can't be reached doesn't cost the others theirs" {
     "part A led\npart B led\npart C led\nrow right 3 A B\nedge A right\nedge B right\nedge C right"
   expect plan(parse(text), 1, 5).faults is [:off_edge(edge)] and edge.part == 0
 }
+
+test "a part reaches its edge, however much the board has to grow for it" {
+  // The left edge is clear all the way down, so the part needs five more strips of 40 holes.
+  text = "part J custom pins=.,.,.,.,.;1,.,.,.,.\nclear A1 F2\nclear A40\nedge J left front=bottom"
+  layout = plan(parse(text), 1, 5)
+  expect layout.is_complete() and (layout.board.rows, layout.board.columns) == (11, 40)
+}
+
+test "the board is cut back to a fixed part's edge, even if it then doesn't fit" {
+  text = "board 7x30\nfix J1 VCC=C12 GND=D12\nedge J1 right\n{blinker}"
+  expect plan(parse(text), 1, 30).board.columns == 12
+}
