@@ -35,10 +35,14 @@ pub fn problems(layout: Layout) -> List<Text> {
 
   var lines = layout.faults.map(fault => describe(layout, fault))
   for index, part in layout.circuit.parts {
-    if not layout.is_shut_in[index] { continue }
-    lines.push(
-      "Part {part.name} has a pin shut in whichever way it's turned, so no seed or effort will help."
-    )
+    if not (layout.is_shut_in[index] or layout.is_shut_in_as_given[index]) { continue }
+    how = if layout.is_shut_in[index] {
+      "whichever way it's turned"
+    } else {
+      "at the turn it was given"
+    }
+
+    lines.push("Part {part.name} has a pin shut in {how}, so no seed or effort will help.")
   }
 
   lines

@@ -1,6 +1,8 @@
 import ./board { Board }
+import ./circuit { parse }
 import ./layout { inspect }
 import ./samples { sample_layout }
+import ./search/planner
 
 test "a checklist has every cut, jumper, lead and net" {
   expect text(sample_layout(has_jumpers: true)) == """
@@ -61,4 +63,28 @@ test "missed edges come between the nets and the size, in the order of the parts
     "Part D1 isn't on the bottom edge.",
     "No layout was found that fits the board size given. This one is larger.",
   ]
+}
+
+test "a part is shut in at its turn only if a fix or a front gave it that turn" {
+  (given, always) = ("at the turn it was given", "whichever way it's turned")
+  (lines, expected) = each(
+    ("fix A 1=A1 3=A3", ["A {given}", "K {always}"]),
+    ("fix A 1=A1 3=C1", ["K {always}"]),
+    ("edge B top front=bottom\nedge K left front=left", ["K {always}", "B {given}"]),
+    ("row down 2 B A\nedge A left front=right", ["A {given}", "K {always}", "B {given}"]),
+    ("row down 1 B A\nedge A left", ["K {always}"]),
+  )
+  requested = parse("""
+    part A header pins=3
+    part K header pins=1,2,3;4,5,6;7,8,9
+    part B header pins=3
+    net X A.2 K.5 B.2
+    {lines}
+    """)
+  reported = problems(planner.plan(requested, 1, 0)).filter_map(line => {
+    (name, some(rest)) = line.cut_text(" has a pin shut in ") else return none
+    "{name.trim_prefix("Part ")} {rest.cut(',').0}"
+  })
+
+  expect reported.join("; ") == expected.join("; ")
 }

@@ -8,9 +8,9 @@ import ./enclosure { is_shut_in_at_every_turn, is_turned_and_moved }
 import ./fitting { goes_in_as_it_is }
 import ./holes { Hole }
 import ./parts { Footprint, Part, Pin }
-import ./placements { Edge, edges }
+import ./placements { Edge, edges, is_turn_given }
 import ./rules { can_be_built }
-import ./shut_in { is_always_shut_in }
+import ./shut_in { is_always_shut_in, is_shut_in_when_turned }
 
 // A pin, and the hole that it's in.
 pub data Terminal { part: Text, pin: Pin, hole: Hole }
@@ -26,6 +26,8 @@ pub type Layout {
   pub readonly faults: List<Fault>,
   // For each part, whether it has a pin shut in at every turn.
   pub readonly is_shut_in: List<Bool>,
+  // For each part, whether a fix or a front has settled its turn, and it has a pin shut in at that.
+  pub readonly is_shut_in_as_given: List<Bool>,
 }
   // The footprints are those of the circuit's own parts, at spans that those parts allow.
   claim @footprints.size == @circuit.parts.size == @board.poses.size
@@ -93,7 +95,12 @@ pub fn inspect(take circuit: Circuit, take board: Board) -> Layout? {
   faults.append(missed_edges(circuit, board, footprints).map(edge => Fault.off_edge(edge)))
   if not fits(circuit, board) { faults.push(:too_large) }
   is_shut_in = List.filled_by(circuit.parts.size, i => is_always_shut_in(circuit.parts, i))
-  Layout { circuit, board, footprints, terminals, faults, is_shut_in }
+  is_shut_in_as_given = List.filled_by(
+    circuit.parts.size,
+    i => is_turn_given(circuit.placements, i)
+      and is_shut_in_when_turned(circuit.parts, i, board.poses[i].turn),
+  )
+  Layout { circuit, board, footprints, terminals, faults, is_shut_in, is_shut_in_as_given }
 }
 
 // In the order of the parts.

@@ -388,6 +388,30 @@ test "all four kinds of line work together" with scenarios {
   })
 }
 
+test "fixes are obeyed even if nothing else can be" with scenarios {
+  set_time_limit(120s)
+
+  text = """
+    title Can't be done
+    board 2x5
+    part J1 header pins=3
+    part T header pins=1
+    fix J1 1=A2 3=A4
+    fix T 1=C1
+    edge J1 left
+    net X J1.2 T.1
+    """
+  with_tool(() => expect_layout(text, 1, [
+    "Can't be done",
+    "3 strips (A to C) of 4 holes (1 to 4), 2 cuts, 0 jumpers",
+    incomplete,
+    "- Net X is in 2 pieces: J1.2 at A3 | T.1 at C1",
+    "- Part J1 isn't on the left edge.",
+    too_large,
+    "- Part J1 has a pin shut in at the turn it was given, so no seed or effort will help.",
+  ]))
+}
+
 test "clear areas are shaded on both sides, and a cut in one can be seen" with scenarios {
   set_time_limit(120s)
 

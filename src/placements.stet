@@ -25,6 +25,24 @@ pub fn edges(placements: [Placement]) -> List<Edge> {
   placements.filter_map(placement => if placement is :edge(edge) { edge } else { none })
 }
 
+// Whether a fix or a front settles the part's turn, which may be on another part of its row.
+pub fn is_turn_given(placements: [Placement], part: Size) -> Bool {
+  is_turned_directly(placements, part)
+    or placements.any(
+      placement => placement is :row(row)
+        and row.parts.has(part)
+        and row.parts.any(other => is_turned_directly(placements, other))
+    )
+}
+
+fn is_turned_directly(placements: [Placement], part: Size) -> Bool {
+  placements.any(placement => match placement {
+    :fix(fix) => fix.part == part
+    :edge(edge) => edge.part == part and edge.front is not none
+    :row(_) | :clear(_) => false
+  })
+}
+
 pub fn Edge.allows(self, turn: Turn) -> Bool {
   front = @front else return true
   outward(front).turned(turn) == outward(@side)

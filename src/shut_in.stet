@@ -10,8 +10,15 @@ pub fn is_always_shut_in(parts: [Part], index: Size) -> Bool {
   require if parts[index].shape is :rigid(pattern) { pattern.pins.size == parts[index].pins.size }
   claim result == is_shut_in_at_every_turn(parts, index)
 
+  Turn.all.all(turn => is_shut_in_when_turned(parts, index, turn))
+}
+
+pub fn is_shut_in_when_turned(parts: [Part], index: Size, turn: Turn) -> Bool {
+  require index < parts.size
+  require if parts[index].shape is :rigid(pattern) { pattern.pins.size == parts[index].pins.size }
+
   :rigid(rigid) = parts[index].shape else return false
-  Turn.all.all(turn => has_pin_shut_in(parts, index, rigid.pins.map(hole => hole.turned(turn))))
+  has_pin_shut_in(parts, index, rigid.pins.map(hole => hole.turned(turn)))
 }
 
 // `leads` has the hole of each of the part's pins.
