@@ -59,6 +59,30 @@ pub fn Stock.room_at(self, part: Fitted) -> List<Point> {
   room
 }
 
+// The part after some quarter turns clockwise, with its first pin in a hole.
+pub fn Stock.fitted(self, turns: Int, span: Int, hole: Point) -> Fitted {
+  names = @pins.words().list()
+  cells: List<(Text, Point)> = if @leaded() is none {
+    cells_of(@picture)
+  } else {
+    [(names[0], (0, 0)), (names[1], (0, span))]
+  }
+
+  unturned = names.map(name => cells.first_where(cell => cell.0 == name)?.1 else panic("no {name}"))
+  var part = Fitted { name: @name, is_reversible: false }
+  for at, name in names {
+    var offset = (unturned[at].0 - unturned[0].0, unturned[at].1 - unturned[0].1)
+    for _ in 0..turns { offset = (offset.1, -offset.0) }
+    part.pins[name] = (hole.0 + offset.0, hole.1 + offset.1)
+  }
+
+  if @leaded() is some(leaded) and leaded.can_stand and span < leaded.length {
+    part.stands_on = hole
+  }
+
+  part
+}
+
 fn Leaded.body_at(self, part: Fitted) -> List<Point> {
   (a, b) = (part.pins.values()[0], part.pins.values()[1])
   span = holes_between(a, b).size - 1
@@ -140,6 +164,12 @@ pub fn Order.is_shut_in(self, orders: [Order]) -> Bool {
   }
 
   true
+}
+
+// Whether the part has a pin shut in at the turn that it has on a board.
+pub fn Order.is_shut_in_as(self, part: Fitted, orders: [Order]) -> Bool {
+  pins = List.filled_by(part.pins.size, at => (part.pins.values()[at], @nets[at]))
+  pins.any(((hole, net)) => is_cut_off(hole, net, pins, orders.flat_map(order => order.choices())))
 }
 
 // Walks along the strip both ways from the hole, and counts the net's pins on the way.

@@ -13,11 +13,12 @@ import ./pictures/copper_side
 import ./pictures/proofreading { Picture, expect_same_board }
 import ./search/planner
 import ./stock { NetChoice, Order, Stock, circuit_text, without_lone_pins }
+import ./wishes { Way, Wish, are_placed_together, can_be_obeyed, is_turn_given, missed_edges }
 
 type Orders = List<Order> where 1 <= it.size <= 7
 type Limit = Int where 1 <= it <= 20
 
-fn expect_room_for_everything(bench: Bench, orders: [Order]) {
+fn expect_room_for_everything(bench: Bench, orders: [Order], lines: [Wish]) {
   expect bench.parts.map(part => part.name) == List.filled_by(orders.size, index => "P{index}")
 
   leads = bench.pin_holes() + bench.wire_ends()
@@ -32,11 +33,13 @@ fn expect_room_for_everything(bench: Bench, orders: [Order]) {
   cut = bench.drilled + bench.scored_after.flat_map(hole => [hole, (hole.0, hole.1 + 1)])
   expect (covered + cut).all(hole => bench.has(hole))
 
-  // NOTES.md: a knife is only for two pins of one part.
+  // NOTES.md: a knife is only for two pins of one part, or two that fixes or a row put side by
+  // side.
   for (row, column) in bench.scored_after {
-    expect bench.parts.any(
-      part => part.pins.values().has((row, column)) and part.pins.values().has((row, column + 1))
+    owners = [column, column + 1].filter_map(
+      at => bench.parts.find_where(part => part.pins.values().has((row, at)))
     )
+    expect owners is [left, right] and are_placed_together(left, right, lines)
   }
 }
 
@@ -72,11 +75,12 @@ fn meter(bench: Bench, orders: [Order]) -> List<Text> {
 }
 
 // `largest` is the most strips and holes that the circuit allowed.
-fn expect_true_checklist(list: Str, orders: [Order], largest: (Int, Int)?) {
+fn expect_true_checklist(list: Str, orders: [Order], largest: (Int, Int)?, lines: [Wish]) {
   bench = build(list)
-  expect_room_for_everything(bench, orders)
+  expect_room_for_everything(bench, orders, lines)
 
-  var problems = meter(bench, orders)
+  split_nets = meter(bench, orders)
+  var problems = split_nets.sorted() + missed_edges(bench, orders.map(order => order.stock), lines)
   if largest is some((rows, columns)) and (bench.rows > rows or bench.columns > columns) {
     problems.push("No layout was found that fits the board size given. This one is larger.")
   }
@@ -84,22 +88,32 @@ fn expect_true_checklist(list: Str, orders: [Order], largest: (Int, Int)?) {
   expect list.lines()[2].starts_with(if problems.is_empty() { "COMPLETE" } else { "INCOMPLETE" })
   reported =
     list.lines().filter_map(line => line.strip_prefix("- ").map(rest => "{rest.cut(':').0}"))
-  expect reported.first_items(problems.size).sorted() == problems.sorted()
+  expect reported[..split_nets.size].sorted() + reported[split_nets.size..problems.size] == problems
 
   var reasons = List<Text>()
   for index, order in orders {
-    if not order.is_shut_in(orders) { continue }
-    reasons.push(
-      "Part P{index} has a pin shut in whichever way it's turned, so no seed or effort will help."
-    )
+    how = if order.is_shut_in(orders) {
+      "whichever way it's turned"
+    } else if is_turn_given(index, lines) and order.is_shut_in_as(bench.parts[index], orders) {
+      "at the turn it was given"
+    } else {
+      continue
+    }
+
+    reasons.push("Part P{index} has a pin shut in {how}, so no seed or effort will help.")
   }
 
   expect reported[problems.size..] == reasons
 }
 
-fn expect_true_files(layout: Layout, orders: [Order], largest: (Int, Int)? = none) {
+fn expect_true_files(
+  layout: Layout,
+  orders: [Order],
+  largest: (Int, Int)? = none,
+  lines: [Wish] = [],
+) {
   list = checklist.text(layout)
-  expect_true_checklist(list, orders, largest)
+  expect_true_checklist(list, orders, largest, lines)
   above = Picture(component_side.svg(layout))
   expect_same_board(list, above, Picture(copper_side.svg(layout)))
   expect_true_bodies(above, build(list), orders.map(order => order.stock))
@@ -154,3 +168,84 @@ test "every kind of part is drawn the right way round, at each turn and span" {
     expect_true_bodies(above, build(list), [stock])
   }
 }
+
+// Parts of one kind, so that they can be in a row.
+data Batch { stock: Stock, nets: BatchNets }
+type BatchNets = List<[NetChoice; 6]> where 1 <= it.size <= 3
+type Batches = List<Batch> where 1 <= it.size <= 3
+type Near = Int where 1 <= it <= 8
+
+// A number that picks a part, a turn or a span is taken modulo how many there are.
+type Idea =
+  | fix(part: u8, turns: u8, span: u8, row: Near, column: Near)
+  | edge(part: u8, side: Way, front: Way?)
+  | row(part: u8, is_down: Bool, pitch: Near, is_backward: Bool)
+  | clear(Near, Near, Near, Near)
+
+type Ideas = List<Idea> where 1 <= it.size <= 10
+
+fn Idea.wish(self, stock: [Stock]) -> Wish? {
+  match self {
+    :fix(number, turns, span, row, column) => {
+      part = Int(number) % stock.size
+      (least, most) = stock[part].leaded()?.spans else (0, 0)
+      fitted = stock[part].fitted(turns % 4, least + Int(span) % (most - least + 1), (row, column))
+      var pins = fitted.pins
+      pins.retain((_, hole) => hole.0 >= 1 and hole.1 >= 1)
+      if pins.size >= min(fitted.pins.size, 2) { Wish.fix(part, pins) } else { none }
+    }
+    :edge(number, side, front) => Wish.edge(Int(number) % stock.size, side, front)
+    :row(number, is_down, pitch, is_backward) => {
+      var parts = List.filled_by(stock.size, part => part)
+      parts.retain(part => stock[part] == stock[Int(number) % stock.size])
+      if is_backward { parts.reverse() }
+      if parts.size >= 2 {
+        Wish.row(parts, if is_down { (pitch, 0) } else { (0, pitch) })
+      } else {
+        none
+      }
+    }
+    :clear(top, left, bottom, right) => Wish.clear((top, left), (bottom, right))
+  }
+}
+
+test "a line is refused just if no board could obey it, and the rest are obeyed" (
+  batches: Batches,
+  ideas: Ideas,
+  largest: (Limit, Limit)?,
+  seed: u8,
+  is_hurried: Bool,
+) {
+  set_time_limit(120s)
+
+  orders = without_lone_pins(batches.flat_map(batch => batch.nets.map(nets => Order {
+    stock: batch.stock,
+    nets,
+  })))
+
+  stock = orders.map(order => order.stock)
+  size = if largest is some((rows, columns)) { "board {rows}x{columns}\n" } else { "" }
+  rest = size + circuit_text(orders)
+  var lines = List<Wish>()
+  for wish in ideas.filter_map(idea => idea.wish(stock)) {
+    lines.push(wish)
+    if can_be_obeyed(lines, stock) { continue }
+    _ = parse(text_of(lines) + "clear GR200\n" + rest) catch e {
+      expect e.line == lines.size
+      lines.truncate(lines.size - 1)
+      continue
+    }
+
+    panic("{wish.line()} was accepted")
+  }
+
+  layout = planner.plan(parse(text_of(lines) + rest), seed, if is_hurried { 0 } else { 1 })
+  expect_true_files(
+    layout,
+    orders,
+    largest.map(((rows, columns)) => (Int(rows), Int(columns))),
+    lines,
+  )
+}
+
+fn text_of(lines: [Wish]) -> Text { lines.map(wish => wish.line() + "\n").join("") }
