@@ -60,3 +60,24 @@ status=0
 "$PROGRAM" block.txt --out block --effort 0 > printed || status=$?
 [ "$status" -eq 1 ]
 grep -q '^- Part K has a pin shut in' printed
+
+# A long row, at the largest pitch.
+{
+  echo "part J header pins=A,K"; echo "edge J left"; echo "net A J.A"; echo "net K J.K"
+  for i in $(seq 40); do echo "part D$i led"; echo "net A D$i.A"; echo "net K D$i.K"; done
+  echo "row right 200 $(seq -s ' ' -f 'D%g' 40)"
+} > row.txt
+"$PROGRAM" row.txt --out row --effort 1 > printed
+grep -q '^2 strips (A to B) of 7,804 holes' printed
+
+# A part in the last hole that a line can name, and all the strips above it kept clear.
+cat > corner.txt <<CIRCUIT
+part T1 header pins=1
+part T2 header pins=1
+fix T1 1=GR200
+edge T2 left
+clear A1 GQ200
+net X T1.1 T2.1
+CIRCUIT
+"$PROGRAM" corner.txt --out corner --effort 1 > printed
+grep -q '^200 strips (A to GR) of 200 holes (1 to 200), 0 cuts, 0 jumpers' printed

@@ -107,6 +107,12 @@ fn Builder.place(edit self, edit grid: Grid, netlist: Netlist, component: Int) -
   spot = @best_spot(grid, netlist, component) else return false
   grid.add_part(netlist, component, spot)
   var nets = netlist.components[component].nets
+  if netlist.components[component].group.parts.size > 1 {
+    // A long row has a great many pins. Each took a map of the whole grid, and most share a net.
+    @cells_scanned += nets.size * grid.cells.size
+    nets = Set.of(nets).keys()
+  }
+
   @rng.shuffle(edit nets)
   for net in nets { _ = @router.connect(edit grid, net) }
   true
