@@ -63,6 +63,47 @@ All sizes are in holes, which are 0.1 in (2.54 mm) apart. Check the defaults aga
 
 There are more circuits in examples/.
 
+## Saying where parts go
+
+Four kinds of line can go anywhere in the file. Directions are as on the component side.
+
+    fix J1 VCC=B2 GND=C2
+    edge J2 left front=bottom
+    row right 4 D1 D2 D3
+    clear A1 C3
+
+- `fix` puts the named pins in those holes. It takes two or more, which settle the part's turn and
+  span. A part with only one pin takes that one, and is unturned.
+- `edge` puts a part in the outermost column or strip on the `left`, `right`, `top` or `bottom`. The
+  optional `front=` takes the same words, and says which side of the unturned part points out
+  through that edge. Unturned, a pattern is as written, a DIP has pin 1 at top left, a transistor's
+  flat face is at the bottom, and two bendable leads run left to right.
+- `row` takes `right` or `down`, a pitch in holes, and two or more parts that are alike in kind, pin
+  positions, span and body. All go in at the same turn and span, each one pitch on from the one
+  before, so a fix or a front on any of them governs the rest. Leave room between them for jumpers.
+- `clear` takes one hole, or two opposite corners. No body, lead or jumper goes in or over it, but
+  strips run through it and may be cut there. Both pictures shade it, and the checklist lists it.
+
+With any `fix` or `clear`, A1 stays the corner, and the board reaches just far enough to hold
+everything. A part can be named once in each kind of line. A pitch, a strip or a column can be up to
+200, so the last hole that a line can name is `GR200`.
+
+Fixes, rows, fronts and clear areas that no board could obey together are bad input. Otherwise
+they're obeyed at every effort, even if a net is left in pieces. An edge may be missed, which makes
+the layout incomplete: connections come first, then edges, then fitting `board`.
+
+examples/chaser_in_a_row.txt is the ten-LED chaser with two more lines:
+
+    row right 4 D0 D1 D2 D3 D4 D5 D6 D7 D8 D9
+    edge J1 left
+
+It takes about 5 s on four cores:
+
+    $ tmp/stripboard examples/chaser_in_a_row.txt --out tmp/chaser
+    Ten-LED chaser, in a row
+    14 strips (A to N) of 42 holes (1 to 42), 24 cuts, 20 jumpers
+    COMPLETE: the traced connections match the requested ones.
+
 ## If a part has a pin shut in
 
 A pin under a part can only be reached along its strip, and not past a pin that's in another net or
@@ -77,6 +118,9 @@ Change the circuit instead. You can:
 - Move the connection to a pin at the block's edge, if the part gives you the choice.
 - Leave the pin out of the nets, along with any pin that's then alone in its net, and join it by
   hand with insulated wire. The checklist won't have that wire, and COMPLETE won't cover it.
+
+A fix or a front can also shut a pin in, by laying a row of three or more pins along a strip. If
+another turn would do, the line says `at the turn it was given`, and you can turn the part instead.
 
 ## What's proved, checked and tested
 

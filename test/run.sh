@@ -10,4 +10,8 @@ for circuit in "$(dirname "$0")"/../examples/*.txt; do
     board/component-side.svg board/copper-side.svg
 done
 
+# README.md shows what this one prints.
+"$PROGRAM" "$(dirname "$0")/../examples/chaser_in_a_row.txt" --out board > printed
+[ "$(grep -A3 -F '$ tmp/stripboard' "$(dirname "$0")/../README.md" | sed '1d; s/^ *//')" = "$(cat printed)" ]
+
 "$PROGRAM" --help | grep -q usage
