@@ -128,14 +128,17 @@ The search isn't proved or trusted. Its board is inspected on every run, before 
 
 **Proved:**
 
-- A layout is complete exactly when it fits the size given, and two pins have a path between them if
-  they're in the same net and none otherwise. A path goes a hole at a time along copper that hasn't
-  been cut, or through a jumper (src/current.stet).
+- A layout is complete exactly when it fits the size given, each part that was given an edge takes
+  up a hole on it, and two pins have a path between them if they're in the same net and none
+  otherwise. A path goes a hole at a time along copper that hasn't been cut, or through a jumper
+  (src/current.stet).
 - A circuit that's accepted has no net with only one pin. So on a complete board, every pin of a net
   is joined to at least one other pin.
 - The inspection finds a part shut in exactly when it has a pin shut in at every turn. No board that
   can be built joins that part's pins to their own nets and to nothing else, so a complete board
   never has such a part, and lists no problems (src/enclosure.stet).
+- The same goes for a part that has a pin shut in at the turn that a fix or a front gave it, on any
+  board that obeys the circuit's lines.
 - The inspection's check for room passes a board exactly when no hole holds two leads, no lead is in
   a drilled hole, no hole has two bodies or bare wires over it, and everything is on the board, cuts
   included (src/rules.stet).
@@ -146,13 +149,16 @@ The search isn't proved or trusted. Its board is inspected on every run, before 
 - The formula that places a hole in the copper-side picture mirrors the one for the component side,
   and the angle of each turn is the one that takes the leads to their holes.
 
-**Where the proofs stop:** they start from the circuit as it was read, with its nets, sizes and
-patterns of pins, and end at the inspected board, before anything is written. They cover runs that
-finish, and don't show that the search ever finds a board.
+**Where the proofs stop:** they start from the circuit as it was read, with its nets, sizes,
+patterns of pins and placements, and end at the inspected board, before anything is written. They
+cover runs that finish, and don't show that the search ever finds a board.
 
 **Checked on every run,** and it's proved that the check can't be skipped: that the search's board
-has room for everything, as above, and keeps every span within its part's range. A board that failed
-would stop the program. So would a fixed pattern with a pin outside its own body.
+has room for everything, as above, and keeps every span within its part's range. Also that every
+fixed pin is in its hole, every front points toward its edge, the parts of a row are a pitch apart at
+one turn and span, and every clear area is on the board with no body, lead or jumper in or over it
+(src/siting.stet). A board that failed would stop the program. So would a fixed pattern with a pin
+outside its own body.
 
 **Only tested:**
 
@@ -160,18 +166,22 @@ would stop the program. So would a fixed pattern with a pin outside its own body
   headers, refusing a part that would stand on both of its holes, and which mistake is reported. The
   board is traced against what was read, so the layout is still complete if a misspelled name has
   made a second net.
-- That the checklist describes the inspected board, and names the right problems and shut-in parts,
-  in order. Tests build random circuits from the checklist alone, fit a separate model of each part,
-  and trace the connections.
+- That fixes, rows, fronts and clear areas are refused just when no board could obey them, at the
+  right line, and that the search obeys all others. Tests compare random lines with a model that
+  tries every turn and span.
+- That the checklist describes the inspected board, and names the right problems, missed edges and
+  shut-in parts, in order. Tests build random circuits from the checklist alone, fit a separate model
+  of each part, and trace the connections.
 - That the pictures show that board with the same labels. Tests read both pictures of those circuits
   by their rulers, and of one with strips past Z, and compare them with the checklist. That covers
-  every hole, cut, wire, lead and joint, each body's place and size, and which way round a notch, a
-  flat face or a band is.
+  every hole, cut, wire, lead and joint, each body's place and size, which way round a notch, a flat
+  face or a band is, and that each clear area is shaded behind every mark.
 - That every cut and joint shows on the copper side, and every jumper and lead on the component
   side. Tests paint those pictures, and each mark has to stand out in colour from what's behind it,
   with nothing drawn over it. A part's name may lap over the disc behind a pin's name.
 - That no label on the board runs into another, in a font of the usual monospaced width.
-- That the search finds a small and complete board, and the exit codes.
+- That the search finds a small and complete board that reaches no further than it has to, that it
+  puts connections before edges and edges before fitting, and the exit codes.
 - That a folder never holds files from two layouts, with failing disks and with two runs at once.
 
 Nothing checks the pictures' other colours.

@@ -29,7 +29,9 @@ pub fn board_summary(layout: Layout) -> Text {
 pub fn problems(layout: Layout) -> List<Text> {
   claim result.is_empty() == layout.is_complete()
 
-  prove every index, flag in layout.is_shut_in { not (flag and layout.is_complete()) } by {
+  prove every index, flag in layout.is_shut_in {
+    not ((flag or layout.is_shut_in_as_given[index]) and layout.is_complete())
+  } by {
     if layout.is_complete() { enclosure.never_on_a_complete_board(layout, index) }
   }
 

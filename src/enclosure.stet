@@ -5,12 +5,17 @@ import ./holes { Hole, Turn }
 import ./layout { Layout, joins_as_requested }
 import ./parts { Footprint, Part, Pose }
 import ./rules { is_in, jumper_is_over, part_is_over, things_over }
+import ./siting
+
+pub spec fn is_shut_in_at_every_turn(parts: [Part], index: Int) -> Bool {
+  every turn: Turn { is_shut_in_at(parts, index, turn) }
+}
 
 // A part with two bendable leads has no pin between two others.
-pub spec fn is_shut_in_at_every_turn(parts: [Part], index: Int) -> Bool {
-  0 <= index < parts.size and parts[index].shape is :rigid(rigid) and every turn: Turn {
-    has_enclosed_pin(parts, index, rigid.pins.map(hole => turned(hole, turn)))
-  }
+pub spec fn is_shut_in_at(parts: [Part], index: Int, turn: Turn) -> Bool {
+  0 <= index < parts.size
+    and parts[index].shape is :rigid(rigid)
+    and has_enclosed_pin(parts, index, rigid.pins.map(hole => turned(hole, turn)))
 }
 
 spec fn turned(hole: Hole, turn: Turn) -> Hole { hole.turned(turn) }
@@ -21,7 +26,7 @@ pub spec fn is_turned_and_moved(part: Part, pose: Pose, leads: [Hole]) -> Bool {
   is_moved(rigid.pins.map(hole => turned(hole, pose.turn)), leads, pose.origin)
 }
 
-spec fn is_moved(from: [Hole], to: [Hole], offset: Hole) -> Bool {
+pub spec fn is_moved(from: [Hole], to: [Hole], offset: Hole) -> Bool {
   from.size == to.size and every i, hole in from {
     to[i].row == hole.row + offset.row and to[i].column == hole.column + offset.column
   }
@@ -99,6 +104,26 @@ pub proof fn no_layout_connects_it(layout: Layout, index: Size) {
   require is_shut_in_at_every_turn(layout.circuit.parts, index)
   claim not is_connected(layout, index)
 
+  prove is_shut_in_at(layout.circuit.parts, index, :unturned)
+
+  this_turn_cannot_connect_it(layout, index)
+}
+
+// The same goes for a part that's reported as shut in at the turn it was given.
+pub proof fn no_obedient_layout_connects_it(reported: Layout, layout: Layout, index: Size) {
+  require layout.circuit == reported.circuit
+  require index < reported.is_shut_in_as_given.size, reported.is_shut_in_as_given[index]
+  claim not is_connected(layout, index)
+
+  siting.a_settled_turn_never_differs(reported, layout, index)
+  this_turn_cannot_connect_it(layout, index)
+}
+
+proof fn this_turn_cannot_connect_it(layout: Layout, index: Size) {
+  require index < layout.board.poses.size
+  require is_shut_in_at(layout.circuit.parts, index, layout.board.poses[index].turn)
+  claim not is_connected(layout, index)
+
   spec (parts, leads) = (layout.circuit.parts, layout.footprints[index].leads)
   if parts[index].shape is :rigid(rigid) {
     spec pose = layout.board.poses[index]
@@ -172,7 +197,7 @@ proof fn an_enclosed_pin_is_wrong(layout: Layout, index: Size, pin: Int, left: I
   }
 }
 
-proof fn leads_are_under_their_part(layout: Layout, index: Size) {
+pub proof fn leads_are_under_their_part(layout: Layout, index: Size) {
   require index < layout.footprints.size
   claim every lead in layout.footprints[index].leads { is_in(layout.footprints[index].reach, lead) }
 }
@@ -205,9 +230,11 @@ proof fn current_stays_between(
 pub proof fn never_on_a_complete_board(layout: Layout, index: Size) {
   require layout.is_complete()
   claim not is_shut_in_at_every_turn(layout.circuit.parts, index)
+  claim layout.is_shut_in_as_given.get(index) != true
 
-  if is_shut_in_at_every_turn(layout.circuit.parts, index) {
-    no_layout_connects_it(layout, index)
+  if layout.board.poses.get(index) is some(pose)
+      and is_shut_in_at(layout.circuit.parts, index, pose.turn) {
+    this_turn_cannot_connect_it(layout, index)
     prove every pin in 0..layout.footprints[index].leads.size {
       every at, footprint in layout.footprints {
         every other in 0..footprint.leads.size {

@@ -2,15 +2,16 @@
 // `inspect` makes one, so the search that proposes a board doesn't have to be trusted.
 import ./board { Board, are_joined, joining_goes_both_ways, trace_copper }
 import ./circuit { Circuit, has_no_lone_pin }
-import ./clearance { is_buildable }
+import ./clearance { is_buildable, takes_room }
 import ./current { is_path, route }
-import ./enclosure { is_shut_in_at_every_turn, is_turned_and_moved }
+import ./enclosure { is_shut_in_at, is_shut_in_at_every_turn, is_turned_and_moved }
 import ./fitting { goes_in_as_it_is }
 import ./holes { Hole }
 import ./parts { Footprint, Part, Pin }
-import ./placements { Edge, edges, is_turn_given }
+import ./placements { Edge, is_turn_given }
 import ./rules { can_be_built }
 import ./shut_in { is_always_shut_in, is_shut_in_when_turned }
+import ./siting { follows_pose, has_every_edge, obeys, settles_turn }
 
 // A pin, and the hole that it's in.
 pub data Terminal { part: Text, pin: Pin, hole: Hole }
@@ -38,18 +39,28 @@ pub type Layout {
   claim every i, part in @circuit.parts {
     is_turned_and_moved(part, @board.poses[i], @footprints[i].leads)
   }
+  claim every i, part in @circuit.parts {
+    follows_pose(part, @board.poses[i], @footprints[i].leads)
+  }
   // Every pin is a terminal, in the hole that its footprint gives it.
   claim every i, part in @circuit.parts { part.pins.size == @footprints[i].leads.size }
   claim @terminals.map(terminal => terminal.pin) == @circuit.parts.flat_map(part => part.pins)
   claim @terminals.map(terminal => terminal.hole)
     == @footprints.flat_map(footprint => footprint.leads)
   claim can_be_built(@board, @footprints)
+  claim every placement in @circuit.placements { obeys(@board, @footprints, placement) }
   claim @faults.is_empty()
     == (joins_as_requested(@board, @terminals)
       and is_within_limit(@circuit, @board)
-      and edges(@circuit.placements).all(edge => edge.is_reached(@board, @footprints)))
+      and has_every_edge(@board, @footprints, @circuit.placements))
   claim @is_shut_in.size == @circuit.parts.size
   claim every i, flag in @is_shut_in { flag == is_shut_in_at_every_turn(@circuit.parts, i) }
+  claim @is_shut_in_as_given.size == @circuit.parts.size
+  claim every i, flag in @is_shut_in_as_given {
+    flag
+      == (settles_turn(@circuit.placements, i)
+        and is_shut_in_at(@circuit.parts, i, @board.poses[i].turn))
+  }
 
 pub fn Layout.is_complete(self) -> Bool { @faults.is_empty() }
 
@@ -105,9 +116,18 @@ pub fn inspect(take circuit: Circuit, take board: Board) -> Layout? {
 
 // In the order of the parts.
 fn missed_edges(circuit: Circuit, board: Board, footprints: [Footprint]) -> List<Edge> {
-  edges(circuit.placements)
-    .filter(edge => not edge.is_reached(board, footprints))
-    .sorted_by(edge => edge.part)
+  proved require can_be_built(board, footprints),
+    every footprint in footprints { takes_room(footprint) }
+  claim result.is_empty() == has_every_edge(board, footprints, circuit.placements)
+
+  var missed = List<Edge>()
+  for at, placement in circuit.placements {
+    invariant missed.is_empty() == has_every_edge(board, footprints, circuit.placements[..at])
+
+    if placement is :edge(edge) and not edge.is_reached(board, footprints) { missed.push(edge) }
+  }
+
+  missed.sorted_by(edge => edge.part)
 }
 
 fn terminals_of(parts: [Part], footprints: [Footprint]) -> List<Terminal> {
@@ -212,6 +232,11 @@ pub proof fn no_pin_goes_nowhere(layout: Layout, index: Size) {
   claim terminal.pin.net is none or any at, other in layout.terminals {
     at != index and are_joined(board.cuts, board.jumpers, terminal.hole, other.hole)
   }
+
+  spec pins = layout.terminals.map(each => each.pin)
+  prove terminal.pin.net is none or pins.count(other => other.net == terminal.pin.net) >= 2
+  prove terminal.pin.net is none
+    or any at, other in layout.terminals { at != index and other.pin.net == terminal.pin.net }
 
   joining_goes_both_ways(board.cuts, board.jumpers)
 }

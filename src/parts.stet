@@ -2,6 +2,7 @@
 import ./holes { Area, Hole, Turn }
 import ./enclosure { is_turned_and_moved }
 import ./fitting { goes_in_as_it_is, is_span_allowed }
+import ./siting { follows_pose }
 
 pub const max_length = 200
 
@@ -69,6 +70,7 @@ fn Flexible.footprint(self, span: Int) -> Footprint {
 pub fn Part.footprint(self, pose: Pose) -> Footprint {
   claim if is_span_allowed(self, pose.span) { goes_in_as_it_is(self, result) }
   claim is_turned_and_moved(self, pose, result.leads)
+  claim follows_pose(self, pose, result.leads)
 
   unturned = match @shape {
     :flexible(flexible) => flexible.footprint(pose.span)

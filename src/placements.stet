@@ -1,13 +1,17 @@
 // The lines of a circuit that say where things go, and the check that a board obeys them.
 import ./board { Board }
 import ./holes { Area, Hole, Side, Turn, outward }
+import ./clearance { takes_room }
 import ./parts { Footprint }
+import ./rules { can_be_built, part_is_over }
+import ./siting { faces_out, is_on_its_edge, names_turn, obeys, settles_turn }
 
 // Parts and pins are given by their indexes.
 pub data FixedPin { pin: Size, hole: Hole }
 
 // Two pins settle a part's turn and span. One is only for a part that has no other.
-pub data Fix { part: Size, pins: List<FixedPin> } where pins.size >= 1
+pub data Fix { part: Size, pins: List<FixedPin> }
+  where pins.size == 1 or (pins.size >= 2 and pins[0].pin != pins[1].pin)
 
 // `front` is the side of the unturned part that points out through the board's `side`.
 pub data Edge { part: Size, side: Side, front: Side? }
@@ -27,6 +31,8 @@ pub fn edges(placements: [Placement]) -> List<Edge> {
 
 // Whether a fix or a front settles the part's turn, which may be on another part of its row.
 pub fn is_turn_given(placements: [Placement], part: Size) -> Bool {
+  claim result == settles_turn(placements, part)
+
   is_turned_directly(placements, part)
     or placements.any(
       placement => placement is :row(row)
@@ -36,6 +42,8 @@ pub fn is_turn_given(placements: [Placement], part: Size) -> Bool {
 }
 
 fn is_turned_directly(placements: [Placement], part: Size) -> Bool {
+  claim result == names_turn(placements, part)
+
   placements.any(placement => match placement {
     :fix(fix) => fix.part == part
     :edge(edge) => edge.part == part and edge.front is not none
@@ -44,16 +52,36 @@ fn is_turned_directly(placements: [Placement], part: Size) -> Bool {
 }
 
 pub fn Edge.allows(self, turn: Turn) -> Bool {
+  claim result == faces_out(self, turn)
+
   front = @front else return true
   outward(front).turned(turn) == outward(@side)
 }
 
 pub fn Edge.is_reached(self, board: Board, footprints: [Footprint]) -> Bool {
-  footprints[@part].bounds().gap_to(board.area(), @side) == 0
+  proved require can_be_built(board, footprints),
+    every footprint in footprints { takes_room(footprint) }
+  claim result == is_on_its_edge(board, footprints, self)
+
+  footprint = footprints[@part]
+  prove part_is_over(footprint.body.first(), footprint)
+    and part_is_over(footprint.body.last(), footprint)
+  prove part_is_over(footprint.reach.first(), footprint)
+    and part_is_over(footprint.reach.last(), footprint)
+  prove every hole: Hole {
+    if part_is_over(hole, footprint) { rules.is_on(board, hole) }
+  } by {
+    prove rules.things_over(hole, footprints, board.jumpers) <= rules.room_over(hole, board)
+  }
+
+  footprint.bounds().gap_to(board.area(), @side) == 0
 }
 
 // An edge may be missed, so only its front counts here.
 pub fn Placement.is_obeyed(self, board: Board, footprints: [Footprint]) -> Bool {
+  require board.poses.size == footprints.size
+  claim if result { obeys(board, footprints, self) }
+
   match self {
     :fix(fix) => fix.pins.all(fixed => footprints[fix.part].leads[fixed.pin] == fixed.hole)
       and (fix.pins.size > 1 or board.poses[fix.part].turn == :unturned)

@@ -1,6 +1,6 @@
 // Finds the parts that no search can connect. Nothing fits under a part's body, so a pin there is
 // only reached along its strip, and never past a pin that it mustn't touch.
-import ./enclosure { has_enclosed_pin, is_enclosed, is_shut_in_at_every_turn }
+import ./enclosure { has_enclosed_pin, is_enclosed, is_shut_in_at, is_shut_in_at_every_turn }
 import ./holes { Hole, Turn }
 import ./parts { Part, Pin }
 
@@ -16,6 +16,7 @@ pub fn is_always_shut_in(parts: [Part], index: Size) -> Bool {
 pub fn is_shut_in_when_turned(parts: [Part], index: Size, turn: Turn) -> Bool {
   require index < parts.size
   require if parts[index].shape is :rigid(pattern) { pattern.pins.size == parts[index].pins.size }
+  claim result == is_shut_in_at(parts, index, turn)
 
   :rigid(rigid) = parts[index].shape else return false
   has_pin_shut_in(parts, index, rigid.pins.map(hole => hole.turned(turn)))

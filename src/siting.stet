@@ -1,0 +1,258 @@
+// What it means for a board to obey the lines that say where things go: rules 10 and 11 of
+// NOTES.md. The checks in placements.stet are proved against these, so they share no helpers.
+// Nothing here is built.
+import ./board { Board }
+import ./enclosure
+import ./holes { Area, Hole, Side, Turn }
+import ./layout { Layout }
+import ./parts { Footprint, Part, Pose }
+import ./placements { Edge, Fix, Placement, Row }
+import ./rules { is_in, is_on, jumper_is_over, part_is_over }
+
+// All that a line asks for, except that a part is on its edge.
+pub spec fn obeys(board: Board, footprints: [Footprint], placement: Placement) -> Bool {
+  match placement {
+    :fix(fix) => has_pins_in_their_holes(board, footprints, fix)
+    :edge(edge) => edge.part < board.poses.size and faces_out(edge, board.poses[edge.part].turn)
+    :row(row) => is_lined_up(board.poses, row)
+    :clear(area) => every hole: Hole {
+      if is_in(area, hole) { is_on(board, hole) and is_bare(hole, board, footprints) }
+    }
+  }
+}
+
+spec fn has_pins_in_their_holes(board: Board, footprints: [Footprint], fix: Fix) -> Bool {
+  fix.part < footprints.size
+    and fix.part < board.poses.size
+    and (fix.pins.size >= 2 or board.poses[fix.part].turn == :unturned)
+    and every fixed in fix.pins { footprints[fix.part].leads.get(fixed.pin) == fixed.hole }
+}
+
+pub spec fn faces_out(edge: Edge, turn: Turn) -> Bool {
+  front = edge.front else return true
+  (bearing(front) + turn.degrees) % 360 == bearing(edge.side)
+}
+
+// In degrees, clockwise from the top.
+spec fn bearing(side: Side) -> Int {
+  match side {
+    :top => 0
+    :right => 90
+    :bottom => 180
+    :left => 270
+  }
+}
+
+spec fn is_lined_up(poses: [Pose], row: Row) -> Bool {
+  every at in 1..row.parts.size {
+    row.parts[at - 1] < poses.size
+      and row.parts[at] < poses.size
+      and is_one_step_on(poses[row.parts[at - 1]], poses[row.parts[at]], row.step)
+  }
+}
+
+spec fn is_one_step_on(before: Pose, next: Pose, step: Hole) -> Bool {
+  next.turn == before.turn
+    and next.span == before.span
+    and next.origin.row - before.origin.row == step.row
+    and next.origin.column - before.origin.column == step.column
+}
+
+spec fn is_bare(hole: Hole, board: Board, footprints: [Footprint]) -> Bool {
+  (every footprint in footprints { not part_is_over(hole, footprint) })
+    and every jumper in board.jumpers { not jumper_is_over(hole, jumper) }
+}
+
+pub spec fn has_every_edge(board: Board, footprints: [Footprint], placements: [Placement]) -> Bool {
+  every placement in placements {
+    if placement is :edge(edge) { is_on_its_edge(board, footprints, edge) }
+  }
+}
+
+// The part takes up a hole in the outermost column or strip.
+pub spec fn is_on_its_edge(board: Board, footprints: [Footprint], edge: Edge) -> Bool {
+  edge.part < footprints.size and any hole: Hole {
+    part_is_over(hole, footprints[edge.part]) and is_outermost(board, hole, edge.side)
+  }
+}
+
+pub spec fn is_outermost(board: Board, hole: Hole, side: Side) -> Bool {
+  match side {
+    :left => hole.column == 0
+    :right => hole.column == board.columns - 1
+    :top => hole.row == 0
+    :bottom => hole.row == board.rows - 1
+  }
+}
+
+// The harms that `obeys` is there to prevent, said of the holes that leads go in. First, a screw
+// through a clear area hits no lead.
+pub proof fn no_lead_is_in_a_clear_area(layout: Layout, area: Area, index: Size) {
+  require layout.circuit.placements.has(:clear(area)), index < layout.footprints.size
+
+  claim every lead in layout.footprints[index].leads { not is_in(area, lead) }
+  claim every jumper in layout.board.jumpers {
+    not is_in(area, jumper.upper_end()) and not is_in(area, jumper.lower_end())
+  }
+
+  enclosure.leads_are_under_their_part(layout, index)
+}
+
+// Second, a part doesn't face into the board: a pin that's nearer its front is that much nearer the
+// edge.
+pub proof fn a_front_points_outward(layout: Layout, edge: Edge, front: Side, a: Size, b: Size) {
+  require layout.circuit.placements.has(:edge(edge)), edge.front == front
+  require edge.part < layout.footprints.size
+
+  spec (part, pose) = (layout.circuit.parts[edge.part], layout.board.poses[edge.part])
+  spec leads = layout.footprints[edge.part].leads
+  claim if a < leads.size and b < leads.size {
+    toward(edge.side, leads[a]) - toward(edge.side, leads[b])
+      == toward(front, unturned_pin(part, pose.span, a))
+        - toward(front, unturned_pin(part, pose.span, b))
+  }
+
+  prove faces_out(edge, pose.turn)
+  if a < leads.size and b < leads.size {
+    prove is_taken_to(pose, unturned_pin(part, pose.span, a), leads[a])
+    prove is_taken_to(pose, unturned_pin(part, pose.span, b), leads[b])
+  }
+}
+
+spec fn toward(side: Side, hole: Hole) -> Int {
+  match side {
+    :left => -hole.column
+    :right => hole.column
+    :top => -hole.row
+    :bottom => hole.row
+  }
+}
+
+// Third, the parts of a row meet their holes in a panel: each lead is a pitch on from its like.
+pub proof fn a_row_has_even_leads(layout: Layout, row: Row, at: Size) {
+  require layout.circuit.placements.has(:row(row)), 1 <= at < row.parts.size
+
+  spec (before, next) = (row.parts[at - 1], row.parts[at])
+  claim before < layout.footprints.size and next < layout.footprints.size
+  claim if layout.circuit.parts[before].shape == layout.circuit.parts[next].shape {
+    enclosure.is_moved(layout.footprints[before].leads, layout.footprints[next].leads, row.step)
+  }
+}
+
+spec fn unturned_pin(part: Part, span: Int, pin: Int) -> Hole {
+  match part.shape {
+    :rigid(rigid) => rigid.pins.get(pin) else Hole { row: 0, column: 0 }
+    :flexible(_) => Hole { row: 0, column: if pin == 0 { 0 } else { span } }
+  }
+}
+
+// Each lead is where the pose takes that pin of the unturned part.
+pub spec fn follows_pose(part: Part, pose: Pose, leads: [Hole]) -> Bool {
+  every pin, lead in leads { is_taken_to(pose, unturned_pin(part, pose.span, pin), lead) }
+}
+
+spec fn is_taken_to(pose: Pose, pin: Hole, lead: Hole) -> Bool {
+  (down, right) = (lead.row - pose.origin.row, lead.column - pose.origin.column)
+  match pose.turn {
+    :unturned => down == pin.row and right == pin.column
+    :quarter => down == pin.column and right == -pin.row
+    :half => down == -pin.row and right == -pin.column
+    :three_quarters => down == -pin.column and right == pin.row
+  }
+}
+
+// Whether a fix or a front names the part, or another part of its row.
+pub spec fn settles_turn(placements: [Placement], part: Int) -> Bool {
+  names_turn(placements, part) or any placement in placements {
+    placement is :row(row)
+      and (any member in row.parts { member == part })
+      and any other in row.parts { names_turn(placements, other) }
+  }
+}
+
+pub spec fn names_turn(placements: [Placement], part: Int) -> Bool {
+  any placement in placements {
+    (placement is :fix(fix) and fix.part == part)
+      or (placement is :edge(edge) and edge.part == part and edge.front is not none)
+  }
+}
+
+// So no seed or effort can turn such a part another way.
+pub proof fn a_settled_turn_never_differs(a: Layout, b: Layout, part: Size) {
+  require a.circuit == b.circuit,
+    part < a.circuit.parts.size,
+    settles_turn(a.circuit.placements, part)
+  claim a.board.poses[part].turn == b.board.poses[part].turn
+
+  prove every other in 0..a.circuit.parts.size {
+    if names_turn(a.circuit.placements, other) {
+      a.board.poses[other].turn == b.board.poses[other].turn
+    }
+  } by {
+    a_named_turn_never_differs(a, b, other)
+  }
+
+  prove every placement in a.circuit.placements {
+    if placement is :row(row) {
+      has_one_turn(a.board.poses, row, row.parts.size)
+        and has_one_turn(b.board.poses, row, row.parts.size)
+    }
+  } by {
+    if placement is :row(row) {
+      a_row_has_one_turn(a.board.poses, row, row.parts.size)
+      a_row_has_one_turn(b.board.poses, row, row.parts.size)
+    }
+  }
+}
+
+spec fn has_one_turn(poses: [Pose], row: Row, count: Int) -> Bool {
+  count <= row.parts.size and row.parts[0] < poses.size and every at in 0..count {
+    row.parts[at] < poses.size and poses[row.parts[at]].turn == poses[row.parts[0]].turn
+  }
+}
+
+proof fn a_row_has_one_turn(poses: [Pose], row: Row, count: Int) {
+  require is_lined_up(poses, row), 1 <= count <= row.parts.size
+  claim has_one_turn(poses, row, count)
+  decreases count
+
+  if count > 1 { a_row_has_one_turn(poses, row, count - 1) }
+}
+
+proof fn a_named_turn_never_differs(a: Layout, b: Layout, part: Size) {
+  require a.circuit == b.circuit, part < a.circuit.parts.size
+  claim if names_turn(a.circuit.placements, part) {
+    a.board.poses[part].turn == b.board.poses[part].turn
+  }
+
+  prove every placement in a.circuit.placements {
+    if placement is :fix(fix) and fix.part == part {
+      a.board.poses[part].turn == b.board.poses[part].turn
+    }
+  } by {
+    if placement is :fix(fix) and fix.part == part { a_fix_has_one_turn(a, b, fix) }
+  }
+}
+
+// Two leads are never in one hole, so the way from one to the other gives the turn.
+proof fn a_fix_has_one_turn(a: Layout, b: Layout, fix: Fix) {
+  require a.circuit == b.circuit
+  require has_pins_in_their_holes(a.board, a.footprints, fix),
+    has_pins_in_their_holes(b.board, b.footprints, fix)
+  claim a.board.poses[fix.part].turn == b.board.poses[fix.part].turn
+
+  if fix.pins.size >= 2 {
+    spec (first, second) = (fix.pins[0], fix.pins[1])
+    prove rules.leads_in(first.hole, a.footprints, a.board.jumpers)
+      <= rules.room_in(first.hole, a.board)
+    prove a.footprints[fix.part].leads.count_of(first.hole) <= 1
+    prove first.hole != second.hole
+    spec (part, pose, other) =
+      (a.circuit.parts[fix.part], a.board.poses[fix.part], b.board.poses[fix.part])
+    prove is_taken_to(pose, unturned_pin(part, pose.span, first.pin), first.hole)
+    prove is_taken_to(pose, unturned_pin(part, pose.span, second.pin), second.hole)
+    prove is_taken_to(other, unturned_pin(part, other.span, first.pin), first.hole)
+    prove is_taken_to(other, unturned_pin(part, other.span, second.pin), second.hole)
+    prove part.can_take(pose) and part.can_take(other)
+  }
+}
