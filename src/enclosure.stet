@@ -104,8 +104,6 @@ pub proof fn no_layout_connects_it(layout: Layout, index: Size) {
   require is_shut_in_at_every_turn(layout.circuit.parts, index)
   claim not is_connected(layout, index)
 
-  prove is_shut_in_at(layout.circuit.parts, index, :unturned)
-
   this_turn_cannot_connect_it(layout, index)
 }
 

@@ -121,9 +121,7 @@ fn missed_edges(circuit: Circuit, board: Board, footprints: [Footprint]) -> List
   claim result.is_empty() == has_every_edge(board, footprints, circuit.placements)
 
   var missed = List<Edge>()
-  for at, placement in circuit.placements {
-    invariant missed.is_empty() == has_every_edge(board, footprints, circuit.placements[..at])
-
+  for placement in circuit.placements {
     if placement is :edge(edge) and not edge.is_reached(board, footprints) { missed.push(edge) }
   }
 

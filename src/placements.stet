@@ -63,6 +63,7 @@ pub fn Edge.is_reached(self, board: Board, footprints: [Footprint]) -> Bool {
     every footprint in footprints { takes_room(footprint) }
   claim result == is_on_its_edge(board, footprints, self)
 
+  // Nothing hangs over an edge, and whatever reaches one does so at a corner.
   footprint = footprints[@part]
   prove part_is_over(footprint.body.first(), footprint)
     and part_is_over(footprint.body.last(), footprint)
@@ -70,8 +71,6 @@ pub fn Edge.is_reached(self, board: Board, footprints: [Footprint]) -> Bool {
     and part_is_over(footprint.reach.last(), footprint)
   prove every hole: Hole {
     if part_is_over(hole, footprint) { rules.is_on(board, hole) }
-  } by {
-    prove rules.things_over(hole, footprints, board.jumpers) <= rules.room_over(hole, board)
   }
 
   footprint.bounds().gap_to(board.area(), @side) == 0

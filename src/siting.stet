@@ -113,10 +113,6 @@ pub proof fn a_front_points_outward(layout: Layout, edge: Edge, front: Side, a: 
   }
 
   prove faces_out(edge, pose.turn)
-  if a < leads.size and b < leads.size {
-    prove is_taken_to(pose, unturned_pin(part, pose.span, a), leads[a])
-    prove is_taken_to(pose, unturned_pin(part, pose.span, b), leads[b])
-  }
 }
 
 spec fn toward(side: Side, hole: Hole) -> Int {
@@ -198,6 +194,7 @@ pub proof fn a_settled_turn_never_differs(a: Layout, b: Layout, part: Size) {
         and has_one_turn(b.board.poses, row, row.parts.size)
     }
   } by {
+    // On both boards, the part has the turn of whichever one in its row was named.
     if placement is :row(row) {
       a_row_has_one_turn(a.board.poses, row, row.parts.size)
       a_row_has_one_turn(b.board.poses, row, row.parts.size)
@@ -245,14 +242,9 @@ proof fn a_fix_has_one_turn(a: Layout, b: Layout, fix: Fix) {
     spec (first, second) = (fix.pins[0], fix.pins[1])
     prove rules.leads_in(first.hole, a.footprints, a.board.jumpers)
       <= rules.room_in(first.hole, a.board)
-    prove a.footprints[fix.part].leads.count_of(first.hole) <= 1
     prove first.hole != second.hole
-    spec (part, pose, other) =
-      (a.circuit.parts[fix.part], a.board.poses[fix.part], b.board.poses[fix.part])
+    spec (part, pose) = (a.circuit.parts[fix.part], a.board.poses[fix.part])
     prove is_taken_to(pose, unturned_pin(part, pose.span, first.pin), first.hole)
     prove is_taken_to(pose, unturned_pin(part, pose.span, second.pin), second.hole)
-    prove is_taken_to(other, unturned_pin(part, other.span, first.pin), first.hole)
-    prove is_taken_to(other, unturned_pin(part, other.span, second.pin), second.hole)
-    prove part.can_take(pose) and part.can_take(other)
   }
 }
