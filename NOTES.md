@@ -42,19 +42,16 @@
   parts in the file, wherever problems are shown.
 - If no layout is found that fits `board`, a larger one is drawn and reported as incomplete. Having
   every connection comes first, then edges, then fitting. `board` isn't tried the other way round.
-- Fixes, rows, fronts and clear areas are obeyed at every effort, even if a net is left in pieces. A
-  front still turns its part when the edge is missed.
+- A front still turns its part when the edge is missed.
 - Each part that misses its edge gets a line, straight after those about nets, in the order of the
   parts. A body or a lead in the outermost column or strip is enough.
-- The board has no margin, except that A1 stays the corner if there's any `fix` or `clear`. A
-  connector that no line places may end up anywhere, facing any way.
-- A `fix`, `edge`, `row` or `clear` is refused if it's malformed, names an unknown part or pin, has
-  unlike parts in a row, or has a pitch, strip or column beyond 200. So is a part that's named twice
-  in lines of one kind, or a pin that's named twice in a fix. A row may run on past 200.
+- The board has no margin, except beside A1 if there's any `fix` or `clear`. A connector that no line
+  places may end up anywhere, facing any way.
+- A pin that's named twice in a fix is refused. A row may run on past strip or column 200.
 - A hole is written just as the checklist has it, so `b2` and `B02` are refused.
-- Fixes, rows, fronts and clear areas are refused if no board of any size could obey them together.
-  The line that's given is the first that can't be obeyed along with those above it. Every line has
-  to be well formed before this is looked at.
+- When fixes, rows, fronts and clear areas can't be obeyed together, the line that's given is the
+  first that can't be obeyed along with those above it, with the parts at fault. Every line has to be
+  well formed before this is looked at.
 - Both pictures shade each clear area, behind every mark and label. The checklist starts with "Keep
   clear", which has a step for each `clear` line in the file's order, top left corner first.
 - A body takes up every hole whose square it reaches into. Height isn't considered.

@@ -86,7 +86,7 @@ Four kinds of line can go anywhere in the file. Directions are as on the compone
 
 With any `fix` or `clear`, A1 stays the corner, and the board reaches just far enough to hold
 everything. A part can be named once in each kind of line. A pitch, a strip or a column can be up to
-200, so the last hole that a line can name is `GR200`.
+200, so the last hole that a line can name is `GR200`. A board that large can take a minute.
 
 Fixes, rows, fronts and clear areas that no board could obey together are bad input. Otherwise
 they're obeyed at every effort, even if a net is left in pieces. An edge may be missed, which makes
