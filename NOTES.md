@@ -1,11 +1,11 @@
 # Notes
 
 ## Open questions about the spec
-- Is a `part` line "involved" when a fix or a row can't be obeyed? For now it isn't: the line that's
-  given is always a `fix`, `edge`, `row` or `clear`, even if the part comes further down the file.
-- May a knife cut go beside a jumper? For now it may not. So a pin can't be connected if fixes or a
-  row leave just one free hole between it and another net's pin on each side, as `row right 2` does
-  to the middle one of three test points.
+- May a net touch a screw, as a ground that's meant to be joined to the box would? For now none may.
+  The ticket doesn't mention it, but a steel washer on the copper side joins three strips, and the
+  metal box joins all the screws, which would break rule 1. So a strip is cut between a washer and
+  the nearest lead on each side, and no net runs under one. That takes more cuts and room than
+  `clear` does.
 
 ## Rules that must always hold
 1. A board that's called complete joins exactly the pins that I asked to have joined: none is left
@@ -22,6 +22,9 @@
 9. Every cut and joint shows on the copper side, and every jumper and lead on the component side.
 10. On a complete board, every part is where I said and faces as I said.
 11. No part or jumper is ever in or over a clear area.
+12. No part or jumper is ever in or over a screw's nine holes.
+13. Both pictures and the checklist show every screw, at the hole that I named.
+14. No pin or jumper is ever joined to a screw or its washer, and so to the box.
 
 ## Other rules
 - The same circuit, seed and effort give the same layout. `--effort 0` doesn't search at all, and is
@@ -32,7 +35,10 @@
 - A pin in no net is joined to nothing, so it gets a piece of copper to itself.
 - A span or a side of a body may be up to 200 holes. Any more is refused.
 - A cut drills out a free hole. A knife cut between two holes is only used where two pins sit side by
-  side on a strip, because they're on one part or because fixes or a row put them there.
+  side on a strip, because they're on one part or because fixes or a row put them there, or where a
+  fixed pin is right beside a washer. It never goes beside a jumper.
+- No cut is under a washer. A lead that isn't fixed leaves a hole free along its strip between it and
+  a washer, for the drill. A strip with no lead on it isn't cut.
 - At a given turn of its part, a pin of a net is shut in if on each side of it along its strip, at
   any distance, the part has a pin that's in another net or in none, and its net has a pin that
   isn't on the strip between the nearest such two.
@@ -45,15 +51,20 @@
 - A front still turns its part when the edge is missed.
 - Each part that misses its edge gets a line, straight after those about nets, in the order of the
   parts. A body or a lead in the outermost column or strip is enough.
-- The board has no margin, except beside A1 if there's any `fix` or `clear`. A connector that no line
-  places may end up anywhere, facing any way.
-- A pin that's named twice in a fix is refused. A row may run on past strip or column 200.
+- The board has no margin, except beside A1 if there's any `fix`, `clear` or `screw`. A connector
+  that no line places may end up anywhere, facing any way.
+- A pin that's named twice in a fix is refused. A row or a washer may run on past strip or column
+  200.
 - A hole is written just as the checklist has it, so `b2` and `B02` are refused.
-- When fixes, rows, fronts and clear areas can't be obeyed together, the line that's given is the
-  first that can't be obeyed along with those above it, with the parts at fault. Every line has to be
-  well formed before this is looked at.
+- When fixes, rows, fronts, clear areas and screws can't be obeyed together, the line that's given is
+  the first that can't be obeyed along with those above it, with the parts or the screw at fault.
+  It's never a `part` line. Every line has to be well formed before this is looked at. A screw on
+  strip A or in column 1 is well formed, but can't be obeyed.
 - Both pictures shade each clear area, behind every mark and label. The checklist starts with "Keep
   clear", which has a step for each `clear` line in the file's order, top left corner first.
+- Both pictures draw each screw and its washer behind every other mark and label, and any shading
+  shows through. "Drill for the screws" comes after "Keep clear" and before the cuts, with a step for
+  each screw in the file's order. The size line doesn't count screws, but counts the cuts beside them.
 - A body takes up every hole whose square it reaches into. Height isn't considered.
 - Any of Unicode's spaces separates words, and any of its line breaks ends a line.
 - A pin may be named only once in all the nets. Names are case-sensitive.

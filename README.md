@@ -122,6 +122,9 @@ Change the circuit instead. You can:
 A fix or a front can also shut a pin in, by laying a row of three or more pins along a strip. If
 another turn would do, the line says `at the turn it was given`, and you can turn the part instead.
 
+Too tight a row can leave a net in pieces with no shut-in line. A knife cut doesn't go beside a
+jumper, so `row right 2` leaves no way to the middle one of three test points in different nets.
+
 ## What's proved, checked and tested
 
 The search isn't proved or trusted. Its board is inspected on every run, before anything is saved.
