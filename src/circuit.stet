@@ -192,8 +192,10 @@ fn Circuit.read_line(edit self, keyword: Str, words: [Str]) {
     "edge" => @add_edge(words)
     "row" => @add_row(words)
     "clear" => @add_clear(words)
-    else =>
-      fail mistake("expected title, board, part, net, fix, edge, row or clear, but found {keyword}")
+    "screw" => @add_screw(words)
+    else => fail mistake(
+      "expected title, board, part, net, fix, edge, row, clear or screw, but found {keyword}"
+    )
   }
 }
 

@@ -128,6 +128,7 @@ fn demands(circuit: Circuit) -> (BoardSize?, List<Shape>, List<Int?>, List<Place
 test "a slip at any one space is refused, or leaves the board as it was" {
   text = "{sample}\npart J2 header pins=A,B value=in\npart C2 led value=red body=3x3 pins=K,A"
     + "\nfix J2 A=A1 B=A2\nedge U1 left front=top\npart C3 led body=3x3\nrow down 4 C2 C3\nclear F1 G2"
+    + "\nscrew K5"
   slip = each("", ",", ":", ";", "=", "/", "-", "\u{200b}")
   for at, byte in text.bytes {
     if byte != ' ' { continue }
@@ -159,7 +160,10 @@ test "of the nets with one pin, the one on the earliest line is reported" {
 
 test "any other mistake is reported before a net with one pin" {
   (line, reason) = each(
-    ("wire R1.2", "expected title, board, part, net, fix, edge, row or clear, but found wire"),
+    (
+      "wire R1.2",
+      "expected title, board, part, net, fix, edge, row, clear or screw, but found wire",
+    ),
     ("net B R3.1", "there's no part R3"),
     (
       "fix R2 1=A1 2=A2",
@@ -188,7 +192,10 @@ expect refusal("board 9x9\nboard 5x5") == "2: there's a board size already"
 
 test "each mistake is reported with its line" {
   (line, reason) = each(
-    ("wire R1.1", "expected title, board, part, net, fix, edge, row or clear, but found wire"),
+    (
+      "wire R1.1",
+      "expected title, board, part, net, fix, edge, row, clear or screw, but found wire",
+    ),
     ("title a\u{1}b", "there's a character here that can't be printed"),
     ("board 0x5", "expected board STRIPSxHOLES, such as board 24x37"),
     ("part R1 diode", "there's a part R1 already"),
@@ -234,6 +241,11 @@ test "each mistake is reported with its line" {
     ("row right 201 R1 R2", "a length is 1 to 200 holes, not 201"),
     ("row right 4 R1 R2", "there's no part R2"),
     ("row right 4 R1 R1", "R1 is in a row already"),
+    ("screw", "expected screw HOLE"),
+    ("screw B2 B5", "expected screw HOLE"),
+    ("screw b2", "expected a hole such as C12, but found b2"),
+    ("screw B201", "B201 is beyond strip or column 200, which meet at GR200"),
+    ("screw GS2", "GS2 is beyond strip or column 200, which meet at GR200"),
     ("net B R2.1", "there's no part R2"),
     ("net B R1.3", "R1 has no pin 3, only 1 2"),
     ("net B R1.1", "R1.1 is in net A already"),
@@ -255,6 +267,11 @@ test "a clear area is one hole, or any two opposite corners" {
     :clear(Area { top: 1, left: 2, bottom: 26, right: 9 }),
     :clear(Area { top: 199, left: 199, bottom: 199, right: 199 }),
   ]
+}
+
+test "a screw can be anywhere in the file, and as far out as any other hole" {
+  expect parse("screw B3\n{two_resistors}screw GR200").placements
+    == [:screw(Hole { row: 1, column: 2 }), :screw(Hole { row: 199, column: 199 })]
 }
 
 test "a hole is written as the checklist has it" {

@@ -2,7 +2,7 @@
 import ./clearance { touch }
 import ./holes { Hole }
 import ./parts { Footprint, Part, Pose }
-import ./placements { Fix, Placement, Row, clear_areas, edges }
+import ./placements { Fix, Placement, Row, clear_areas, edges, screws, washer_of }
 
 // Parts that move as one: a row, or a part that's in none. They all have the same shape.
 pub data Group {
@@ -20,7 +20,7 @@ pub fn Group.offsets(self) -> List<Hole> { List.filled_by(@parts.size, at => @st
 pub data Conflict { reason: Text }
 
 // Every part is in one group. Whatever isn't fixed can go as far away as it has to, so it never
-// conflicts with another group or with a clear area.
+// conflicts with another group, a clear area or a screw.
 pub fn groups_of(parts: [Part], placements: [Placement]) -> List<Group> {
   rows = placements.filter_map(placement => if placement is :row(row) { row } else { none })
   var groups = List<Group>()
@@ -109,16 +109,36 @@ fn check_room(parts: [Part], fixed: [Group], placements: [Placement]) {
   }
 
   areas = clear_areas(placements)
+  washers = screws(placements).map(washer_of)
   off_board =
     seats.filter(seat => seat.footprint.bounds().top < 0 or seat.footprint.bounds().left < 0)
   in_the_clear = seats.filter(seat => areas.any(area => seat.footprint.is_over(area)))
+  on_a_washer = seats.filter(seat => washers.any(washer => seat.footprint.is_over(washer)))
   crowded = seats.filter(
     seat => seats.any(other => other.part != seat.part and touch(seat.footprint, other.footprint))
   )
-  reasons = blame(parts, off_board, "off the top or left of the board")
+  reasons = blame_screws(screws(placements))
+    + blame(parts, off_board, "off the top or left of the board")
     + blame(parts, in_the_clear, "in a clear area")
+    + blame(parts, on_a_washer, "on a screw's washer")
     + blame(parts, crowded, "on top of each other")
   if not reasons.is_empty() { fail Conflict { reason: reasons.join("; ") } }
+}
+
+// Why the first screw that has no room lacks it, if there is one.
+fn blame_screws(holes: [Hole]) -> List<Text> {
+  for at, screw in holes {
+    washer = washer_of(screw)
+    if washer.top < 0 or washer.left < 0 {
+      return ["the washer at {screw.label()} would hang off the board"]
+    }
+
+    if holes[..at].any(earlier => washer_of(earlier).overlaps(washer)) {
+      return ["the washer at {screw.label()} would share a hole with an earlier one"]
+    }
+  }
+
+  []
 }
 
 fn blame(parts: [Part], seats: [Seat], place: Str) -> List<Text> {

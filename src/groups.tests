@@ -108,3 +108,38 @@ test "a front has to agree with a fix, and with the other fronts of its row" {
 test "an edge that can't be reached isn't refused" {
   expect verdict(each("fix T1 1=B2; edge T1 left", "row right 3 D1 D2; edge D2 left")) == "accepted"
 }
+
+test "a washer has to be on the board, and clear of the others" {
+  (lines, expected) = each(
+    ("screw B2; screw B5; screw E4; clear A1 C4", "accepted"),
+    ("screw A5", "1: the washer at A5 would hang off the board"),
+    ("screw B5; screw E1", "2: the washer at E1 would hang off the board"),
+    ("screw D4; screw H8; screw B2", "3: the washer at B2 would share a hole with an earlier one"),
+    ("screw B2; screw B2", "2: the washer at B2 would share a hole with an earlier one"),
+  )
+  expect verdict(lines) == expected
+}
+
+test "a fixed part's body and bare leads keep off a washer" {
+  (lines, expected) = each(
+    ("screw B2; fix T1 1=C3", "2: T1 would be on a screw's washer"),
+    ("screw B2; fix T1 1=C4", "accepted"),
+    ("fix D1 A=A4 K=B4; screw B2", "2: D1 would be on a screw's washer"),
+    ("fix R1 1=D1 2=L1; screw F2", "2: R1 would be on a screw's washer"),
+    ("screw C8; fix D1 A=A2 K=B2; row right 4 D1 D2", "3: D2 would be on a screw's washer"),
+  )
+  expect verdict(lines) == expected
+}
+
+test "a screw is refused in its turn among the conflicts, after any malformed line" {
+  (lines, expected) = each(
+    ("fix T1 1=F6; clear F6; screw A5", "2: T1 would be in a clear area"),
+    ("screw A5; fix T1 1=F6; clear F6", "1: the washer at A5 would hang off the board"),
+    ("screw B2; screw B3; screw", "3: expected screw HOLE"),
+    (
+      "screw B2; fix T1 1=D5; screw C4",
+      "3: the washer at C4 would share a hole with an earlier one; T1 would be on a screw's washer",
+    ),
+  )
+  expect verdict(lines) == expected
+}

@@ -120,6 +120,13 @@ test "a board with anything in or over a clear area is refused, and so is one th
   expect (inspect(sample_circuit("clear {area}"), sample_board()) is not none) == is_obeyed
 }
 
+test "a board with anything in or over a washer is refused, and so is one that lacks it" {
+  (screw, is_obeyed) =
+    each(("E2", true), ("D2", false), ("D6", false), ("F4", false), ("E7", false))
+  board = Board { ..sample_board(), rows: 6 }
+  expect (inspect(sample_circuit("screw {screw}"), board) is not none) == is_obeyed
+}
+
 test "a board is refused unless each fixed pin is in its hole" {
   (line, is_obeyed) = each(
     ("fix J1 OUT=C1 IN=A1", true),

@@ -433,6 +433,141 @@ test "clear areas are shaded on both sides, and a cut in one can be seen" with s
   })
 }
 
+test "a screw keeps A1 as the corner" with scenarios {
+  set_time_limit(120s)
+
+  text = """
+    title Night light on a screw
+    screw B2
+    part J1 header pins=VCC,GND
+    part R1 resistor
+    part D1 led
+    fix J1 VCC=E2 GND=F2
+    fix R1 1=E4 2=E8
+    fix D1 A=E10 K=F10
+    net VCC J1.VCC R1.1
+    net LED R1.2 D1.A
+    net GND D1.K J1.GND
+    """
+  with_tool(() => expect_layout(text, 0, [
+    "Night light on a screw",
+    "6 strips (A to F) of 11 holes (1 to 11), 1 cut, 0 jumpers",
+    complete,
+  ]))
+}
+
+test "the board reaches out to a washer" with scenarios {
+  set_time_limit(120s)
+
+  text = """
+    title Out to the washer
+    part J1 header pins=A,B
+    part J2 header pins=A,B
+    fix J1 A=A1 B=B1
+    fix J2 A=A3 B=B3
+    net A J1.A J2.A
+    net B J1.B J2.B
+    screw E9
+    """
+  with_tool(() => expect_layout(text, 0, [
+    "Out to the washer",
+    "6 strips (A to F) of 10 holes (1 to 10), 0 cuts, 0 jumpers",
+    complete,
+  ]))
+}
+
+test "four screws go with a fix, an edge and a clear area" with scenarios {
+  set_time_limit(120s)
+
+  text = """
+    title Four corners
+    board 9x12
+    part J1 header pins=A,B
+    part J2 header pins=A,B
+    screw H11
+    screw B2
+    screw B11
+    screw H2
+    clear A1 C4
+    fix J1 A=E1 B=F1
+    edge J2 right
+    net A J1.A J2.A
+    net B J1.B J2.B
+    """
+  with_tool(() => expect_layout(text, 0, [
+    "Four corners",
+    "9 strips (A to I) of 12 holes (1 to 12), 0 cuts, 0 jumpers",
+    complete,
+  ]))
+}
+
+test "a jumper goes round two washers" with scenarios {
+  set_time_limit(120s)
+
+  text = """
+    title Round two screws
+    part T1 header pins=1
+    part T2 header pins=1
+    fix T1 1=A1
+    fix T2 1=E1
+    screw C2
+    screw C5
+    net X T1.1 T2.1
+    """
+  with_tool(() => expect_layout(text, 0, [
+    "Round two screws",
+    "5 strips (A to E) of 7 holes (1 to 7), 0 cuts, 1 jumper",
+    complete,
+  ]))
+}
+
+test "a washer can make the board too large" with scenarios {
+  set_time_limit(120s)
+
+  text = """
+    title One strip too many
+    board 5x6
+    part J1 header pins=A,B
+    part J2 header pins=A,B
+    fix J1 A=A1 B=B1
+    fix J2 A=A2 B=B2
+    screw E5
+    net A J1.A J2.A
+    net B J1.B J2.B
+    """
+  with_tool(() => expect_layout(text, 1, [
+    "One strip too many",
+    "6 strips (A to F) of 6 holes (1 to 6), 0 cuts, 0 jumpers",
+    incomplete,
+    too_large,
+  ]))
+}
+
+test "a screw that has no room exits with 2" with scenarios {
+  (headers, nets) =
+    ("part J1 header pins=A,B\npart J2 header pins=A,B\n", "net A J1.A J2.A\nnet B J1.B J2.B\n")
+  lamps = """
+    part D1 led
+    part D2 led
+    fix D1 A=A2 K=B2
+    row right 4 D1 D2
+    screw C8
+    net A D1.A D2.A
+    net K D1.K D2.K
+    """
+  (text, problem) = each(
+    ("{headers}screw A5\n{nets}", "line 3: the washer at A5 would hang off the board"),
+    (
+      "{headers}screw B2\nscrew D4\n{nets}",
+      "line 4: the washer at D4 would share a hole with an earlier one",
+    ),
+    ("{lamps}", "line 5: D2 would be on a screw's washer"),
+  )
+  with_tool(() => {
+    expect lay_out(text) == CommandResult { exit_code: 2, stderr: "stripboard: {problem}\n" }
+  })
+}
+
 test "the circuit is never overwritten" with scenarios {
   with_tool(() => {
     expect run_command("own/checklist.txt --out own") == CommandResult {

@@ -1,7 +1,7 @@
 // Reads the lines that say where things go.
 part of circuit
 
-fn is_placement(keyword: Str) -> Bool { keyword is "fix" | "edge" | "row" | "clear" }
+fn is_placement(keyword: Str) -> Bool { keyword is "fix" | "edge" | "row" | "clear" | "screw" }
 
 // A line can only add to a conflict, so the first that can't be obeyed along with those above it is
 // the latest one of its conflict.
@@ -111,6 +111,11 @@ fn Circuit.add_clear(edit self, words: [Str]) {
   if words.size is not 1 | 2 { fail mistake("expected clear HOLE or clear CORNER CORNER") }
   corners = words.map(word => parse_hole(word))
   @placements.push(:clear(Area.between(corners[0], corners[corners.size - 1])))
+}
+
+fn Circuit.add_screw(edit self, words: [Str]) {
+  [label] = words else fail mistake("expected screw HOLE")
+  @placements.push(:screw(parse_hole(label)))
 }
 
 const strip_labels: List<Text> = List.filled_by(parts.max_length, row => row_label(row))

@@ -19,11 +19,18 @@ pub data Edge { part: Size, side: Side, front: Side? }
 // `step` is the way from each part to the next.
 pub data Row { parts: List<Size>, step: Hole } where parts.size >= 2
 
-pub type Placement = fix(Fix) | edge(Edge) | row(Row) | clear(Area)
+pub type Placement = fix(Fix) | edge(Edge) | row(Row) | clear(Area) | screw(Hole)
 
 pub fn clear_areas(placements: [Placement]) -> List<Area> {
   placements.filter_map(placement => if placement is :clear(area) { area } else { none })
 }
+
+pub fn screws(placements: [Placement]) -> List<Hole> {
+  placements.filter_map(placement => if placement is :screw(hole) { hole } else { none })
+}
+
+// The nine holes that a screw's washers cover, on both faces of the board.
+pub fn washer_of(screw: Hole) -> Area { Area.between(screw, screw).grown(1, 1) }
 
 pub fn edges(placements: [Placement]) -> List<Edge> {
   placements.filter_map(placement => if placement is :edge(edge) { edge } else { none })
@@ -47,7 +54,7 @@ fn is_turned_directly(placements: [Placement], part: Size) -> Bool {
   placements.any(placement => match placement {
     :fix(fix) => fix.part == part
     :edge(edge) => edge.part == part and edge.front is not none
-    :row(_) | :clear(_) => false
+    :row(_) | :clear(_) | :screw(_) => false
   })
 }
 
@@ -88,8 +95,13 @@ pub fn Placement.is_obeyed(self, board: Board, footprints: [Footprint]) -> Bool 
     :row(row) => every at in 1..row.parts.size {
       board.poses[row.parts[at]] == board.poses[row.parts[at - 1]].plus(row.step)
     }
-    :clear(area) => board.area().contains(area)
-      and not footprints.any(footprint => footprint.is_over(area))
-      and not board.jumpers.any(jumper => jumper.area().overlaps(area))
+    :clear(area) => is_kept_clear(area, board, footprints)
+    :screw(screw) => is_kept_clear(washer_of(screw), board, footprints)
   }
+}
+
+fn is_kept_clear(area: Area, board: Board, footprints: [Footprint]) -> Bool {
+  board.area().contains(area)
+    and not footprints.any(footprint => footprint.is_over(area))
+    and not board.jumpers.any(jumper => jumper.area().overlaps(area))
 }

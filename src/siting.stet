@@ -1,4 +1,4 @@
-// What it means for a board to obey the lines that say where things go: rules 10 and 11 of
+// What it means for a board to obey the lines that say where things go: rules 10 to 12 of
 // NOTES.md. The checks in placements.stet are proved against these, so they share no helpers.
 // Nothing here is built.
 import ./board { Board }
@@ -18,7 +18,14 @@ pub spec fn obeys(board: Board, footprints: [Footprint], placement: Placement) -
     :clear(area) => every hole: Hole {
       if is_in(area, hole) { is_on(board, hole) and is_bare(hole, board, footprints) }
     }
+    :screw(screw) => every hole: Hole {
+      if is_under_washer(screw, hole) { is_on(board, hole) and is_bare(hole, board, footprints) }
+    }
   }
+}
+
+pub spec fn is_under_washer(screw: Hole, hole: Hole) -> Bool {
+  -1 <= hole.row - screw.row <= 1 and -1 <= hole.column - screw.column <= 1
 }
 
 spec fn has_pins_in_their_holes(board: Board, footprints: [Footprint], fix: Fix) -> Bool {

@@ -55,6 +55,7 @@ pub fn Grid.new(netlist: Netlist, draft: Draft, wanted_canvas: Area) -> Grid {
   }
 
   for area in netlist.clear_areas { grid.cover(area) }
+  for washer in netlist.washers { grid.cover(washer) }
   for index, component in netlist.components {
     if component.fixed_origin() is some(origin) {
       grid.put_part(netlist, index, Spot { stance: 0, origin })

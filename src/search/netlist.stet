@@ -3,7 +3,7 @@ import ../circuit { BoardSize, Circuit }
 import ../groups { Group, groups_of }
 import ../holes { Area, Hole, Side }
 import ../parts { Footprint, Part, Pose }
-import ../placements { Edge, clear_areas, edges }
+import ../placements { Edge, clear_areas, edges, screws, washer_of }
 import ./costs
 
 // How far along its strip a pin's copper comes out from under the part. Leftward is negative.
@@ -41,6 +41,7 @@ pub data Netlist {
   largest_first: List<Int>,
   largest_board: BoardSize?,
   clear_areas: List<Area>,
+  washers: List<Area>,
   // If the circuit names any hole, this runs from A1 as far as all that can't move. The board has
   // to hold it, and can only grow down and to the right.
   frame: Area?,
@@ -82,10 +83,11 @@ pub fn Netlist.new(circuit: Circuit) -> Netlist {
   })
 
   areas = clear_areas(circuit.placements)
+  washers = screws(circuit.placements).map(washer_of)
   fixed = components.filter_map(
     component => component.stances[0].bounds.plus(try component.fixed_origin())
   )
-  frame = frame_around(areas + fixed)
+  frame = frame_around(areas + washers + fixed)
   goals = edges(circuit.placements).filter_map(edge => goal_of(edge, components, frame))
   Netlist {
     components,
@@ -93,6 +95,7 @@ pub fn Netlist.new(circuit: Circuit) -> Netlist {
     largest_first,
     largest_board: circuit.largest_board,
     clear_areas: areas,
+    washers,
     frame,
     goals,
   }
