@@ -1,4 +1,4 @@
-import ./board { Cut, Jumper }
+import ./board { Cut, Jumper, Tool }
 import ./circuit { BoardSize, parse }
 import ./holes { Side, Turn }
 import ./parts { Pose }
@@ -125,6 +125,39 @@ test "a board with anything in or over a washer is refused, and so is one that l
     each(("E2", true), ("D2", false), ("D6", false), ("F4", false), ("E7", false))
   board = Board { ..sample_board(), rows: 6 }
   expect (inspect(sample_circuit("screw {screw}"), board) is not none) == is_obeyed
+}
+
+// The washer is in columns 4 to 6 of strips A to C, and the pin is on strip B.
+test "a board is refused unless a pin is cut off from a washer, and not underneath it" {
+  (pin, cut, tool, is_obeyed) = each(
+    (0, at(1, 1), Tool.drill, true),
+    (2, at(1, 2), Tool.knife, true),
+    (8, at(1, 6), Tool.drill, true),
+    (6, at(1, 5), Tool.knife, true),
+    (0, at(0, 1), Tool.drill, false),
+    (0, at(1, 6), Tool.drill, false),
+    (2, at(1, 3), Tool.drill, false),
+    (2, at(1, 3), Tool.knife, false),
+    (6, at(1, 5), Tool.drill, false),
+    (6, at(1, 4), Tool.knife, false),
+    (6, at(1, 6), Tool.knife, false),
+  )
+  poses: List<Pose> = [Pose { origin: at(1, pin) }]
+  board = Board { rows: 3, columns: 9, poses, jumpers: [], cuts: [Cut { hole: cut, tool }] }
+  expect (inspect(parse("part T header pins=1\nscrew B5"), board) is not none) == is_obeyed
+}
+
+test "a board is refused if either end of a jumper reaches a washer" {
+  (top, bottom, is_obeyed) = each((0, 4, true), (0, 1, false), (3, 4, false))
+  board = Board {
+    rows: 5,
+    columns: 5,
+    poses: [Pose { origin: at(0, 0) }],
+    jumpers: [Jumper { column: 4, top, bottom }],
+    cuts: [],
+  }
+
+  expect (inspect(parse("part T header pins=1\nscrew C2"), board) is not none) == is_obeyed
 }
 
 test "a board is refused unless each fixed pin is in its hole" {

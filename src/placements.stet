@@ -1,5 +1,5 @@
 // The lines of a circuit that say where things go, and the check that a board obeys them.
-import ./board { Board }
+import ./board { Board, Cut }
 import ./holes { Area, Hole, Side, Turn, outward }
 import ./clearance { takes_room }
 import ./parts { Footprint }
@@ -97,6 +97,7 @@ pub fn Placement.is_obeyed(self, board: Board, footprints: [Footprint]) -> Bool 
     }
     :clear(area) => is_kept_clear(area, board, footprints)
     :screw(screw) => is_kept_clear(washer_of(screw), board, footprints)
+      and is_cut_off(washer_of(screw), board, footprints)
   }
 }
 
@@ -104,4 +105,26 @@ fn is_kept_clear(area: Area, board: Board, footprints: [Footprint]) -> Bool {
   board.area().contains(area)
     and not footprints.any(footprint => footprint.is_over(area))
     and not board.jumpers.any(jumper => jumper.area().overlaps(area))
+}
+
+// Steel on the copper side would join any leads that reached it, and bridge a cut that was under
+// it.
+fn is_cut_off(washer: Area, board: Board, footprints: [Footprint]) -> Bool {
+  cuts = board.cuts
+  not cuts.any(cut => cut.tool == :drill and washer.has(cut.hole))
+    and footprints.all(footprint => footprint.leads.all(lead => is_apart(lead, washer, cuts)))
+    and board.jumpers.all(
+      jumper => is_apart(jumper.upper_end(), washer, cuts)
+        and is_apart(jumper.lower_end(), washer, cuts)
+    )
+}
+
+// Whether the lead is on another strip, or there's a cut between it and the washer.
+fn is_apart(lead: Hole, washer: Area, cuts: [Cut]) -> Bool {
+  not washer.top <= lead.row <= washer.bottom
+    or cuts.any(
+      cut => cut.hole.row == lead.row
+        and (lead.column <= cut.hole.column < washer.left
+          or washer.right <= cut.hole.column < lead.column)
+    )
 }

@@ -1,13 +1,13 @@
-// What it means for a board to obey the lines that say where things go: rules 10 to 12 of
-// NOTES.md. The checks in placements.stet are proved against these, so they share no helpers.
+// What it means for a board to obey the lines that say where things go: rules 10, 11, 12 and 14
+// of NOTES.md. The checks in placements.stet are proved against these, so they share no helpers.
 // Nothing here is built.
-import ./board { Board }
+import ./board { Board, on_one_piece }
 import ./enclosure
 import ./holes { Area, Hole, Side, Turn }
 import ./layout { Layout }
 import ./parts { Footprint, Part, Pose }
 import ./placements { Edge, Fix, Placement, Row }
-import ./rules { is_in, is_on, jumper_is_over, part_is_over }
+import ./rules { is_drilled, is_in, is_on, jumper_is_over, part_is_over }
 
 // All that a line asks for, except that a part is on its edge.
 pub spec fn obeys(board: Board, footprints: [Footprint], placement: Placement) -> Bool {
@@ -19,7 +19,9 @@ pub spec fn obeys(board: Board, footprints: [Footprint], placement: Placement) -
       if is_in(area, hole) { is_on(board, hole) and is_bare(hole, board, footprints) }
     }
     :screw(screw) => every hole: Hole {
-      if is_under_washer(screw, hole) { is_on(board, hole) and is_bare(hole, board, footprints) }
+      if is_under_washer(screw, hole) {
+        is_on(board, hole) and is_bare(hole, board, footprints) and is_dead(hole, board, footprints)
+      }
     }
   }
 }
@@ -68,6 +70,18 @@ spec fn is_one_step_on(before: Pose, next: Pose, step: Hole) -> Bool {
 spec fn is_bare(hole: Hole, board: Board, footprints: [Footprint]) -> Bool {
   (every footprint in footprints { not part_is_over(hole, footprint) })
     and every jumper in board.jumpers { not jumper_is_over(hole, jumper) }
+}
+
+// The hole isn't drilled out as a cut, and its piece of copper has no lead on it.
+spec fn is_dead(hole: Hole, board: Board, footprints: [Footprint]) -> Bool {
+  not is_drilled(board.cuts, hole)
+    and (every footprint in footprints {
+      every lead in footprint.leads { not on_one_piece(board.cuts, lead, hole) }
+    })
+    and every jumper in board.jumpers {
+      not on_one_piece(board.cuts, jumper.upper_end(), hole)
+        and not on_one_piece(board.cuts, jumper.lower_end(), hole)
+    }
 }
 
 pub spec fn has_every_edge(board: Board, footprints: [Footprint], placements: [Placement]) -> Bool {

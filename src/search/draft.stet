@@ -1,6 +1,7 @@
 // A layout that's being worked on. It lists no cuts, because they follow from the leads: neighbours
-// on a strip stay joined if they're in the same net, and have a cut between them if they aren't. So
-// a draft can have a net that's split, but never a short.
+// on a strip stay joined if they're in the same net, and have a cut between them if they aren't. A
+// washer counts as a neighbour that's in no lead's net. So a draft can have a net that's split, but
+// never a short.
 import graph { UnionFind }
 import ../board { Board, Cut, Jumper }
 import ../holes { Area, Hole }
@@ -50,10 +51,14 @@ pub fn Draft.gap(self, netlist: Netlist, goal: Goal, board: Area) -> Int {
   spot.bounds(netlist, goal.component).gap_to(board, goal.side)
 }
 
-// `link` is the jumper that the lead is an end of, or none for a pin.
+// `link` is the jumper that the lead is an end of, or none for a pin or a washer.
 data Lead { hole: Hole, net: Int, link: Int? }
 
-// In order along each strip, from the top strip down.
+// The net of every washer, since the box joins them all.
+const box_net = -1
+
+// In order along each strip, from the top strip down. A washer has a lead at each of its ends on
+// each of its strips, so that no cut is under it.
 fn Draft.sorted_leads(self, netlist: Netlist) -> List<Lead> {
   var leads = List<Lead>()
   for component, placed in @spots {
@@ -67,6 +72,14 @@ fn Draft.sorted_leads(self, netlist: Netlist) -> List<Lead> {
   for index, link in @links {
     leads.push(Lead { hole: link.jumper.upper_end(), net: link.net, link: index })
     leads.push(Lead { hole: link.jumper.lower_end(), net: link.net, link: index })
+  }
+
+  for washer in netlist.washers {
+    for row in washer.top..=washer.bottom {
+      for column in [washer.left, washer.right] {
+        leads.push(Lead { hole: Hole { row, column }, net: box_net, link: none })
+      }
+    }
   }
 
   bounds = @bounds(netlist) else return leads
@@ -99,14 +112,14 @@ pub fn Draft.survey(self, netlist: Netlist) -> Survey {
     } else if leads[index - 1].net != lead.net {
       cuts.push(cut_between(leads[index - 1].hole, lead.hole))
       runs.push(Run { net: lead.net })
-    } else {
+    } else if lead.net != box_net {
       copper_length += lead.hole.column - leads[index - 1].hole.column
     }
 
     run = runs.size - 1
     if lead.link is some(link) {
       ends[link] = (ends[link].1, run)
-    } else {
+    } else if lead.net != box_net {
       runs[run].has_pin = true
     }
   }

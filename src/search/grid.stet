@@ -55,7 +55,7 @@ pub fn Grid.new(netlist: Netlist, draft: Draft, wanted_canvas: Area) -> Grid {
   }
 
   for area in netlist.clear_areas { grid.cover(area) }
-  for washer in netlist.washers { grid.cover(washer) }
+  for washer in netlist.washers { grid.put_washer(washer) }
   for index, component in netlist.components {
     if component.fixed_origin() is some(origin) {
       grid.put_part(netlist, index, Spot { stance: 0, origin })
@@ -164,6 +164,15 @@ fn Grid.put_link(edit self, link: Link) {
   @put_lead(lower, link.net)
   _ = @groups.union(upper, lower)
   @draft.links.push(link)
+}
+
+// No net may use the copper under a washer, or at either end of it, where a cut may be drilled.
+fn Grid.put_washer(edit self, washer: Area) {
+  @cover(washer)
+  for row in washer.top..=washer.bottom {
+    start = @cell_at(Hole { row, column: washer.left })
+    for edit cell in @cells[start - 1..start + washer.columns() + 1] { cell.owner = barred }
+  }
 }
 
 fn Grid.cover(edit self, area: Area) {

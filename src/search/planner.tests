@@ -102,3 +102,37 @@ test "the board is cut back to a fixed part's edge, even if it then doesn't fit"
   text = "board 7x30\nfix J1 VCC=C12 GND=D12\nedge J1 right\n{blinker}"
   expect plan(parse(text), 1, 30).board.columns == 12
 }
+
+fn cuts_of(layout: Layout) -> Text {
+  layout.board.cuts.map(cut => "{cut.tool.name} {cut.hole.label()}").join(", ")
+}
+
+test "a washer doesn't short its strips, and the box doesn't short two washers" {
+  (lines, cuts) = each(
+    ("fix A 1=A5\nfix B 1=C7", "drill A4, drill C5"),
+    ("fix A 1=B4\nfix B 1=D1", "knife B3"),
+    ("fix A 1=A5\nfix B 1=F1\nscrew F5", "drill A4, drill F2"),
+    ("fix A 1=A9\nfix B 1=A4\nscrew B6", "knife A3, knife A4, drill A8"),
+  )
+  layout =
+    plan(parse("part A header pins=1\npart B header pins=1\nscrew B2\n{lines}"), 1, each(0, 1))
+  expect layout.is_complete() and cuts_of(layout) == cuts
+}
+
+test "a net goes round a screw, and never through it or its washer" {
+  strip = each("A", "B", "C")
+  pins = "part A header pins=1\npart B header pins=1\nfix A 1={strip}1\nfix B 1={strip}9"
+  layout = plan(parse("{pins}\nscrew B5\nnet X A.1 B.1"), 1, each(0, 1))
+  expect layout.is_complete() and layout.board.jumpers.size == 2
+  expect cuts_of(layout) == "drill {strip}3, drill {strip}7"
+}
+
+test "a pin that only a washer could connect is left out" {
+  pins = "part A header pins=1\npart B header pins=1\nfix A 1=A1\nfix B 1=A5"
+  expect plan(parse("{pins}\nscrew B3\nnet X A.1 B.1"), 1, 5).faults == [:split("X")]
+}
+
+test "a circuit is laid out between four screws" {
+  layout = plan(parse("board 12x18\nscrew B2\nscrew B17\nscrew K2\nscrew K17\n{blinker}"), 1, 15)
+  expect layout.is_complete()
+}
