@@ -40,6 +40,7 @@ pub data Bench {
   rows: Int,
   columns: Int,
   clear: List<(Point, Point)> = [],
+  screws: List<Point> = [],
   drilled: List<Point> = [],
   scored_after: List<Point> = [],
   wires: List<(Point, Point)> = [],
@@ -65,6 +66,8 @@ pub fn build(list: Str) -> Bench {
       }
       [first, ..] if heading == "Keep clear" =>
         bench.clear.push((point(first), point(words[words.size - 1])))
+      [hole, "3.2", "mm"] if heading == "Drill for the screws" =>
+        bench.screws.push(point(hole.strip_suffix(",") else panic("{step} lacks its comma")))
       [from, "to", to] => bench.wires.push((point(from), point(to)))
       else => if words[0].strip_suffix(":") is some(net) {
         bench.nets[net] = words[1..].map(label => point(label))

@@ -3,7 +3,7 @@ import ./board { Cut, Jumper, Piece, trace_copper }
 import ./enclosure
 import ./holes { Area, Hole, column_label, row_label }
 import ./layout { Fault, Layout, Terminal }
-import ./placements { clear_areas }
+import ./placements { clear_areas, screws }
 
 pub data Section { heading: Text, steps: List<Text> }
 
@@ -77,6 +77,7 @@ fn pin_at_hole(terminal: Terminal) -> Text {
 // In the order of the work.
 pub fn sections(layout: Layout) -> List<Section> {
   section("Keep clear", clear_areas(layout.circuit.placements).map(clear_step))
+    + section("Drill for the screws", screws(layout.circuit.placements).map(screw_step))
     + section("Cut the strips", layout.board.cuts.map(cut_step))
     + soldering_sections(layout)
     + section("Check that each net's holes are joined", net_steps(layout))
@@ -98,6 +99,8 @@ fn clear_step(area: Area) -> Text {
   (first, last) = (area.first().label(), area.last().label())
   if first == last { first } else { "{first} to {last}" }
 }
+
+fn screw_step(screw: Hole) -> Text { "{screw.label()}, 3.2 mm" }
 
 fn jumper_step(jumper: Jumper) -> Text {
   "{jumper.upper_end().label()} to {jumper.lower_end().label()}"

@@ -55,6 +55,29 @@ test "clear areas come first, in the file's order and from their top left" {
   expect text(layout).split_text("\n\n").get(1) == "Keep clear\n[ ] D6\n[ ] B5 to D6\n[ ] B3"
 }
 
+test "screws come between the clear areas and the cuts, in the file's order" {
+  requested = parse("screw E5\npart T header pins=1\nfix T 1=A5\nscrew B2\nclear A1 B2")
+  expect text(planner.plan(requested, 1, 0)) == """
+    Stripboard layout
+    6 strips (A to F) of 6 holes (1 to 6), 1 cut, 0 jumpers
+    COMPLETE: the traced connections match the requested ones.
+
+    Keep clear
+    [ ] A1 to B2
+
+    Drill for the screws
+    [ ] E5, 3.2 mm
+    [ ] B2, 3.2 mm
+
+    Cut the strips
+    [ ] Drill out A4
+
+    Solder the parts
+    [ ] T (header): 1=A5
+
+    """
+}
+
 test "missed edges come between the nets and the size, in the order of the parts" {
   lines = "edge D1 bottom\nboard 1x1\nedge R1 top\nedge J1 right"
   expect problems(sample_layout(has_jumpers: false, more_lines: lines)) == [
