@@ -543,6 +543,31 @@ test "a washer can make the board too large" with scenarios {
   ]))
 }
 
+test "screws are drawn on both sides, and hide no cut, joint, name or shading" with scenarios {
+  set_time_limit(120s)
+
+  text = """
+    title Crowded screws
+    part J1 header pins=A,B
+    part T1 header pins=1
+    part T2 header pins=1
+    screw B4
+    screw AB10
+    clear B4
+    fix J1 A=A2 B=B2
+    fix T1 1=C7
+    fix T2 1=D4
+    """
+  with_tool(() => {
+    expect_layout(text, 0, [
+      "Crowded screws",
+      "29 strips (A to AC) of 11 holes (1 to 11), 3 cuts, 0 jumpers",
+      complete,
+    ])
+    expect saved("board/checklist.txt").contains("[ ] B4, 3.2 mm\n[ ] AB10, 3.2 mm\n")
+  })
+}
+
 test "a screw that has no room exits with 2" with scenarios {
   (headers, nets) =
     ("part J1 header pins=A,B\npart J2 header pins=A,B\n", "net A J1.A J2.A\nnet B J1.B J2.B\n")

@@ -35,7 +35,7 @@ pub fn svg(layout: Layout) -> Text {
 
   board: Html = """
     <rect width="{view.width()}" height="{view.height()}" fill="#f0e2bd" stroke="#a8935e"/>
-    <g id="strips" fill="#e9d2a4">{strips}</g>{view.shading(layout)}
+    <g id="strips" fill="#e9d2a4">{strips}</g>{view.shading(layout)}{view.screws(layout)}
     <g id="holes" fill="#a8935e">{view.holes()}</g>
     <g id="cuts" stroke="#d0574a" stroke-width="2.5" stroke-linecap="round">{cuts}</g>
     <g id="jumpers" fill="#1c5fc4" stroke="#1c5fc4">{jumpers}</g>

@@ -22,7 +22,7 @@ pub fn svg(layout: Layout) -> Text {
   ])
   board: Html = """
     <rect width="{view.width()}" height="{view.height()}" fill="{board_color}"/>
-    <g id="strips" fill="#dc9558">{strips}</g>{view.shading(layout)}
+    <g id="strips" fill="#dc9558">{strips}</g>{view.shading(layout)}{view.screws(layout)}
     <g id="holes" fill="{board_color}">{view.holes()}</g>
     <g font-size="9" font-weight="bold" text-anchor="middle">
     <g id="cuts">{cuts}</g>

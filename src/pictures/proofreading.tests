@@ -100,6 +100,35 @@ fn Picture.expect_shading(self, bench: Bench) {
   }
 }
 
+// Each screw has a washer that's three holes wide, a 3.2 mm hole and a label. They can be seen, and
+// are drawn before any hole or other mark, so they hide none.
+fn Picture.expect_screws(self, bench: Bench) {
+  @expect_circles("screws", bench.screws.flat_map(hole => [hole, hole]))
+  widths = @all("screws", "circle").map(circle => circle.bounds().1.x - circle.bounds().0.x)
+  expect widths == bench.screws.flat_map(_ => [3 * pitch - 2, pitch * 320 / 254])
+
+  labels = @all("screws", "text")
+  expect labels.map(label => point(label.text)) == bench.screws
+  for index, hole in bench.screws {
+    (at, (low, high)) = (@at(hole), labels[index].ink(halo: 0))
+    expect midway(low, high).x == at.x and at.y - pitch / 2 < low.y and high.y < at.y
+  }
+
+  start = @shapes.find_where(shape => shape.layer == "screws") else return
+  (behind, drawn) = (@shapes[..start], @shapes[..start + 3 * bench.screws.size])
+  expect behind.all(shape => shape.layer is "" | "heading" | "rulers" | "strips" | "clear")
+  unshaded = drawn.filter(shape => shape.layer != "clear")
+  for hole in bench.screws {
+    in_hole = Pixel { ..@at(hole), x: @at(hole).x + pitch / 4 }
+    on_washer = Pixel { ..@at(hole), x: @at(hole).x + pitch * 3 / 4 }
+    expect stands_out(color_at(@shapes, on_washer), color_at(behind, on_washer))
+    expect stands_out(color_at(@shapes, in_hole), color_at(@shapes, on_washer))
+
+    is_shaded = bench.clear.any(((first, last)) => holes_between(first, last).has(hole))
+    expect (color_at(drawn, in_hole) != color_at(unshaded, in_hole)) == is_shaded
+  }
+}
+
 // Each two labels of the board that run into each other. A part's name has a white edge.
 pub fn Picture.clashes(self) -> List<(Text, Text)> {
   labels =
@@ -136,6 +165,7 @@ fn Picture.expect_text(self, list: Str, side: Str, headings: [Str]) {
 fn expect_copper_side(picture: Picture, bench: Bench) {
   picture.expect_grid(bench, -1)
   picture.expect_shading(bench)
+  picture.expect_screws(bench)
   picture.expect_labelled_circles("joints", bench.pin_holes() + bench.wire_ends())
   picture.expect_labelled_circles("cuts", bench.drilled)
   scores = picture.all("cuts", "rect")
@@ -152,6 +182,7 @@ fn is_across_one_strip(mark: Shape) -> Bool {
 fn expect_component_side(picture: Picture, bench: Bench) {
   picture.expect_grid(bench, 1)
   picture.expect_shading(bench)
+  picture.expect_screws(bench)
 
   // A drilled hole has a cross, and a knife cut has one line.
   cuts = picture.all("cuts", "path")

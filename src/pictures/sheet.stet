@@ -5,7 +5,7 @@ import unicode/wrapping
 import ../checklist { Section }
 import ../holes { Area, Hole, column_label, row_label }
 import ../layout { Layout }
-import ../placements { clear_areas }
+import ../placements { clear_areas, screws }
 
 // All lengths are in pixels.
 pub const pitch = 32
@@ -76,6 +76,24 @@ fn View.shade(self, area: Area) -> Html {
   "<rect x='{x}' y='{y}' width='{area.columns() * pitch}' height='{area.rows() * pitch}'/>\n"
 }
 
+// Draws each screw's drilled hole and its washer, to scale. They go behind the holes and every
+// other mark, and let the strips and any shading show through.
+pub fn View.screws(self, layout: Layout) -> Html {
+  marks = screws(layout.circuit.placements).map(hole => @screw(hole))
+  if marks.is_empty() { return "" }
+  "<g id='screws' font-size='9' font-weight='bold' text-anchor='middle'>{marks}</g>"
+}
+
+fn View.screw(self, hole: Hole) -> Html {
+  (x, y) = (@x(hole.column), @y(hole.row))
+  """
+    <circle cx="{x}" cy="{y}" r="{pitch * 3 / 2 - 1}" fill="#7b4fe0" stroke="#26262a" opacity="0.6"/>
+    <circle cx="{x}" cy="{y}" r="{pitch * 5 / 8}" fill="white" stroke="#26262a" stroke-width="2" opacity="0.7"/>
+    <text x="{x}" y="{y - 6}">{hole.label()}</text>
+
+    """
+}
+
 // The letters and numbers along all four edges.
 fn View.rulers(self) -> Html {
   var labels = List<Html>()
@@ -105,10 +123,13 @@ fn wrapped(text: Str, max_width: Int) -> List<Text> {
 
 fn heading(layout: Layout, side: Side) -> Block {
   title = "{checklist.title(layout)}: {side.title}"
-  legend = if clear_areas(layout.circuit.placements).is_empty() {
-    ""
-  } else {
-    " Keep shaded holes clear."
+  var legend = ""
+  if not clear_areas(layout.circuit.placements).is_empty() {
+    legend.add(" Keep shaded holes clear.")
+  }
+
+  if not screws(layout.circuit.placements).is_empty() {
+    legend.add(" Purple rings are the screws' washers.")
   }
 
   var lines: List<Text> = ["{side.hint}{legend}", checklist.board_summary(layout)]
