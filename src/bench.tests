@@ -27,6 +27,11 @@ pub fn holes_between(a: Point, b: Point) -> List<Point> {
   holes
 }
 
+// The 3 by 3 holes that are centred on each of these.
+pub fn under_washers(screws: [Point]) -> List<Point> {
+  screws.flat_map(((row, column)) => holes_between((row - 1, column - 1), (row + 1, column + 1)))
+}
+
 pub data Fitted {
   name: Text,
   is_reversible: Bool,  // whether it works either way round
@@ -101,15 +106,21 @@ pub fn Bench.pin_holes(self) -> List<Point> { @parts.flat_map(part => part.pins.
 pub fn Bench.wire_ends(self) -> List<Point> { @wires.flat_map(((from, to)) => [from, to]) }
 pub fn Bench.has(self, hole: Point) -> Bool { 1 <= hole.0 <= @rows and 1 <= hole.1 <= @columns }
 
-// Every hole that current reaches from this one, a step at a time.
+// Every hole that current reaches from this one, a step at a time. The board is screwed into
+// its metal box, which joins all the copper that's under a washer.
 pub fn Bench.reached(self, start: Point) -> List<Point> {
   var reached: List<Point> = [start], done = 0
+  steel = under_washers(@screws)
   while done < reached.size {
     (row, column) = reached[done]
     done += 1
     for next in [column - 1, column + 1] {
       is_cut = @drilled.has((row, next)) or @scored_after.has((row, min(column, next)))
       if 1 <= next <= @columns and not is_cut { reached.push_unique((row, next)) }
+    }
+
+    if steel.has((row, column)) {
+      for hole in steel { reached.push_unique(hole) }
     }
 
     for (from, to) in @wires {

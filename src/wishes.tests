@@ -1,6 +1,6 @@
 // A slow model of the lines that say where things go, from the ticket's words. It tries every turn
 // and span a hole at a time, and calls none of the program's code.
-import ./bench { Bench, Fitted, Point, holes_between }
+import ./bench { Bench, Fitted, Point, holes_between, under_washers }
 import ./stock { Stock }
 
 // In clockwise order.
@@ -13,6 +13,7 @@ pub type Wish =
   | edge(part: Int, side: Way, front: Way?)
   | row(parts: List<Int>, step: Point)
   | clear(Point, Point)
+  | screw(Point)
 
 fn label(hole: Point) -> Text { "{Char(u8(64 + hole.0))}{hole.1}" }
 
@@ -23,6 +24,7 @@ pub fn Wish.line(self) -> Text {
     :edge(part, side, some(front)) => "edge P{part} {side.name} front={front.name}"
     :row(parts, (down, right)) => "row {if down > 0 { "down" } else { "right" }} {down + right} {parts.map(part => "P{part}").join(" ")}"
     :clear(a, b) => "clear {label(a)} {label(b)}"
+    :screw(hole) => "screw {label(hole)}"
   }
 }
 
@@ -30,7 +32,7 @@ fn Wish.parts(self) -> List<Int> {
   match self {
     :fix(part, _) | :edge(part, _, _) => [part]
     :row(parts, _) => parts
-    :clear(_, _) => []
+    :clear(_, _) | :screw(_) => []
   }
 }
 
@@ -112,7 +114,13 @@ pub fn can_be_obeyed(wishes: [Wish], stock: [Stock]) -> Bool {
   }
 
   clear = clear_holes(wishes)
-  not has_repeats(taken) and taken.all(hole => hole.0 >= 1 and hole.1 >= 1 and not clear.has(hole))
+  if taken.any(hole => clear.has(hole)) { return false }
+  taken.extend(under_washers(screw_holes(wishes)))
+  not has_repeats(taken) and taken.all(hole => hole.0 >= 1 and hole.1 >= 1)
+}
+
+fn screw_holes(wishes: [Wish]) -> List<Point> {
+  wishes.filter_map(wish => if wish is :screw(hole) { hole } else { none })
 }
 
 fn clear_holes(wishes: [Wish]) -> List<Point> {
@@ -149,21 +157,28 @@ pub fn missed_edges(bench: Bench, stock: [Stock], wishes: [Wish]) -> List<Text> 
 
   clear = clear_holes(wishes)
   expect bench.clear.flat_map(((first, last)) => holes_between(first, last)) == clear
-  expect clear.all(hole => bench.has(hole) and not covered.has(hole))
+  expect bench.screws == screw_holes(wishes)
+
+  bare = clear + under_washers(bench.screws)
+  expect bare.all(hole => bench.has(hole) and not covered.has(hole))
 
   // The board reaches just far enough, apart from any gap that's left beside A1.
-  sides: List<Way> = if wishes.any(wish => wish is :fix(_, _) | :clear(_, _)) {
+  sides: List<Way> = if wishes.any(wish => wish is :fix(_, _) | :clear(_, _) | :screw(_)) {
     [:right, :bottom]
   } else {
     Way.all
   }
 
-  expect sides.all(side => (covered + clear).any(hole => is_on_edge(hole, side, bench)))
+  expect sides.all(side => (covered + bare).any(hole => is_on_edge(hole, side, bench)))
   missed
 }
 
 // Whether fixes or a row may have put these two parts' pins side by side.
 pub fn are_placed_together(a: Int, b: Int, wishes: [Wish]) -> Bool {
-  row_of(a, wishes).0.has(b)
-    or [a, b].all(part => fixed_pin(row_of(part, wishes).0, wishes) is not none)
+  row_of(a, wishes).0.has(b) or (is_fixed(a, wishes) and is_fixed(b, wishes))
+}
+
+// By a fix of its own, or one in its row.
+pub fn is_fixed(part: Int, wishes: [Wish]) -> Bool {
+  fixed_pin(row_of(part, wishes).0, wishes) is not none
 }

@@ -1,6 +1,6 @@
 // Builds circuits from their printed checklists, as a person would, and tests each board with a
 // meter. The model reads only the text, and calls none of the program's tracing or geometry.
-import ./bench { Bench, Point, build, holes_between }
+import ./bench { Bench, Point, build, holes_between, under_washers }
 import ./board { Board }
 import ./checklist
 import ./circuit { InvalidCircuit, parse }
@@ -13,7 +13,9 @@ import ./pictures/copper_side
 import ./pictures/proofreading { Picture, expect_same_board }
 import ./search/planner
 import ./stock { NetChoice, Order, Stock, circuit_text, without_lone_pins }
-import ./wishes { Way, Wish, are_placed_together, can_be_obeyed, is_turn_given, missed_edges }
+import ./wishes {
+  Way, Wish, are_placed_together, can_be_obeyed, is_fixed, is_turn_given, missed_edges,
+}
 
 type Orders = List<Order> where 1 <= it.size <= 7
 type Limit = Int where 1 <= it <= 20
@@ -33,13 +35,20 @@ fn expect_room_for_everything(bench: Bench, orders: [Order], lines: [Wish]) {
   cut = bench.drilled + bench.scored_after.flat_map(hole => [hole, (hole.0, hole.1 + 1)])
   expect (covered + cut).all(hole => bench.has(hole))
 
-  // NOTES.md: a knife is only for two pins of one part, or two that fixes or a row put side by
-  // side.
+  steel = under_washers(bench.screws)
+  expect not bench.drilled.any(hole => steel.has(hole))
+
+  // NOTES.md: a knife is only for two pins of one part, two that fixes or a row put side by side,
+  // or a fixed pin that's beside a washer.
   for (row, column) in bench.scored_after {
     owners = [column, column + 1].filter_map(
       at => bench.parts.find_where(part => part.pins.values().has((row, at)))
     )
-    expect owners is [left, right] and are_placed_together(left, right, lines)
+    if steel.has((row, column)) or steel.has((row, column + 1)) {
+      expect owners is [part] and is_fixed(part, lines)
+    } else {
+      expect owners is [left, right] and are_placed_together(left, right, lines)
+    }
   }
 }
 
@@ -54,6 +63,10 @@ fn meter(bench: Bench, orders: [Order]) -> List<Text> {
   }
 
   expect bench.nets == nets
+  if bench.screws.first() is some(screw) {
+    on_the_box = bench.reached(screw)
+    expect not (bench.pin_holes() + bench.wire_ends()).any(lead => on_the_box.has(lead))
+  }
 
   var pieces = Map<Text, Set<Point>>()
   for (hole, net) in wanted {
@@ -181,6 +194,7 @@ type Idea =
   | edge(part: u8, side: Way, front: Way?)
   | row(part: u8, is_down: Bool, pitch: Near, is_backward: Bool)
   | clear(Near, Near, Near, Near)
+  | screw(Near, Near)
 
 type Ideas = List<Idea> where 1 <= it.size <= 10
 
@@ -206,6 +220,7 @@ fn Idea.wish(self, stock: [Stock]) -> Wish? {
       }
     }
     :clear(top, left, bottom, right) => Wish.clear((top, left), (bottom, right))
+    :screw(row, column) => Wish.screw((row, column))
   }
 }
 
@@ -218,6 +233,31 @@ test "a line is refused just if no board could obey it, and the rest are obeyed"
 ) {
   set_time_limit(120s)
 
+  expect_refused_or_obeyed(batches, ideas, largest, seed, is_hurried)
+}
+
+type Screws = List<(Near, Near)> where 2 <= it.size <= 6
+
+test "so it is among several screws, and none of them shorts the board" (
+  batches: Batches,
+  screws: Screws,
+  ideas: Ideas,
+  seed: u8,
+  is_hurried: Bool,
+) {
+  set_time_limit(120s)
+
+  first = screws.map(((row, column)) => Idea.screw(row, column))
+  expect_refused_or_obeyed(batches, first + ideas, none, seed, is_hurried)
+}
+
+fn expect_refused_or_obeyed(
+  batches: Batches,
+  ideas: [Idea],
+  largest: (Limit, Limit)?,
+  seed: u8,
+  is_hurried: Bool,
+) {
   orders = without_lone_pins(batches.flat_map(batch => batch.nets.map(nets => Order {
     stock: batch.stock,
     nets,
