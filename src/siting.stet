@@ -1,7 +1,8 @@
 // What it means for a board to obey the lines that say where things go: rules 10, 11, 12 and 14
 // of NOTES.md. The checks in placements.stet are proved against these, so they share no helpers.
 // Nothing here is built.
-import ./board { Board, on_one_piece }
+import ./board { Board, Cut, Jumper, are_joined, on_one_piece }
+import ./current { is_path }
 import ./enclosure
 import ./holes { Area, Hole, Side, Turn }
 import ./layout { Layout }
@@ -153,6 +154,55 @@ pub proof fn a_row_has_even_leads(layout: Layout, row: Row, at: Size) {
   claim before < layout.footprints.size and next < layout.footprints.size
   claim if layout.circuit.parts[before].shape == layout.circuit.parts[next].shape {
     enclosure.is_moved(layout.footprints[before].leads, layout.footprints[next].leads, row.step)
+  }
+}
+
+// Fourth, a screw crushes no lead.
+pub proof fn no_lead_is_under_a_washer(layout: Layout, screw: Hole, index: Size) {
+  require layout.circuit.placements.has(:screw(screw)), index < layout.footprints.size
+
+  claim every lead in layout.footprints[index].leads { not is_under_washer(screw, lead) }
+  claim every jumper in layout.board.jumpers {
+    not is_under_washer(screw, jumper.upper_end())
+      and not is_under_washer(screw, jumper.lower_end())
+  }
+
+  enclosure.leads_are_under_their_part(layout, index)
+}
+
+// Fifth, no path from a pin comes under a washer, even on an incomplete board. So the washers and
+// the box short nothing, drilling for a screw breaks nothing, and rule 1 holds inside the box too.
+pub proof fn no_current_reaches_a_screw(layout: Layout, screw: Hole, index: Size, path: [Hole]) {
+  require layout.circuit.placements.has(:screw(screw)), index < layout.terminals.size
+  require path.size >= 1
+  require is_path(layout.board, path, layout.terminals[index].hole, path[path.size - 1])
+  claim every hole in path { not is_under_washer(screw, hole) }
+
+  spec (board, pin) = (layout.board, layout.terminals[index].hole)
+  prove layout.terminals.map(terminal => terminal.hole).has(pin)
+  prove any footprint in layout.footprints { footprint.leads.has(pin) }
+  prove every at in 0..path.size { not is_under_washer(screw, path[at]) } by {
+    if is_under_washer(screw, path[at]) {
+      prove is_dead(path[at], board, layout.footprints)
+      current.a_path_is_a_join(board, path[..at + 1], pin, path[at])
+      only_its_own_piece_reaches(board.cuts, board.jumpers, path[at])
+    }
+  }
+}
+
+// If no jumper ends on a hole's piece of copper, nothing beyond that piece is joined to it.
+proof fn only_its_own_piece_reaches(cuts: [Cut], jumpers: [Jumper], hole: Hole) {
+  require every jumper in jumpers {
+    not on_one_piece(cuts, jumper.upper_end(), hole)
+      and not on_one_piece(cuts, jumper.lower_end(), hole)
+  }
+
+  claim every from: Hole {
+    if are_joined(cuts, jumpers, from, hole) { on_one_piece(cuts, from, hole) }
+  }
+
+  if jumpers.size > 0 {
+    only_its_own_piece_reaches(cuts, jumpers[..jumpers.size - 1], hole)
   }
 }
 
