@@ -231,6 +231,7 @@ pub proof fn no_pin_goes_nowhere(layout: Layout, index: Size) {
     at != index and are_joined(board.cuts, board.jumpers, terminal.hole, other.hole)
   }
 
+  // Its net has two pins or more, so another terminal is in it.
   spec pins = layout.terminals.map(each => each.pin)
   prove terminal.pin.net is none or pins.count(other => other.net == terminal.pin.net) >= 2
   prove terminal.pin.net is none

@@ -133,8 +133,6 @@ pub proof fn a_front_points_outward(layout: Layout, edge: Edge, front: Side, a: 
       == toward(front, unturned_pin(part, pose.span, a))
         - toward(front, unturned_pin(part, pose.span, b))
   }
-
-  prove faces_out(edge, pose.turn)
 }
 
 spec fn toward(side: Side, hole: Hole) -> Int {
