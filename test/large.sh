@@ -81,3 +81,18 @@ net X T1.1 T2.1
 CIRCUIT
 "$PROGRAM" corner.txt --out corner --effort 1 > printed
 grep -q '^200 strips (A to GR) of 200 holes (1 to 200), 0 cuts, 0 jumpers' printed
+
+# As many screws as the lines can name, out to the last hole.
+python3 - > screws.txt <<'SCRIPT'
+strip = lambda row: (strip(row // 26 - 1) if row >= 26 else "") + chr(65 + row % 26)
+for row in range(1, 200, 3):
+    for column in range(2, 201, 3):
+        print(f"screw {strip(row)}{column}")
+SCRIPT
+cat "$(dirname "$0")/../examples/blinker.txt" >> screws.txt
+"$PROGRAM" screws.txt --out screws --effort 1 > printed
+grep -q '^COMPLETE' printed
+for file in checklist.txt copper-side.svg; do
+  [ "$(grep -c ', 3.2 mm' "screws/$file")" -eq 4489 ]
+done
+grep -q '^\[ \] GR200, 3.2 mm$' screws/checklist.txt
