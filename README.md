@@ -10,7 +10,7 @@ That saves three files in the folder, in place of any earlier ones:
 
 - `component-side.svg` shows the parts and jumpers from above.
 - `copper-side.svg` is mirrored. It shows the cuts and joints, with the checklist beside them.
-- `checklist.txt` lists every cut, jumper, lead and net by its holes.
+- `checklist.txt` lists every screw, cut, jumper, lead and net by its holes.
 
 A hole's label is its strip's letter and its column's number, such as `C12`. `A1` is at the top left
 of the component side, and at the top right of the copper side.
@@ -65,12 +65,13 @@ There are more circuits in examples/.
 
 ## Saying where parts go
 
-Four kinds of line can go anywhere in the file. Directions are as on the component side.
+Five kinds of line can go anywhere in the file. Directions are as on the component side.
 
     fix J1 VCC=B2 GND=C2
     edge J2 left front=bottom
     row right 4 D1 D2 D3
     clear A1 C3
+    screw H2
 
 - `fix` puts the named pins in those holes. It takes two or more, which settle the part's turn and
   span. A part with only one pin takes that one, and is unturned.
@@ -83,12 +84,20 @@ Four kinds of line can go anywhere in the file. Directions are as on the compone
   before, so a fix or a front on any of them governs the rest. Leave room between them for jumpers.
 - `clear` takes one hole, or two opposite corners. No body, lead or jumper goes in or over it, but
   strips run through it and may be cut there. Both pictures shade it, and the checklist lists it.
+- `screw` takes a hole to drill out to 3.2 mm for a steel M3 screw. Its washers cover the 3 by 3 holes
+  centred on it, and no body, lead or jumper goes in or over those. They may overlap a clear area, but
+  not another washer. A screw can't be on strip A or in column 1, where they'd hang off the board.
+  Both pictures draw it, and the checklist lists it under "Drill for the screws".
 
-With any `fix` or `clear`, A1 stays the corner, and the board reaches just far enough to hold
+A washer on the copper side joins its three strips, and a metal box joins all the washers. So a strip
+that has a lead on it is cut between that and a washer, and nets go round. Don't skip those cuts.
+No net is joined to the box, not even ground. A `clear` line gives none of this protection.
+
+With any `fix`, `clear` or `screw`, A1 stays the corner, and the board reaches just far enough to hold
 everything. A part can be named once in each kind of line. A pitch, a strip or a column can be up to
 200, so the last hole that a line can name is `GR200`. A board that large can take a minute.
 
-Fixes, rows, fronts and clear areas that no board could obey together are bad input. Otherwise
+Fixes, rows, fronts, clear areas and screws that no board could obey together are bad input. Otherwise
 they're obeyed at every effort, even if a net is left in pieces. An edge may be missed, which makes
 the layout incomplete: connections come first, then edges, then fitting `board`.
 
@@ -124,6 +133,7 @@ another turn would do, the line says `at the turn it was given`, and you can tur
 
 Too tight a row can leave a net in pieces with no shut-in line. A knife cut doesn't go beside a
 jumper, so `row right 2` leaves no way to the middle one of three test points in different nets.
+So can fixing a pin between a washer and another net's pin, with no room for a cut and a jumper.
 
 ## What's proved, checked and tested
 
@@ -135,6 +145,8 @@ The search isn't proved or trusted. Its board is inspected on every run, before 
   up a hole on it, and two pins have a path between them if they're in the same net and none
   otherwise. A path goes a hole at a time along copper that hasn't been cut, or through a jumper
   (src/current.stet).
+- On an inspected board, no path from a pin comes to any of a screw's nine holes. So the washers, the
+  box and the screws' drilled holes neither make nor break a path between pins (src/siting.stet).
 - A circuit that's accepted has no net with only one pin. So on a complete board, every pin of a net
   is joined to at least one other pin.
 - The inspection finds a part shut in exactly when it has a pin shut in at every turn. No board that
@@ -159,7 +171,8 @@ cover runs that finish, and don't show that the search ever finds a board.
 **Checked on every run,** and it's proved that the check can't be skipped: that the search's board
 has room for everything, as above, and keeps every span within its part's range. Also that every
 fixed pin is in its hole, every front points toward its edge, the parts of a row are a pitch apart at
-one turn and span, and every clear area is on the board with no body, lead or jumper in or over it
+one turn and span, and every clear area and washer is on the board with no body, lead or jumper in or
+over it. And that every lead is cut off from every washer, by a cut that isn't under it
 (src/siting.stet). A board that failed would stop the program. So would a fixed pattern with a pin
 outside its own body.
 
@@ -169,16 +182,17 @@ outside its own body.
   headers, refusing a part that would stand on both of its holes, and which mistake is reported. The
   board is traced against what was read, so the layout is still complete if a misspelled name has
   made a second net.
-- That fixes, rows, fronts and clear areas are refused just when no board could obey them, at the
-  right line, and that the search obeys all others. Tests compare random lines with a model that
+- That fixes, rows, fronts, clear areas and screws are refused just when no board could obey them, at
+  the right line, and that the search obeys all others. Tests compare random lines with a model that
   tries every turn and span.
 - That the checklist describes the inspected board, and names the right problems, missed edges and
   shut-in parts, in order. Tests build random circuits from the checklist alone, fit a separate model
-  of each part, and trace the connections.
+  of each part, and trace the connections, through the washers and the box too.
 - That the pictures show that board with the same labels. Tests read both pictures of those circuits
   by their rulers, and of one with strips past Z, and compare them with the checklist. That covers
   every hole, cut, wire, lead and joint, each body's place and size, which way round a notch, a flat
-  face or a band is, and that each clear area is shaded behind every mark.
+  face or a band is, that each clear area is shaded behind every mark, and that each screw can be
+  seen at its hole and hides nothing.
 - That every cut and joint shows on the copper side, and every jumper and lead on the component
   side. Tests paint those pictures, and each mark has to stand out in colour from what's behind it,
   with nothing drawn over it. A part's name may lap over the disc behind a pin's name.
