@@ -139,42 +139,43 @@ So can fixing a pin between a washer and another net's pin, with no room for a c
 
 The search isn't proved or trusted. Its board is inspected on every run, before anything is saved.
 
-**Proved:**
+**Checked on every run.** A board that broke one of these rules would stop the program. It's proved
+that the checks catch every such board, and can't be skipped (src/rules.stet, src/siting.stet).
 
-- A layout is complete exactly when it fits the size given, each part that was given an edge takes
-  up a hole on it, and two pins have a path between them if they're in the same net and none
-  otherwise. A path goes a hole at a time along copper that hasn't been cut, or through a jumper
-  (src/current.stet).
-- On an inspected board, no path from a pin comes to any of a screw's nine holes. So the washers, the
-  box and the screws' drilled holes neither make nor break a path between pins (src/siting.stet).
-- A circuit that's accepted has no net with only one pin. So on a complete board, every pin of a net
-  is joined to at least one other pin.
-- The inspection finds a part shut in exactly when it has a pin shut in at every turn. No board that
-  can be built joins that part's pins to their own nets and to nothing else, so a complete board
-  never has such a part, and lists no problems (src/enclosure.stet).
-- The same goes for a part that has a pin shut in at the turn that a fix or a front gave it, on any
-  board that obeys the circuit's lines.
-- The inspection's check for room passes a board exactly when no hole holds two leads, no lead is in
-  a drilled hole, no hole has two bodies or bare wires over it, and everything is on the board, cuts
-  included (src/rules.stet).
-- A part of an inspected board goes in as it is. A fixed pattern of pins is never stretched or
-  mirrored, and its body turns with it. Two bendable leads are in line and within their span, and
-  their body takes up just the holes that it reaches into (src/fitting.stet).
+- No hole holds two leads, no lead is in a drilled hole, and no hole has two bodies or bare wires over
+  it. Every part, jumper and cut is on the board.
+- Bendable leads are no closer together or further apart than their `span=` allows.
+- Every fixed pin is in its hole, and every front points toward its edge. The parts of a row are a
+  pitch apart, at the same turn and span.
+- Every clear area and washer is on the board, with no body, lead or jumper in or over it.
+- Every lead is cut off from every washer, by a cut that isn't under the washer.
+
+**Proved** of every board that passes those checks:
+
+- It's complete exactly when all of these hold (src/layout.stet, src/current.stet):
+  - Pins in the same net are joined, by uncut copper and jumpers, and no other pins are.
+  - Each part that was given an edge takes up a hole on that edge.
+  - It fits the size that `board` gives.
+- If it's complete, it has no problems to list, and every pin of a net is joined to at least one other
+  pin. A net with only one pin is never accepted.
+- No pin is joined to any of a `screw`'s nine holes. So drilling for the screw breaks no connection,
+  and a washer that touches only those holes shorts nothing (src/siting.stet).
+- Every part goes in as it is. A pattern of pins is never stretched or mirrored, and its body turns
+  with it. Two bendable leads are in line, and their body takes up just the holes that it reaches
+  into (src/fitting.stet).
+- A part is found to be shut in exactly when it has a pin shut in at every turn, or at the turn that a
+  fix or a front gave it. No layout that obeys your lines could then connect it (src/enclosure.stet).
+  A part that isn't shut in may still be impossible to connect.
 - No two holes have the same label, however large the board.
-- The formula that places a hole in the copper-side picture mirrors the one for the component side,
-  and the angle of each turn is the one that takes the leads to their holes.
+- The formula that places holes on the copper side mirrors the one for the component side, and each
+  turn's angle matches where it takes the leads. That the pictures use them rightly is only tested.
 
-**Where the proofs stop:** they start from the circuit as it was read, with its nets, sizes,
-patterns of pins and placements, and end at the inspected board, before anything is written. They
-cover runs that finish, and don't show that the search ever finds a board.
+**Where the proofs stop:**
 
-**Checked on every run,** and it's proved that the check can't be skipped: that the search's board
-has room for everything, as above, and keeps every span within its part's range. Also that every
-fixed pin is in its hole, every front points toward its edge, the parts of a row are a pitch apart at
-one turn and span, and every clear area and washer is on the board with no body, lead or jumper in or
-over it. And that every lead is cut off from every washer, by a cut that isn't under it
-(src/siting.stet). A board that failed would stop the program. So would a fixed pattern with a pin
-outside its own body.
+- They start from the circuit as it was read, and end at the inspected board. Reading your file and
+  writing the results are only tested, and so is the search's ever finding a board.
+- They count whole holes, with parts of the sizes that were read. They know nothing of height, of a
+  washer that reaches past its nine holes, or of a box that touches the board anywhere else.
 
 **Only tested:**
 
