@@ -593,6 +593,88 @@ test "a screw that has no room exits with 2" with scenarios {
   })
 }
 
+test "resistors that are given their true size lie flat" with scenarios {
+  set_time_limit(120s)
+
+  text = """
+    title Lying flat
+    part R1 resistor body=4x1
+    part R2 resistor body=4x1
+    net A R1.1 R2.1
+    net B R1.2 R2.2
+    """
+  with_tool(() => {
+    expect_layout(text, 0, [
+      "Lying flat",
+      "5 strips (A to E) of 2 holes (1 to 2), 0 cuts, 0 jumpers",
+      complete,
+    ])
+    expect not saved("board/checklist.txt").contains("standing")
+  })
+}
+
+test "they stand if their own spans allow it" with scenarios {
+  set_time_limit(120s)
+
+  text = """
+    title Allowed to stand
+    part R1 resistor body=4x1 span=3..8
+    part R2 resistor span=3..8 body=4x1
+    net A R1.1 R2.1
+    net B R1.2 R2.2
+    """
+  with_tool(() => {
+    expect_layout(text, 0, [
+      "Allowed to stand",
+      "4 strips (A to D) of 2 holes (1 to 2), 0 cuts, 0 jumpers",
+      complete,
+    ])
+    expect saved("board/checklist.txt").count("standing") == 2
+  })
+}
+
+test "a long diode reaches five holes more than its body, in a fix and a row" with scenarios {
+  set_time_limit(120s)
+
+  text = """
+    title Five more than the body
+    part D1 diode body=12x1
+    part D2 diode body=12x1 span=12..17
+    fix D1 A=A1 K=R1
+    row right 1 D1 D2
+    net A D1.A D2.A
+    net K D1.K D2.K
+    """
+  with_tool(() => {
+    expect_layout(text, 0, [
+      "Five more than the body",
+      "18 strips (A to R) of 2 holes (1 to 2), 0 cuts, 0 jumpers",
+      complete,
+    ])
+    expect not saved("board/checklist.txt").contains("standing")
+  })
+}
+
+test "a fix can't stand a resistor on end, or stretch a short one further" with scenarios {
+  (first_body, fixes, line, part, span) = each(
+    ("4x1", "fix R2 1=A1 2=D1", 3, "R2", "4..9"),
+    ("2x1", "fix R2 1=A1 2=J1\nfix R1 1=A2 2=J2", 4, "R1", "3..8"),
+  )
+  text = """
+    part R1 resistor body={first_body}
+    part R2 resistor body=4x1
+    {fixes}
+    net A R1.1 R2.1
+    net B R1.2 R2.2
+    """
+  with_tool(() => {
+    expect lay_out(text) == CommandResult {
+      exit_code: 2,
+      stderr: "stripboard: line {line}: {part} won't go in those holes, since its leads have to be in line, with a span of {span}\n",
+    }
+  })
+}
+
 test "the circuit is never overwritten" with scenarios {
   with_tool(() => {
     expect run_command("own/checklist.txt --out own") == CommandResult {
