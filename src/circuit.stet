@@ -2,6 +2,7 @@
 part placement_lines
 
 import unicode
+import ./fitting { can_stand }
 import ./groups { groups_of }
 import ./holes { Area, Hole, Side, row_label }
 import ./parts { Flexible, Kind, Length, Part, Pin, Rigid, Shape }
@@ -271,6 +272,8 @@ fn parse_settings(words: [Str]) -> Settings {
 
 // Returns the names of the pins and the part's shape, and removes the settings that it has used.
 fn parse_pattern(kind: Kind, edit settings: Settings) -> (List<Text>, Shape) {
+  claim if succeeds and can_stand(result.1) { (old settings).has("span") }
+
   match kind {
     :resistor => parse_flexible(edit settings, "1,2", "3..8", "3x1", is_axial: true)
     :diode => parse_flexible(edit settings, "A,K", "3..8", "2x1", is_axial: true)

@@ -49,6 +49,24 @@ test "a part with two leads has the defaults that README.md lists" {
   expect parse("part X {kind}") == parse("part X {kind} {settings}")
 }
 
+test "a part of any kind and size has no way to stand, unless its own span allows it" (
+  length: Length,
+  width: Length,
+  own_span: Length?,
+) {
+  kind = each("resistor", "diode", "capacitor", "electrolytic", "led")
+  setting = if own_span is some(span) { "span={span}" } else { "" }
+  circuit = parse("part X {kind} body={length}x{width} {setting}") catch e {
+    expect own_span is not none and e.reason.ends_with("would stand on both of its holes")
+    return
+  }
+
+  :flexible(flexible) = circuit.parts[0].shape else panic("it has two leads")
+  for pose in circuit.parts[0].poses() {
+    expect not flexible.stands_at(pose.span) or own_span == pose.span
+  }
+}
+
 test "a net can come before its parts, and go on over several lines" {
   nets = parse(sample).parts.map(part => part.pins.map(pin => pin.net else "-").join(" "))
   expect nets == ["IN -", "IN GND", "- - - -", "- GND", "- GND", "- - -"]

@@ -1,7 +1,7 @@
 // What it takes for a part to go in as it is: rule 4 of NOTES.md. This judges a footprint by where
 // its leads are, and calls none of the code that turns a part or works out its holes.
 import ./holes { Area, Hole }
-import ./parts { Flexible, Footprint, Part, Rigid }
+import ./parts { Flexible, Footprint, Part, Rigid, Shape }
 import ./rules { is_in }
 
 pub spec fn goes_in_as_it_is(part: Part, footprint: Footprint) -> Bool {
@@ -22,6 +22,11 @@ pub spec fn is_span_allowed(part: Part, span: Int) -> Bool {
     :flexible(flexible) => flexible.min_span <= span <= flexible.max_span
     :rigid(_) => span == 0
   }
+}
+
+// Whether it may go in with its leads too close together for its body to lie between them.
+pub spec fn can_stand(shape: Shape) -> Bool {
+  shape is :flexible(flexible) and flexible.is_axial and flexible.min_span < flexible.length
 }
 
 // Counted along the strips and then across them.
