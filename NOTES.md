@@ -25,6 +25,7 @@
 12. No part or jumper is ever in or over a screw's nine holes.
 13. Both pictures and the checklist show every screw, at the hole that I named.
 14. No pin or jumper is ever joined to a screw or its washer, and so to the box.
+15. No part stands on end unless the `span=` that I wrote allows it.
 
 ## Other rules
 - The same circuit, seed and effort give the same layout. `--effort 0` doesn't search at all, and is

@@ -56,7 +56,9 @@ All sizes are in holes, which are 0.1 in (2.54 mm) apart. Check the defaults aga
 
 - `pins=` is a list of names, or a count of pins that are numbered from 1.
 - `span=` is how far apart the leads can be, where 1 means neighbouring holes. A resistor or a diode
-  whose span is less than its body's length stands on end, so `span=1..8` allows that.
+  whose span is less than its body's length stands on end, so `span=1..8` allows that. With no
+  `span=` it always lies flat: if its body is longer than 3, its span runs from that length to five
+  more, and to 200 at most. So `body=4x1` is as if it had `span=4..9`.
 - `body=` is the length along the leads, and then the width.
 - A pattern is the part seen from above. `;` starts a new row, and `.` is body with no pin under it.
   So `pins=1,2;3,4;5,6` is a double header, and `pins=.,.,.;A,.,B;.,.,.` a screw terminal.

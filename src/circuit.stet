@@ -275,11 +275,11 @@ fn parse_pattern(kind: Kind, edit settings: Settings) -> (List<Text>, Shape) {
   claim if succeeds and can_stand(result.1) { (old settings).has("span") }
 
   match kind {
-    :resistor => parse_flexible(edit settings, "1,2", "3..8", "3x1", is_axial: true)
-    :diode => parse_flexible(edit settings, "A,K", "3..8", "2x1", is_axial: true)
-    :capacitor => parse_flexible(edit settings, "1,2", "1..3", "2x1", is_axial: false)
-    :electrolytic => parse_flexible(edit settings, "+,-", "1..2", "2x2", is_axial: false)
-    :led => parse_flexible(edit settings, "A,K", "1..2", "2x2", is_axial: false)
+    :resistor => parse_flexible(edit settings, "1,2", (3, 8), "3x1", is_axial: true)
+    :diode => parse_flexible(edit settings, "A,K", (3, 8), "2x1", is_axial: true)
+    :capacitor => parse_flexible(edit settings, "1,2", (1, 3), "2x1", is_axial: false)
+    :electrolytic => parse_flexible(edit settings, "+,-", (1, 2), "2x2", is_axial: false)
+    :led => parse_flexible(edit settings, "A,K", (1, 2), "2x2", is_axial: false)
     :transistor => {
       names = parse_pin_names(required_pins(edit settings))
       if names.size != 3 { fail mistake("a transistor has 3 pins") }
@@ -299,38 +299,52 @@ fn required_pins(edit settings: Settings) -> Text {
   settings.swap_remove("pins") else fail mistake("this kind of part needs a setting pins=")
 }
 
-// `pins`, `span` and `body` are the settings that apply unless the file has its own.
+// The least and the greatest span.
+type Spans = (Length, Length)
+
+// `pins`, `spans` and `body` are the settings that apply unless the file has its own.
 fn parse_flexible(
   edit settings: Settings,
   pins: Str,
-  span: Str,
+  spans: Spans,
   body: Str,
   is_axial: Bool,
 ) -> (List<Text>, Shape) {
   names = parse_pin_names(settings.swap_remove("pins") else pins)
   if names.size != 2 { fail mistake("this kind of part has 2 pins") }
 
-  range = settings.swap_remove("span") else span
-  (low, high) = range.cut_text("..")
-  (min_span, max_span) = (parse_length(low), parse_length(high else low))
-  if min_span > max_span { fail mistake("span={range} runs backward") }
-
-  size = settings.swap_remove("body") else body
-  (length, some(width)) =
-    size.cut('x') else fail mistake("expected body=LENGTHxWIDTH, such as body=3x1")
-  flexible = Flexible {
-    min_span,
-    max_span,
-    length: parse_length(length),
-    width: parse_length(width),
-    is_axial,
+  own_spans: Spans? = if settings.swap_remove("span") is some(range) {
+    parse_spans(range)
+  } else {
+    none
   }
 
+  (length, width) = parse_body(settings.swap_remove("body") else body)
+  (min_span, max_span) = own_spans else if is_axial { lying_flat(spans, length) } else { spans }
+  flexible = Flexible { min_span, max_span, length, width, is_axial }
   if flexible.stands_at(min_span) and min_span <= flexible.width / 2 {
     fail mistake("at a span of {min_span} this part would stand on both of its holes")
   }
 
   (names, :flexible(flexible))
+}
+
+// The usual spans, unless the body is too long to lie between the closest of them.
+fn lying_flat(usual: Spans, length: Length) -> Spans {
+  if length <= usual.0 { usual } else { (length, min(length + 5, parts.max_length)) }
+}
+
+fn parse_spans(range: Str) -> Spans {
+  (low, high) = range.cut_text("..")
+  (min_span, max_span) = (parse_length(low), parse_length(high else low))
+  if min_span > max_span { fail mistake("span={range} runs backward") }
+  (min_span, max_span)
+}
+
+fn parse_body(size: Str) -> (Length, Length) {
+  (length, some(width)) =
+    size.cut('x') else fail mistake("expected body=LENGTHxWIDTH, such as body=3x1")
+  (parse_length(length), parse_length(width))
 }
 
 // Reads a picture of a part from above, such as `A,.,B;.,.,.`, where a dot is body with no pin.

@@ -49,6 +49,23 @@ test "a part with two leads has the defaults that README.md lists" {
   expect parse("part X {kind}") == parse("part X {kind} {settings}")
 }
 
+test "only a resistor's or a diode's usual span grows with its body" {
+  (part, span) = each(
+    ("resistor body=1x1", "3..8"),
+    ("diode body=3x9", "3..8"),
+    ("resistor body=4x1", "4..9"),
+    ("diode body=4x2", "4..9"),
+    ("resistor body=7x2", "7..12"),
+    ("resistor body=195x1", "195..200"),
+    ("resistor body=196x1", "196..200"),
+    ("diode body=200x200", "200"),
+    ("capacitor body=7x2", "1..3"),
+    ("electrolytic body=4x4", "1..2"),
+    ("led body=4x4", "1..2"),
+  )
+  expect parse("part X {part}") == parse("part X {part} span={span}")
+}
+
 test "a part of any kind and size has no way to stand, unless its own span allows it" (
   length: Length,
   width: Length,

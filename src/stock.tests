@@ -7,6 +7,7 @@ pub table Stock | settings: Str                   | pins: Str     | picture: Str
   resistor      | "resistor span=3..5"            | "1 2"         | ""
   upright       | "resistor span=1..2"            | "1 2"         | ""
   fat_resistor  | "resistor span=2..6 body=4x2"   | "1 2"         | ""
+  long_resistor | "resistor body=4x2"             | "1 2"         | ""
   diode         | "diode"                         | "A K"         | ""
   back_diode    | "diode pins=K,A span=1..4"      | "K A"         | ""
   tiny_diode    | "diode span=1..3 body=1x1"      | "A K"         | ""
@@ -30,6 +31,7 @@ pub fn Stock.leaded(self) -> Leaded? {
     :resistor => Leaded { spans: (3, 5), length: 3, width: 1, can_stand: true }
     :upright => Leaded { spans: (1, 2), length: 3, width: 1, can_stand: true }
     :fat_resistor => Leaded { spans: (2, 6), length: 4, width: 2, can_stand: true }
+    :long_resistor => Leaded { spans: (4, 9), length: 4, width: 2 }
     :diode => Leaded { spans: (3, 8), length: 2, width: 1, can_stand: true }
     :back_diode => Leaded { spans: (1, 4), length: 2, width: 1, can_stand: true }
     :tiny_diode => Leaded { spans: (1, 3), length: 1, width: 1, can_stand: true }

@@ -173,8 +173,8 @@ test "every kind of part is drawn the right way round, at each turn and span" {
   (stock, turn) = (each(Stock.all), each(Turn.all))
   (least, most) = stock.leaded()?.spans else (0, 0)
   for span in least..=most {
-    pose = Pose { origin: Hole { row: 8, column: 9 }, turn, span }
-    board = Board { rows: 17, columns: 18, poses: [pose], jumpers: [], cuts: [] }
+    pose = Pose { origin: Hole { row: 9, column: 10 }, turn, span }
+    board = Board { rows: 19, columns: 20, poses: [pose], jumpers: [], cuts: [] }
     layout = inspect(parse("part P0 {stock.settings}"), board) else panic("the part has room")
     (list, above) = (checklist.text(layout), Picture(component_side.svg(layout)))
     expect_same_board(list, above, Picture(copper_side.svg(layout)))
