@@ -22,6 +22,8 @@ pub type Router {
   buckets: [i32; bucket_count] = [-1; bucket_count],
   entries: List<Entry> = [],
   waiting: Int = 0,
+  // For counting leads, by the cell that names their group. It's all zeros between uses.
+  group_sizes: List<Int> = [],
   // How many nodes it has visited, which measures work in the same way on every machine.
   pub readonly visits: Int = 0,
 }
@@ -39,32 +41,56 @@ pub fn Router.cost_map(edit self, grid: Grid, net: Int, limit: Int) -> List<i32>
 // Adds jumpers until all of the net's leads are joined, or no more can be. Returns true if they
 // are.
 pub fn Router.connect(edit self, edit grid: Grid, net: Int) -> Bool {
-  var stuck = List<Int>()
-  loop {
-    groups = (copy grid.leads[net]).map(lead => grid.group_of(lead))
-    open = groups.filter(group => not stuck.has(group))
+  var stuck = Set<Int>()
+  while @join_two_groups(edit grid, net, edit stuck) {}
+  stuck.is_empty()
+}
 
-    // The smallest group is the likeliest to be shut in, and that's quick to find out from inside.
-    source = open.min_by(group => open.count(other => other == group)) else return stuck.is_empty()
-    if open.all(group => group == source) { return stuck.is_empty() }
+// Returns false if no two can be joined. A group that has no way out is added to `stuck`.
+fn Router.join_two_groups(edit self, edit grid: Grid, net: Int, edit stuck: Set<Int>) -> Bool {
+  groups = (copy grid.leads[net]).map(lead => grid.group_of(lead))
+  if groups.all(group => group == groups[0]) { return false }
 
+  // The smallest group is the likeliest to be shut in, and that's quick to find out from inside.
+  open = @smallest_first(grid, groups).filter(group => not stuck.has(group))
+
+  // The last one would have no other left to reach.
+  for at in 0..open.size - 1 {
     var leads = List<Int>()
     for index, lead in grid.leads[net] {
-      if groups[index] == source { leads.push(lead) }
+      if groups[index] == open[at] { leads.push(lead) }
     }
 
     @start(grid, net, leads)
     if @spread(grid, net, unreachable) is some(goal) {
       @lay_jumpers(edit grid, net, goal)
-    } else {
-      stuck.push(source)
+      return true
     }
+
+    _ = stuck.add(open[at])
   }
+
+  false
+}
+
+// Takes the group of each lead, and lists each group once.
+fn Router.smallest_first(edit self, grid: Grid, groups: [Int]) -> List<Int> {
+  @group_sizes.grow_to(grid.cells.size, 0)
+  var distinct = List<Int>()
+  for group in groups {
+    if @group_sizes[group] == 0 { distinct.push(group) }
+    @group_sizes[group] += 1
+  }
+
+  distinct.sort_by_int(group => @group_sizes[group])
+  for group in distinct { @group_sizes[group] = 0 }
+  distinct
 }
 
 // Begins a search from these leads, and from the live copper between them.
 fn Router.start(edit self, grid: Grid, net: Int, leads: [Int]) {
-  @costs.clear()
+  // Only the nodes that the last search came to have a cost, and on a large board they may be few.
+  for entry in @entries { @costs[Int(entry.node)] = unreachable }
   @costs.grow_to(2 * grid.cells.size, unreachable)
   @came_from.grow_to(2 * grid.cells.size, -1)
   @buckets.fill(-1)

@@ -38,6 +38,17 @@ test "a cost map counts copper and jumpers" {
   expect at == [0, 3, unreachable, 1 + costs.jumper + costs.wire]
 }
 
+test "a router's earlier searches don't change its next, on a larger grid or a smaller" {
+  drawn = sketch(["a...b", "c....", "a...."])
+  (first, second) = each((0, 3), (3, 0))
+  var earlier = grid_of(drawn, first), used = Router(), fresh = Router()
+  expect used.connect(edit earlier, 0)
+  _ = used.cost_map(earlier, 1, 60)
+
+  grid = grid_of(drawn, second)
+  expect used.cost_map(grid, 2, 999) == fresh.cost_map(grid, 2, 999)
+}
+
 test "a grid leaves out a lead that has no room for a cut beside it" {
   expect grid_of(sketch(["ab.c"]), 0).draft.spots.map(spot => spot is not none)
     == [true, false, true]
