@@ -30,6 +30,8 @@
 ## Other rules
 - The same circuit, seed and effort give the same layout. `--effort 0` doesn't search at all, and is
   often incomplete.
+- The effort limits the search's work, so a very large circuit gets fewer tries, and may need a
+  higher `--effort` to come out complete.
 - The checklist is both a file of its own and a part of the copper-side picture.
 - A jumper is bare wire, and runs straight across the strips over free holes. It never crosses
   another or passes under a part, and there's no wire on the copper side.

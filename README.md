@@ -202,6 +202,8 @@ that the checks catch every such board, and can't be skipped (src/rules.stet, sr
 - That no label on the board runs into another, in a font of the usual monospaced width.
 - That the search finds a small and complete board that reaches no further than it has to, that it
   puts connections before edges and edges before fitting, and the exit codes.
+- The time that the search takes. A panel of 256 LEDs on two nets has to take no more than a minute,
+  and random circuits with large nets are timed against one with small nets.
 - That a folder never holds files from two layouts, with failing disks and with two runs at once.
 
 Nothing checks the pictures' other colours.

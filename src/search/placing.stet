@@ -38,7 +38,7 @@ pub fn Builder.new(netlist: Netlist, take rng: Rng) -> Builder {
 }
 
 // A measure of the work done so far, which is the same on every machine.
-pub fn Builder.work(self) -> Int { @router.visits + @cells_scanned + @spots_tried }
+pub fn Builder.work(self) -> Int { @router.work() + @cells_scanned + @spots_tried }
 
 // Places every part of the circuit. Each one gets a canvas with room for it on every side.
 pub fn Builder.first_draft(edit self, netlist: Netlist) -> Draft {

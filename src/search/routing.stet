@@ -24,11 +24,14 @@ pub type Router {
   waiting: Int = 0,
   // For counting leads, by the cell that names their group. It's all zeros between uses.
   group_sizes: List<Int> = [],
-  // How many nodes it has visited, which measures work in the same way on every machine.
-  pub readonly visits: Int = 0,
+  nodes_visited: Int = 0,
+  leads_scanned: Int = 0,
 }
 
 pub fn Router.new() -> Router { Router {} }
+
+// A measure of the work done so far. A node takes about as long as four leads.
+pub fn Router.work(self) -> Int { @nodes_visited + @leads_scanned / 4 }
 
 // Returns the cost of taking the net to each cell's copper, or `unreachable` if that's over
 // `limit`.
@@ -49,6 +52,7 @@ pub fn Router.connect(edit self, edit grid: Grid, net: Int) -> Bool {
 // Returns false if no two can be joined. A group that has no way out is added to `stuck`.
 fn Router.join_two_groups(edit self, edit grid: Grid, net: Int, edit stuck: Set<Int>) -> Bool {
   groups = (copy grid.leads[net]).map(lead => grid.group_of(lead))
+  @leads_scanned += groups.size
   if groups.all(group => group == groups[0]) { return false }
 
   // The smallest group is the likeliest to be shut in, and that's quick to find out from inside.
@@ -56,6 +60,7 @@ fn Router.join_two_groups(edit self, edit grid: Grid, net: Int, edit stuck: Set<
 
   // The last one would have no other left to reach.
   for at in 0..open.size - 1 {
+    @leads_scanned += groups.size
     var leads = List<Int>()
     for index, lead in grid.leads[net] {
       if groups[index] == open[at] { leads.push(lead) }
@@ -131,7 +136,7 @@ fn Router.spread(edit self, grid: Grid, net: Int, limit: Int) -> Int? {
     node = Int(entry.node)
     if @costs[node] != cost { continue }
 
-    @visits += 1
+    @nodes_visited += 1
     if node >= grid.cells.size {
       @leave_wire(grid, net, node, cost)
     } else if cost > 0 and grid.cells[node].is_live {
