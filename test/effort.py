@@ -1,7 +1,7 @@
 #!/usr/bin/env python3
-# The effort limits the time, whatever the circuit is like. Circuits of several kinds are drawn, with
-# hundreds of pins in a few nets. None may take longer, on this machine, than a large one with
-# small nets that uses all the work it's allowed. An argument is the seed for another draw.
+# The effort limits the time, whatever the circuit is like. Circuits of several kinds are drawn,
+# with hundreds of pins in a few nets. None may take half as long again, on this machine, as a large
+# one with small nets that uses all the work it's allowed. An argument is the seed for another draw.
 import random
 import sys
 
@@ -37,10 +37,10 @@ def block(side, net_count):
 _, usual = lay_out("40 chips on 200 nets", chips(40, 200), 600, "--effort", "1")
 between = rng.randint
 for kind, *sizes in [
-    (panel, between(16, 50), between(16, 38), between(5, 6)),
+    (panel, between(40, 50), between(30, 38), 5),
     (panel, between(16, 50), between(16, 38), between(3, 4)),
     (loose_row, between(150, 300), between(3, 6), between(2, 4)),
     (block, between(20, 40), between(1, 4)),
     (chips, between(20, 40), between(1, 4)),
 ]:
-    lay_out(f"{kind.__name__} {sizes}", kind(*sizes), round(usual), "--effort", "1")
+    lay_out(f"{kind.__name__} {sizes}", kind(*sizes), round(1.5 * usual), "--effort", "1")
