@@ -1,11 +1,7 @@
 # Notes
 
 ## Open questions about the spec
-- May a net touch a screw, as a ground that's meant to be joined to the box would? For now none may.
-  The ticket doesn't mention it, but a steel washer on the copper side joins three strips, and the
-  metal box joins all the screws, which would break rule 1. So a strip is cut between a washer and
-  the nearest lead on each side, and no net runs under one. That takes more cuts and room than
-  `clear` does.
+None.
 
 ## Rules that must always hold
 1. A board that's called complete joins exactly the pins that I asked to have joined: none is left
@@ -24,8 +20,10 @@
 11. No part or jumper is ever in or over a clear area.
 12. No part or jumper is ever in or over a screw's nine holes.
 13. Both pictures and the checklist show every screw, at the hole that I named.
-14. No pin or jumper is ever joined to a screw or its washer, and so to the box.
+14. No pin or jumper is ever joined to a screw or its washer, and so to the box, not even ground.
 15. No part stands on end unless the `span=` that I wrote allows it.
+16. The checklist has me check each screw against the nearest lead on each side of each of its strips.
+17. The checklist lists as spare exactly the pins that I put in no net.
 
 ## Other rules
 - The same circuit, seed and effort give the same layout. `--effort 0` doesn't search at all, and is
@@ -63,11 +61,17 @@
   the first that can't be obeyed along with those above it, with the parts or the screw at fault.
   It's never a `part` line. Every line has to be well formed before this is looked at. A screw on
   strip A or in column 1 is well formed, but can't be obeyed.
-- Both pictures shade each clear area, behind every mark and label. The checklist starts with "Keep
-  clear", which has a step for each `clear` line in the file's order, top left corner first.
+- Both pictures shade each clear area, behind every mark and label. "Keep clear" comes straight after
+  the spare pins, with a step for each `clear` line in the file's order, top left corner first.
 - Both pictures draw each screw and its washer behind every other mark and label, and any shading
   shows through. "Drill for the screws" comes after "Keep clear" and before the cuts, with a step for
   each screw in the file's order. The size line doesn't count screws, but counts the cuts beside them.
+- The spare pins' section has a step for each part that has any, in the file's order, with the pins
+  in the part's own order.
+- The last section has a step for each screw in the file's order. Its holes go strip by strip from
+  the top, the left one first, and may be beyond a cut or another screw. A screw with no lead on its
+  strips has no step.
+- A section with no steps is left out. An incomplete board gets the same sections as a complete one.
 - A body takes up every hole whose square it reaches into. Height isn't considered.
 - Any of Unicode's spaces separates words, and any of its line breaks ends a line.
 - A pin may be named only once in all the nets. Names are case-sensitive.
