@@ -95,6 +95,10 @@ A washer on the copper side joins its three strips, and a metal box joins all th
 that has a lead on it is cut between that and a washer, and nets go round. Don't skip those cuts.
 No net is joined to the box, not even ground. A `clear` line gives none of this protection.
 
+A washer that's off centre can bridge a cut, so the checklist ends with "Fit the screws, and check
+that none is joined to these holes". A step such as `B2: B4 C4` names a screw, and then the nearest
+lead or jumper's end on each side of it, on each of its three strips. Test those with a meter.
+
 With any `fix`, `clear` or `screw`, A1 stays the corner, and the board reaches just far enough to hold
 everything. A part can be named once in each kind of line. A pitch, a strip or a column can be up to
 200, so the last hole that a line can name is `GR200`. A board that large can take a minute.

@@ -51,6 +51,8 @@ pub data Bench {
   wires: List<(Point, Point)> = [],
   parts: List<Fitted> = [],
   nets: Map<Text, List<Point>> = Map(),
+  // Each screw that's to be checked with a meter, and the holes to check it against.
+  screw_checks: List<(Point, List<Point>)> = [],
 }
 
 fn leading_number(text: Str) -> Int { text.cut(' ').0.to_int() else panic("no number in {text}") }
@@ -73,6 +75,13 @@ pub fn build(list: Str) -> Bench {
         bench.clear.push((point(first), point(words[words.size - 1])))
       [hole, "3.2", "mm"] if heading == "Drill for the screws" =>
         bench.screws.push(point(hole.strip_suffix(",") else panic("{step} lacks its comma")))
+      [screw, ..] if heading == "Fit the screws, and check that none is joined to these holes" =>
+        bench.screw_checks.push(
+          (
+            point(screw.strip_suffix(":") else panic("{step} lacks its colon")),
+            words[1..].map(label => point(label)),
+          )
+        )
       [from, "to", to] => bench.wires.push((point(from), point(to)))
       else => if words[0].strip_suffix(":") is some(net) {
         bench.nets[net] = words[1..].map(label => point(label))

@@ -3,7 +3,7 @@ import ./board { Cut, Jumper, Piece, trace_copper }
 import ./enclosure
 import ./holes { Area, Hole, column_label, row_label }
 import ./layout { Fault, Layout, Terminal }
-import ./placements { clear_areas, screws }
+import ./placements { clear_areas, screws, washer_of }
 
 pub data Section { heading: Text, steps: List<Text> }
 
@@ -81,6 +81,7 @@ pub fn sections(layout: Layout) -> List<Section> {
     + section("Cut the strips", layout.board.cuts.map(cut_step))
     + soldering_sections(layout)
     + section("Check that each net's holes are joined", net_steps(layout))
+    + section("Fit the screws, and check that none is joined to these holes", washer_steps(layout))
 }
 
 pub fn soldering_sections(layout: Layout) -> List<Section> {
@@ -133,6 +134,31 @@ fn net_steps(layout: Layout) -> List<Text> {
   }
 
   labels.map((net, holes_of_net) => "{net}: {holes_of_net.join(" ")}")
+}
+
+fn washer_steps(layout: Layout) -> List<Text> {
+  screws(layout.circuit.placements).filter_map(screw => {
+    labels = leads_beside(layout, screw).map(lead => lead.label())
+    if labels.is_empty() { none } else { "{screw.label()}: {labels.join(" ")}" }
+  })
+}
+
+// The nearest lead to the left and then to the right, on each of the washer's strips from the top.
+fn leads_beside(layout: Layout, screw: Hole) -> List<Hole> {
+  leads = layout.footprints.flat_map(footprint => footprint.leads)
+    + layout.board.jumpers.map(jumper => jumper.upper_end())
+    + layout.board.jumpers.map(jumper => jumper.lower_end())
+  washer = washer_of(screw)
+  var nearest = List<Hole>()
+  for row in washer.top..washer.bottom + 1 {
+    on_strip = leads.filter(lead => lead.row == row)
+    left = on_strip.filter(lead => lead.column < screw.column)
+    right = on_strip.filter(lead => lead.column > screw.column)
+    if left.max_by(lead => lead.column) is some(lead) { nearest.push(lead) }
+    if right.min_by(lead => lead.column) is some(lead) { nearest.push(lead) }
+  }
+
+  nearest
 }
 
 // What the command prints, and the top of the checklist.

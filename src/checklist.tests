@@ -1,6 +1,7 @@
 import ./board { Board }
 import ./circuit { parse }
 import ./layout { inspect }
+import ./parts { Pose }
 import ./samples { sample_layout }
 import ./search/planner
 
@@ -75,7 +76,24 @@ test "screws come between the clear areas and the cuts, in the file's order" {
     Solder the parts
     [ ] T (header): 1=A5
 
+    Fit the screws, and check that none is joined to these holes
+    [ ] B2: A5
+
     """
+}
+
+test "a screw is checked against a jumper's end, however far off, but not a wire that passes over" {
+  requested = parse("screw C2\nscrew C6\npart T header pins=1")
+  built = Board {
+    rows: 5,
+    columns: 40,
+    poses: [Pose { origin: Hole { row: 4, column: 0 } }],
+    jumpers: [Jumper { column: 19, top: 0, bottom: 4 }, Jumper { column: 39, top: 1, bottom: 3 }],
+    cuts: [1, 3].map(row => Cut { hole: Hole { row, column: 9 }, tool: :drill }),
+  }
+
+  layout = inspect(requested, built) else panic("it can be built")
+  expect washer_steps(layout) == ["C2: B40 D40", "C6: B40 D40"]
 }
 
 test "missed edges come between the nets and the size, in the order of the parts" {

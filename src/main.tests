@@ -675,6 +675,68 @@ test "a fix can't stand a resistor on end, or stretch a short one further" with 
   })
 }
 
+const fit_screws = "Fit the screws, and check that none is joined to these holes"
+
+test "the checklist ends by checking each screw that has a lead on its strips" with scenarios {
+  set_time_limit(120s)
+
+  text = """
+    title At the rim
+    screw C10
+    screw G2
+    screw C2
+    part J header pins=A,B
+    part K header pins=A,B,C
+    part T header pins=1
+    fix J A=B4 B=C4
+    fix K A=B7 C=D7
+    fix T 1=D6
+    net A J.A K.A
+    net B J.B K.B
+    net C K.C T.1
+    """
+  with_tool(() => {
+    expect_layout(text, 0, [
+      "At the rim",
+      "8 strips (A to H) of 11 holes (1 to 11), 6 cuts, 0 jumpers",
+      complete,
+    ])
+    expect saved("board/checklist.txt")
+      .ends_with("\n\n{fit_screws}\n[ ] C10: B7 C7 D7\n[ ] C2: B4 C4 D6\n")
+  })
+}
+
+test "a screw is checked against the nearest lead on either side" with scenarios {
+  set_time_limit(120s)
+
+  text = """
+    title Either side
+    screw C5
+    screw C12
+    part J1 header pins=A,B
+    part J2 header pins=A,B
+    part J3 header pins=A,B
+    part J4 header pins=A,B
+    fix J1 A=B1 B=C1
+    fix J2 A=B2 B=C2
+    fix J3 A=B8 B=C8
+    fix J4 A=B9 B=C9
+    net A J1.A J2.A
+    net B J1.B J2.B
+    net C J3.A J4.A
+    net D J3.B J4.B
+    """
+  with_tool(() => {
+    expect_layout(text, 0, [
+      "Either side",
+      "4 strips (A to D) of 13 holes (1 to 13), 6 cuts, 0 jumpers",
+      complete,
+    ])
+    expect saved("board/checklist.txt")
+      .ends_with("\n\n{fit_screws}\n[ ] C5: B2 B8 C2 C8\n[ ] C12: B9 C9\n")
+  })
+}
+
 test "the circuit is never overwritten" with scenarios {
   with_tool(() => {
     expect run_command("own/checklist.txt --out own") == CommandResult {

@@ -87,10 +87,44 @@ fn meter(bench: Bench, orders: [Order]) -> List<Text> {
   })
 }
 
+// Walks out from each screw along its three strips, as far as the first lead each way.
+fn expect_every_screw_checked(bench: Bench) {
+  leads = bench.pin_holes() + bench.wire_ends()
+  var checks = List<(Point, List<Point>)>()
+  for (row, column) in bench.screws {
+    var found = List<Point>()
+    for strip in row - 1..=row + 1 {
+      for step in [-1, 1] {
+        var hole = (strip, column)
+        while bench.has(hole) and not leads.has(hole) { hole.1 += step }
+        if bench.has(hole) { found.push(hole) }
+      }
+    }
+
+    if not found.is_empty() { checks.push(((row, column), found)) }
+  }
+
+  expect bench.screw_checks == checks
+
+  // With any one cut forgotten, a lead that's joined to the box is found by some step.
+  probed = bench.screw_checks.flat_map(((_, holes)) => holes)
+  screw = bench.screws.first() else return
+  for cut in bench.drilled + bench.scored_after {
+    on_the_box = Bench {
+      ..bench,
+      drilled: bench.drilled.filter(hole => hole != cut),
+      scored_after: bench.scored_after.filter(hole => hole != cut),
+    }.reached(screw)
+
+    expect leads.any(lead => on_the_box.has(lead)) == probed.any(hole => on_the_box.has(hole))
+  }
+}
+
 // `largest` is the most strips and holes that the circuit allowed.
 fn expect_true_checklist(list: Str, orders: [Order], largest: (Int, Int)?, lines: [Wish]) {
   bench = build(list)
   expect_room_for_everything(bench, orders, lines)
+  expect_every_screw_checked(bench)
 
   split_nets = meter(bench, orders)
   var problems = split_nets.sorted() + missed_edges(bench, orders.map(order => order.stock), lines)

@@ -213,5 +213,5 @@ pub fn expect_same_board(list: Str, above: Picture, below: Picture) {
   expect_component_side(above, bench)
   above.expect_text(list, "Component side", ["Solder"])
   expect_copper_side(below, bench)
-  below.expect_text(list, "Copper side", ["Keep", "Drill", "Cut", "Solder", "Check"])
+  below.expect_text(list, "Copper side", ["Keep", "Drill", "Cut", "Solder", "Check", "Fit"])
 }
