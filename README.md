@@ -10,7 +10,7 @@ That saves three files in the folder, in place of any earlier ones:
 
 - `component-side.svg` shows the parts and jumpers from above.
 - `copper-side.svg` is mirrored. It shows the cuts and joints, with the checklist beside them.
-- `checklist.txt` lists every screw, cut, jumper, lead and net by its holes.
+- `checklist.txt` lists the spare pins, and then every screw, cut, jumper, lead and net by its holes.
 
 A hole's label is its strip's letter and its column's number, such as `C12`. `A1` is at the top left
 of the component side, and at the top right of the copper side.
@@ -40,6 +40,9 @@ and all three files say what's wrong.
 connect, and a second line with that name adds more. A net with only one pin is refused, so leave a
 spare pin out of the nets. That catches most misspelled names, but a misspelled name with two or
 more pins still makes a second net. A word that starts with `#` begins a comment.
+
+A board with a forgotten net is still complete. So the checklist starts with "Check that these pins
+are meant to be spare", which lists each part's pins that are in no net, such as `U1.3 U1.5`.
 
 All sizes are in holes, which are 0.1 in (2.54 mm) apart. Check the defaults against your own parts.
 

@@ -44,6 +44,7 @@ pub fn Fitted.hole_of(self, pin: Str) -> Point { @pins.get(pin) else panic("{@na
 pub data Bench {
   rows: Int,
   columns: Int,
+  spare_steps: List<Text> = [],
   clear: List<(Point, Point)> = [],
   screws: List<Point> = [],
   drilled: List<Point> = [],
@@ -66,6 +67,7 @@ pub fn build(list: Str) -> Bench {
     step = line.strip_prefix("[ ] ") else continue
     words = step.words().list()
     match words {
+      _ if heading == "Check that these pins are meant to be spare" => bench.spare_steps.push(step)
       ["Drill", "out", hole] => bench.drilled.push(point(hole))
       ["Knife", "between", left, "and", right] => {
         expect point(right) == (point(left).0, point(left).1 + 1)

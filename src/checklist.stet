@@ -76,7 +76,8 @@ fn pin_at_hole(terminal: Terminal) -> Text {
 
 // In the order of the work.
 pub fn sections(layout: Layout) -> List<Section> {
-  section("Keep clear", clear_areas(layout.circuit.placements).map(clear_step))
+  section("Check that these pins are meant to be spare", spare_steps(layout))
+    + section("Keep clear", clear_areas(layout.circuit.placements).map(clear_step))
     + section("Drill for the screws", screws(layout.circuit.placements).map(screw_step))
     + section("Cut the strips", layout.board.cuts.map(cut_step))
     + soldering_sections(layout)
@@ -94,6 +95,10 @@ pub fn soldering_sections(layout: Layout) -> List<Section> {
 // A section with no steps is left out.
 fn section(heading: Str, take steps: List<Text>) -> List<Section> {
   if steps.is_empty() { [] } else { [Section { heading, steps }] }
+}
+
+fn spare_steps(layout: Layout) -> List<Text> {
+  layout.circuit.parts.map(part => part.spare_pins().join(" ")).filter(step => not step.is_empty())
 }
 
 fn clear_step(area: Area) -> Text {

@@ -11,6 +11,10 @@ test "a checklist has every cut, jumper, lead and net" {
     4 strips (A to D) of 7 holes (1 to 7), 2 cuts, 2 jumpers
     COMPLETE: the traced connections match the requested ones.
 
+    Check that these pins are meant to be spare
+    [ ] J1.SPARE
+    [ ] D1.A
+
     Cut the strips
     [ ] Drill out A4
     [ ] Knife between C3 and C4
@@ -29,6 +33,15 @@ test "a checklist has every cut, jumper, lead and net" {
     [ ] OUT: C1 A6 C3
 
     """
+}
+
+const blinker: Str = embed "../examples/blinker.txt"
+
+test "a forgotten net leaves its pins at the top of the checklist" {
+  forgetful = blinker.replace("net OUT", "# net OUT")
+  expect text(planner.plan(parse(forgetful), 1, 0)).split_text("\n\n").get(1)
+    == "Check that these pins are meant to be spare\n[ ] U1.3\n[ ] R3.1"
+  expect not text(planner.plan(parse(blinker), 1, 0)).contains("spare")
 }
 
 test "an incomplete layout says what's missing" {
@@ -51,9 +64,9 @@ test "a short is reported by its pins and their holes" {
   ]
 }
 
-test "clear areas come first, in the file's order and from their top left" {
+test "clear areas follow the spare pins, in the file's order and from their top left" {
   layout = sample_layout(has_jumpers: true, more_lines: "clear D6\nclear D5 B6\nclear B3 B3")
-  expect text(layout).split_text("\n\n").get(1) == "Keep clear\n[ ] D6\n[ ] B5 to D6\n[ ] B3"
+  expect text(layout).split_text("\n\n").get(2) == "Keep clear\n[ ] D6\n[ ] B5 to D6\n[ ] B3"
 }
 
 test "screws come between the clear areas and the cuts, in the file's order" {
@@ -62,6 +75,9 @@ test "screws come between the clear areas and the cuts, in the file's order" {
     Stripboard layout
     6 strips (A to F) of 6 holes (1 to 6), 1 cut, 0 jumpers
     COMPLETE: the traced connections match the requested ones.
+
+    Check that these pins are meant to be spare
+    [ ] T.1
 
     Keep clear
     [ ] A1 to B2

@@ -106,9 +106,7 @@ fn net_sizes(pins: [Pin]) -> Map<Text, Int> {
 
 // Any word can name a net, so a slip there would change the wiring and not be refused.
 fn Circuit.check_net_names(self, lines: [Str]) {
-  spare_pins: List<Text> = @parts.flat_map(
-    part => part.pins.filter(pin => pin.net is none).map(pin => "{part.name}.{pin.name}")
-  )
+  spare_pins = @parts.flat_map(part => part.spare_pins())
   var first_uses = Map<Text, (Text, Int)>()
   for index, line in lines {
     words = words_before_comment(line)

@@ -737,6 +737,34 @@ test "a screw is checked against the nearest lead on either side" with scenarios
   })
 }
 
+test "the checklist starts with the spare pins, in their parts' own order" with scenarios {
+  set_time_limit(120s)
+
+  text = """
+    title Spare pins
+    clear E1
+    part U1 header pins=OUT,V,G,NC
+    part C1 header pins=V,G
+    part J1 header pins=V,G,SENSE
+    fix U1 OUT=A1 NC=D1
+    fix C1 V=B2 G=C2
+    fix J1 V=B3 G=C3
+    net V U1.V C1.V J1.V
+    net G U1.G C1.G J1.G
+    """
+  with_tool(() => {
+    expect_layout(text, 0, [
+      "Spare pins",
+      "5 strips (A to E) of 3 holes (1 to 3), 1 cut, 0 jumpers",
+      complete,
+    ])
+    list = saved("board/checklist.txt")
+    expect list.split_text("\n\n").get(1)
+      == "Check that these pins are meant to be spare\n[ ] U1.OUT U1.NC\n[ ] J1.SENSE"
+    expect not list.contains(fit_screws)
+  })
+}
+
 test "the circuit is never overwritten" with scenarios {
   with_tool(() => {
     expect run_command("own/checklist.txt --out own") == CommandResult {

@@ -38,6 +38,11 @@ pub data Rigid { pins: List<Hole>, body: Area } where every pin in pins { body.h
 pub type Shape = flexible(Flexible) | rigid(Rigid)
 pub data Part { name: Text, kind: Kind, value: Text, pins: List<Pin>, shape: Shape }
 
+// The pins that are in no net, in order, each written as PART.PIN.
+pub fn Part.spare_pins(self) -> List<Text> {
+  @pins.filter(pin => pin.net is none).map(pin => "{@name}.{pin.name}")
+}
+
 // Where a part is. An unturned flexible part has its first lead at `origin`, and its second `span`
 // holes to the right. A rigid part's span is 0.
 pub data Pose { origin: Hole, turn: Turn = :unturned, span: Int = 0 }

@@ -87,6 +87,20 @@ fn meter(bench: Bench, orders: [Order]) -> List<Text> {
   })
 }
 
+fn expect_spare_pins_listed(bench: Bench, orders: [Order]) {
+  var steps = List<Text>()
+  for index, order in orders {
+    var spare = List<Text>()
+    for at, pin in order.stock.pins.words().list() {
+      if order.nets[at] == :spare { spare.push("P{index}.{pin}") }
+    }
+
+    if not spare.is_empty() { steps.push(spare.join(" ")) }
+  }
+
+  expect bench.spare_steps == steps
+}
+
 // Walks out from each screw along its three strips, as far as the first lead each way.
 fn expect_every_screw_checked(bench: Bench) {
   leads = bench.pin_holes() + bench.wire_ends()
@@ -124,6 +138,7 @@ fn expect_every_screw_checked(bench: Bench) {
 fn expect_true_checklist(list: Str, orders: [Order], largest: (Int, Int)?, lines: [Wish]) {
   bench = build(list)
   expect_room_for_everything(bench, orders, lines)
+  expect_spare_pins_listed(bench, orders)
   expect_every_screw_checked(bench)
 
   split_nets = meter(bench, orders)
