@@ -172,6 +172,11 @@ that the checks catch every such board, and can't be skipped (src/rules.stet, sr
 - Every part goes in as it is. A pattern of pins is never stretched or mirrored, and its body turns
   with it. Two bendable leads are in line, and their body takes up just the holes that it reaches
   into (src/fitting.stet).
+- A part with no `span=` among its settings is given no span that would stand it on end
+  (src/circuit.stet). Splitting its line into settings is only tested.
+- The holes that are found for a screw's check are exactly those of the nearest lead or jumper's end
+  on each side, on each of its three strips (src/checklist.stet). Their order, and that each screw
+  with any gets its step, are only tested.
 - A part is found to be shut in exactly when it has a pin shut in at every turn, or at the turn that a
   fix or a front gave it. No layout that obeys your lines could then connect it (src/enclosure.stet).
   A part that isn't shut in may still be impossible to connect.
@@ -198,6 +203,8 @@ that the checks catch every such board, and can't be skipped (src/rules.stet, sr
 - That the checklist describes the inspected board, and names the right problems, missed edges and
   shut-in parts, in order. Tests build random circuits from the checklist alone, fit a separate model
   of each part, and trace the connections, through the washers and the box too.
+- That the checklist lists as spare exactly the pins that are in no net, and that the screws' checks
+  would find any one forgotten cut that joined a lead to the box. Those tests cover both.
 - That the pictures show that board with the same labels. Tests read both pictures of those circuits
   by their rulers, and of one with strips past Z, and compare them with the checklist. That covers
   every hole, cut, wire, lead and joint, each body's place and size, which way round a notch, a flat

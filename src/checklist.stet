@@ -4,6 +4,7 @@ import ./enclosure
 import ./holes { Area, Hole, column_label, row_label }
 import ./layout { Fault, Layout, Terminal }
 import ./placements { clear_areas, screws, washer_of }
+import ./siting { has_lead, is_nearest_lead }
 
 pub data Section { heading: Text, steps: List<Text> }
 
@@ -150,12 +151,19 @@ fn washer_steps(layout: Layout) -> List<Text> {
 
 // The nearest lead to the left and then to the right, on each of the washer's strips from the top.
 fn leads_beside(layout: Layout, screw: Hole) -> List<Hole> {
+  claim every hole: Hole { result.has(hole) == is_nearest_lead(layout, screw, hole) }
+
   leads = layout.footprints.flat_map(footprint => footprint.leads)
     + layout.board.jumpers.map(jumper => jumper.upper_end())
     + layout.board.jumpers.map(jumper => jumper.lower_end())
+  prove every hole: Hole { leads.has(hole) == has_lead(layout, hole) }
   washer = washer_of(screw)
   var nearest = List<Hole>()
   for row in washer.top..washer.bottom + 1 {
+    invariant every hole: Hole {
+      nearest.has(hole) == (hole.row < row and is_nearest_lead(layout, screw, hole))
+    }
+
     on_strip = leads.filter(lead => lead.row == row)
     left = on_strip.filter(lead => lead.column < screw.column)
     right = on_strip.filter(lead => lead.column > screw.column)

@@ -31,6 +31,28 @@ pub spec fn is_under_washer(screw: Hole, hole: Hole) -> Bool {
   -1 <= hole.row - screw.row <= 1 and -1 <= hole.column - screw.column <= 1
 }
 
+// A pin or a jumper's end is in the hole.
+pub spec fn has_lead(layout: Layout, hole: Hole) -> Bool {
+  (any footprint in layout.footprints { footprint.leads.has(hole) })
+    or any jumper in layout.board.jumpers {
+      jumper.upper_end() == hole or jumper.lower_end() == hole
+    }
+}
+
+// Rule 16 of NOTES.md: the hole has the first lead along one of the washer's strips, either way.
+pub spec fn is_nearest_lead(layout: Layout, screw: Hole, hole: Hole) -> Bool {
+  has_lead(layout, hole)
+    and -1 <= hole.row - screw.row <= 1
+    and hole.column != screw.column
+    and every other: Hole {
+      if other.row == hole.row
+          and (hole.column < other.column < screw.column
+            or screw.column < other.column < hole.column) {
+        not has_lead(layout, other)
+      }
+    }
+}
+
 spec fn has_pins_in_their_holes(board: Board, footprints: [Footprint], fix: Fix) -> Bool {
   fix.part < footprints.size
     and fix.part < board.poses.size
