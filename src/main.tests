@@ -593,6 +593,11 @@ test "a screw that has no room exits with 2" with scenarios {
   })
 }
 
+const check_spares = "Check that these pins are meant to be spare"
+const fit_screws = "Fit the screws, and check that none is joined to these holes"
+
+fn has_section(heading: Str) -> Bool { saved("board/checklist.txt").lines().has(heading) }
+
 test "resistors that are given their true size lie flat" with scenarios {
   set_time_limit(120s)
 
@@ -610,6 +615,7 @@ test "resistors that are given their true size lie flat" with scenarios {
       complete,
     ])
     expect not saved("board/checklist.txt").contains("standing")
+    expect not has_section(check_spares) and not has_section(fit_screws)
   })
 }
 
@@ -630,6 +636,7 @@ test "they stand if their own spans allow it" with scenarios {
       complete,
     ])
     expect saved("board/checklist.txt").count("standing") == 2
+    expect not has_section(check_spares) and not has_section(fit_screws)
   })
 }
 
@@ -652,6 +659,7 @@ test "a long diode reaches five holes more than its body, in a fix and a row" wi
       complete,
     ])
     expect not saved("board/checklist.txt").contains("standing")
+    expect not has_section(check_spares) and not has_section(fit_screws)
   })
 }
 
@@ -674,8 +682,6 @@ test "a fix can't stand a resistor on end, or stretch a short one further" with 
     }
   })
 }
-
-const fit_screws = "Fit the screws, and check that none is joined to these holes"
 
 test "the checklist ends by checking each screw that has a lead on its strips" with scenarios {
   set_time_limit(120s)
@@ -703,6 +709,7 @@ test "the checklist ends by checking each screw that has a lead on its strips" w
     ])
     expect saved("board/checklist.txt")
       .ends_with("\n\n{fit_screws}\n[ ] C10: B7 C7 D7\n[ ] C2: B4 C4 D6\n")
+    expect not has_section(check_spares)
   })
 }
 
@@ -734,6 +741,7 @@ test "a screw is checked against the nearest lead on either side" with scenarios
     ])
     expect saved("board/checklist.txt")
       .ends_with("\n\n{fit_screws}\n[ ] C5: B2 B8 C2 C8\n[ ] C12: B9 C9\n")
+    expect not has_section(check_spares)
   })
 }
 
@@ -758,10 +766,9 @@ test "the checklist starts with the spare pins, in their parts' own order" with 
       "5 strips (A to E) of 3 holes (1 to 3), 1 cut, 0 jumpers",
       complete,
     ])
-    list = saved("board/checklist.txt")
-    expect list.split_text("\n\n").get(1)
-      == "Check that these pins are meant to be spare\n[ ] U1.OUT U1.NC\n[ ] J1.SENSE"
-    expect not list.contains(fit_screws)
+    expect saved("board/checklist.txt").split_text("\n\n").get(1)
+      == "{check_spares}\n[ ] U1.OUT U1.NC\n[ ] J1.SENSE"
+    expect not has_section(fit_screws)
   })
 }
 
