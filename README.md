@@ -41,8 +41,9 @@ connect, and a second line with that name adds more. A net with only one pin is 
 spare pin out of the nets. That catches most misspelled names, but a misspelled name with two or
 more pins still makes a second net. A word that starts with `#` begins a comment.
 
-A board with a forgotten net is still complete. So the checklist starts with "Check that these pins
-are meant to be spare", which lists each part's pins that are in no net, such as `U1.3 U1.5`.
+A pin that's in no net is joined to nothing, and a board with a forgotten net is still complete. So
+the checklist starts with "Check that these pins are meant to be spare", which lists each part's
+pins that are in no net, such as `U1.3 U1.5`.
 
 All sizes are in holes, which are 0.1 in (2.54 mm) apart. Check the defaults against your own parts.
 
@@ -70,7 +71,8 @@ There are more circuits in examples/.
 
 ## Saying where parts go
 
-Five kinds of line can go anywhere in the file. Directions are as on the component side.
+A part, even a connector, may end up anywhere and face any way unless a line places it. Five kinds of
+line do that, and can go anywhere in the file. Directions are as on the component side.
 
     fix J1 VCC=B2 GND=C2
     edge J2 left front=bottom

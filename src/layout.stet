@@ -222,7 +222,7 @@ pub proof fn a_path_stays_in_its_net(layout: Layout, first: Size, second: Size, 
   }
 }
 
-// Rule 7 of NOTES.md, for any circuit that was read from a file.
+// Third, no pin of a net is left alone, in any circuit that was read from a file.
 pub proof fn no_pin_goes_nowhere(layout: Layout, index: Size) {
   require layout.is_complete(), has_no_lone_pin(layout.circuit), index < layout.terminals.size
 

@@ -1,5 +1,5 @@
-// What it means for a board to obey the lines that say where things go: rules 10, 11, 12 and 14
-// of NOTES.md. The checks in placements.stet are proved against these, so they share no helpers.
+// What it means for a board to obey the lines that say where things go: rules 9, 10 and 11 of
+// NOTES.md. The checks in placements.stet are proved against these, so they share no helpers.
 // Nothing here is built.
 import ./board { Board, Cut, Jumper, are_joined, on_one_piece }
 import ./current { is_path }
@@ -39,7 +39,7 @@ pub spec fn has_lead(layout: Layout, hole: Hole) -> Bool {
     }
 }
 
-// Rule 16 of NOTES.md: the hole has the first lead along one of the washer's strips, either way.
+// Rule 12 of NOTES.md: the hole has the first lead along one of the washer's strips, either way.
 pub spec fn is_nearest_lead(layout: Layout, screw: Hole, hole: Hole) -> Bool {
   has_lead(layout, hole)
     and -1 <= hole.row - screw.row <= 1
