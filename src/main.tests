@@ -6,6 +6,12 @@ const relay: Str = embed "../examples/relay.txt"
 const pair = "part J1 header pins=2\npart C1 capacitor\nnet A J1.1 C1.1\nnet B J1.2 C1.2\n"
 const boxed_in = "part K1 custom pins=1,2,3;4,5,6;7,8,9\npart J1 header pins=1\nnet M K1.5 J1.1\n"
 
+const too_large = "- No layout was found that fits the board size given. This one is larger."
+const shut_in = "has a pin shut in whichever way it's turned, so no seed or effort will help."
+const check_spares = "Check that these pins are meant to be spare"
+const fit_screws = "Fit the screws, and check that none is joined to these holes"
+
+// Runs the scene on a new machine that has the command and these circuits.
 fn with_tool(scene: fn()) {
   files = [
     ("pair", pair),
@@ -21,6 +27,56 @@ fn with_tool(scene: fn()) {
 }
 
 fn saved(path: Str) -> Text { read_file(path) else panic("{path} wasn't saved") }
+
+fn expect_pictures_match(folder: Str) {
+  expect_same_board(
+    saved("{folder}/checklist.txt"),
+    Picture(saved("{folder}/component-side.svg")),
+    Picture(saved("{folder}/copper-side.svg")),
+  )
+}
+
+// Runs the command on a circuit as a user would, and saves in board/.
+fn run_on(text: Str) -> CommandResult {
+  write_file("c.txt", text)
+  run_command("c.txt --out board")
+}
+
+data Run { result: CommandResult, checklist: Text = "" }
+
+fn Run.has_section(self, heading: Str) -> Bool { @checklist.lines().has(heading) }
+
+// Does that on a new machine. A refusal has to save nothing, and otherwise all three files have to
+// show the one board that was reported.
+fn lay_out(text: Str) -> Run {
+  var run = Run { result: CommandResult {} }
+  with_tool(() => {
+    run.result = run_on(text)
+    if run.result.exit_code == 2 {
+      expect Output.all.all(output => read_file("board/{output.file_name}") is none)
+    } else {
+      run.checklist = saved("board/checklist.txt")
+      expect run.checklist.starts_with(run.result.stdout)
+      expect_pictures_match("board")
+    }
+  })
+
+  run
+}
+
+fn complete(title: Str, size: Str) -> CommandResult {
+  verdict = "COMPLETE: the traced connections match the requested ones."
+  CommandResult { exit_code: 0, stdout: "{title}\n{size}\n{verdict}\n" }
+}
+
+fn incomplete(title: Str, size: Str, problems: [Str]) -> CommandResult {
+  verdict = "INCOMPLETE: don't build this as it stands."
+  CommandResult { exit_code: 1, stdout: "{title}\n{size}\n{verdict}\n{problems.join("\n")}\n" }
+}
+
+fn refused(message: Str) -> CommandResult {
+  CommandResult { exit_code: 2, stderr: "stripboard: {message}\n" }
+}
 
 test "a complete layout is saved, and exits with 0" with scenarios {
   with_tool(() => {
@@ -57,31 +113,19 @@ test "each file has its own side of one board, whatever was in the folder" with 
       result = run_command("relay --out o --effort 0 --seed {seed}")
       list = saved("o/checklist.txt")
       expect list.starts_with(result.stdout) and lists.add(list)
-      expect_same_board(
-        list,
-        Picture(saved("o/component-side.svg")),
-        Picture(saved("o/copper-side.svg")),
-      )
+      expect_pictures_match("o")
     }
   })
 }
 
 test "bad input exits with 2, and saves nothing" with scenarios {
   with_tool(() => {
-    expect run_command("typo --out o")
-      == CommandResult { exit_code: 2, stderr: "stripboard: line 3: there's no part R2\n" }
-    expect run_command("x --out o")
-      == CommandResult { exit_code: 2, stderr: "stripboard: \"x\": no such file or folder\n" }
+    expect run_command("typo --out o") == refused("line 3: there's no part R2")
+    expect run_command("x --out o") == refused("\"x\": no such file or folder")
     expect run_command("pair").exit_code == 2
     expect run_command("pair --out o --effort=-1").exit_code == 2
     expect read_file("o/checklist.txt") is none
   })
-}
-
-// Runs the command on a circuit as a user would, with the usual seed and effort.
-fn lay_out(text: Str) -> CommandResult {
-  write_file("c.txt", text)
-  run_command("c.txt --out board")
 }
 
 test "a net with one pin exits with 2, and nothing is saved or removed" with scenarios {
@@ -115,56 +159,25 @@ test "a net with one pin exits with 2, and nothing is saved or removed" with sce
   with_tool(() => {
     expect run_command("old --out board --effort 0").exit_code == 0
     earlier = Output.all.map(output => saved("board/{output.file_name}"))
-    expect lay_out(text) == CommandResult {
-      exit_code: 2,
-      stderr: "stripboard: {problem}, so check its spelling or leave it out\n",
-    }
-
+    expect run_on(text) == refused("{problem}, so check its spelling or leave it out")
     expect Output.all.map(output => saved("board/{output.file_name}")) == earlier
   })
 }
 
 test "a net may have one pin on each of two lines" with scenarios {
-  set_time_limit(120s)
-
-  with_tool(() => {
-    result = lay_out("""
-      title Over two lines
-      part J1 header pins=A,B
-      part J2 header pins=A,B
-      net X J1.A
-      net X J2.A
-      net Y J1.B J2.B
-      """)
-    expect result.exit_code == 0 and result.stdout == """
-      Over two lines
-      2 strips (A to B) of 2 holes (1 to 2), 0 cuts, 0 jumpers
-      COMPLETE: the traced connections match the requested ones.
-
-      """
-  })
-}
-
-const complete = "COMPLETE: the traced connections match the requested ones."
-const incomplete = "INCOMPLETE: don't build this as it stands."
-const too_large = "- No layout was found that fits the board size given. This one is larger."
-const shut_in = "has a pin shut in whichever way it's turned, so no seed or effort will help."
-
-// The command prints exactly this, and all three files say the same of one board.
-fn expect_layout(text: Str, exit_code: u8, lines: [Str]) {
-  stdout = lines.join("\n") + "\n"
-  expect lay_out(text) == CommandResult { exit_code, stdout }
-  expect saved("board/checklist.txt").starts_with(stdout)
-  expect_same_board(
-    saved("board/checklist.txt"),
-    Picture(saved("board/component-side.svg")),
-    Picture(saved("board/copper-side.svg")),
-  )
+  text = """
+    title Over two lines
+    part J1 header pins=A,B
+    part J2 header pins=A,B
+    net X J1.A
+    net X J2.A
+    net Y J1.B J2.B
+    """
+  expect lay_out(text).result
+    == complete("Over two lines", "2 strips (A to B) of 2 holes (1 to 2), 0 cuts, 0 jumpers")
 }
 
 test "a header for four servos is reported as shut in" with scenarios {
-  set_time_limit(120s)
-
   text = """
     title Four servos
     part S header pins=S1,V1,G1;S2,V2,G2;S3,V3,G3;S4,V4,G4
@@ -176,19 +189,15 @@ test "a header for four servos is reported as shut in" with scenarios {
     net C J.C S.S3
     net D J.D S.S4
     """
-  with_tool(() => expect_layout(text, 1, [
-    "Four servos",
-    "7 strips (A to G) of 7 holes (1 to 7), 3 cuts, 2 jumpers",
-    incomplete,
-    "- Net B is in 2 pieces: S.S2 at G3 | J.B at C6",
-    "- Net C is in 2 pieces: S.S3 at G4 | J.C at B6",
-    "- Part S {shut_in}",
-  ]))
+  expect lay_out(text).result
+    == incomplete("Four servos", "7 strips (A to G) of 7 holes (1 to 7), 3 cuts, 2 jumpers", [
+      "- Net B is in 2 pieces: S.S2 at G3 | J.B at C6",
+      "- Net C is in 2 pieces: S.S3 at G4 | J.C at B6",
+      "- Part S {shut_in}",
+    ])
 }
 
 test "parts that are shut in follow the other problems, in the file's order" with scenarios {
-  set_time_limit(120s)
-
   text = """
     title Two blocks
     board 2x2
@@ -196,44 +205,31 @@ test "parts that are shut in follow the other problems, in the file's order" wit
     part A header pins=1,2,3;4,5,6;7,8,9
     net X Z.5 A.5
     """
-  with_tool(() => expect_layout(text, 1, [
-    "Two blocks",
-    "6 strips (A to F) of 3 holes (1 to 3), 12 cuts, 0 jumpers",
-    incomplete,
-    "- Net X is in 2 pieces: Z.5 at E2 | A.5 at B2",
-    too_large,
-    "- Part Z {shut_in}",
-    "- Part A {shut_in}",
-  ]))
+  expect lay_out(text).result
+    == incomplete("Two blocks", "6 strips (A to F) of 3 holes (1 to 3), 12 cuts, 0 jumpers", [
+      "- Net X is in 2 pieces: Z.5 at E2 | A.5 at B2",
+      too_large,
+      "- Part Z {shut_in}",
+      "- Part A {shut_in}",
+    ])
 }
 
 test "pins with nothing to reach aren't shut in" with scenarios {
-  set_time_limit(120s)
-
   text = "title Nothing to reach\npart K header pins=1,2,3,4;5,6,7,8;9,10,11,12\nnet X K.6 K.7"
-  with_tool(() => expect_layout(text, 0, [
-    "Nothing to reach",
-    "3 strips (A to C) of 4 holes (1 to 4), 8 cuts, 0 jumpers",
-    complete,
-  ]))
+  expect lay_out(text).result
+    == complete("Nothing to reach", "3 strips (A to C) of 4 holes (1 to 4), 8 cuts, 0 jumpers")
 }
 
 test "a part isn't shut in just because the board is too narrow to turn it" with scenarios {
-  set_time_limit(120s)
-
   text =
     "title Open when turned\nboard 1x9\npart J1 header pins=3\npart T header pins=1\nnet X J1.2 T.1"
-  with_tool(() => expect_layout(text, 1, [
-    "Open when turned",
-    "3 strips (A to C) of 2 holes (1 to 2), 0 cuts, 0 jumpers",
-    incomplete,
-    too_large,
-  ]))
+  expect lay_out(text).result
+    == incomplete("Open when turned", "3 strips (A to C) of 2 holes (1 to 2), 0 cuts, 0 jumpers", [
+      too_large,
+    ])
 }
 
 test "every kind of cut, joint, jumper and lead can be seen" with scenarios {
-  set_time_limit(120s)
-
   text = """
     title Every mark
     part J1 header pins=A,B;C,D
@@ -243,20 +239,13 @@ test "every kind of cut, joint, jumper and lead can be seen" with scenarios {
     net R J1.C U1.4
     net S J1.D U1.1
     """
-  with_tool(() => {
-    expect_layout(text, 0, [
-      "Every mark",
-      "4 strips (A to D) of 8 holes (1 to 8), 4 cuts, 4 jumpers",
-      complete,
-    ])
-    list = saved("board/checklist.txt")
-    expect list.contains("] Drill out ") and list.contains("] Knife between ")
-  })
+  run = lay_out(text)
+  expect run.result
+    == complete("Every mark", "4 strips (A to D) of 8 holes (1 to 8), 4 cuts, 4 jumpers")
+  expect run.checklist.contains("] Drill out ") and run.checklist.contains("] Knife between ")
 }
 
 test "fixed parts go in their holes, and A1 stays the corner" with scenarios {
-  set_time_limit(120s)
-
   text = """
     title Fixed night light
     fix J1 VCC=B2 GND=C2
@@ -269,19 +258,13 @@ test "fixed parts go in their holes, and A1 stays the corner" with scenarios {
     net LED R1.2 D1.A
     net GND D1.K J1.GND
     """
-  with_tool(() => {
-    expect_layout(text, 0, [
-      "Fixed night light",
-      "3 strips (A to C) of 11 holes (1 to 11), 1 cut, 0 jumpers",
-      complete,
-    ])
-    expect saved("board/checklist.txt").contains("[ ] D1 (led): A=B10 K=C10\n")
-  })
+  run = lay_out(text)
+  expect run.result
+    == complete("Fixed night light", "3 strips (A to C) of 11 holes (1 to 11), 1 cut, 0 jumpers")
+  expect run.checklist.contains("[ ] D1 (led): A=B10 K=C10\n")
 }
 
 test "a jumper goes round a clear area" with scenarios {
-  set_time_limit(120s)
-
   text = """
     title Past a clear area
     part T1 header pins=1
@@ -291,26 +274,16 @@ test "a jumper goes round a clear area" with scenarios {
     clear B4 B2
     net X T1.1 T2.1
     """
-  with_tool(() => expect_layout(text, 0, [
-    "Past a clear area",
-    "3 strips (A to C) of 5 holes (1 to 5), 0 cuts, 1 jumper",
-    complete,
-  ]))
+  expect lay_out(text).result
+    == complete("Past a clear area", "3 strips (A to C) of 5 holes (1 to 5), 0 cuts, 1 jumper")
 }
 
 test "a fix that would mirror a chip exits with 2" with scenarios {
-  with_tool(() => {
-    expect lay_out("part U1 dip pins=8\nfix U1 1=E8 2=F8 8=E5\nnet X U1.1 U1.8\n")
-      == CommandResult {
-        exit_code: 2,
-        stderr: "stripboard: line 2: U1 won't go in those holes, since its pins would be mirrored or bent\n",
-      }
-  })
+  expect lay_out("part U1 dip pins=8\nfix U1 1=E8 2=F8 8=E5\nnet X U1.1 U1.8\n").result
+    == refused("line 2: U1 won't go in those holes, since its pins would be mirrored or bent")
 }
 
 test "a row's parts are a pitch apart" with scenarios {
-  set_time_limit(120s)
-
   text = """
     title Three lamps
     part D1 led value=red
@@ -320,11 +293,8 @@ test "a row's parts are a pitch apart" with scenarios {
     net A D1.A D2.A D3.A
     net K D1.K D2.K D3.K
     """
-  with_tool(() => expect_layout(text, 0, [
-    "Three lamps",
-    "2 strips (A to B) of 11 holes (1 to 11), 0 cuts, 0 jumpers",
-    complete,
-  ]))
+  expect lay_out(text).result
+    == complete("Three lamps", "2 strips (A to B) of 11 holes (1 to 11), 0 cuts, 0 jumpers")
 }
 
 test "a row that runs into a clear area exits with 2" with scenarios {
@@ -337,15 +307,10 @@ test "a row that runs into a clear area exits with 2" with scenarios {
     net A D1.A D2.A
     net K D1.K D2.K
     """
-  with_tool(() => {
-    expect lay_out(text)
-      == CommandResult { exit_code: 2, stderr: "stripboard: line 5: D2 would be in a clear area\n" }
-  })
+  expect lay_out(text).result == refused("line 5: D2 would be in a clear area")
 }
 
 test "two connectors face out through opposite edges" with scenarios {
-  set_time_limit(120s)
-
   text = """
     title Back to back
     part J1 header pins=A,B
@@ -355,16 +320,11 @@ test "two connectors face out through opposite edges" with scenarios {
     net A J1.A J2.A
     net B J1.B J2.B
     """
-  with_tool(() => expect_layout(text, 0, [
-    "Back to back",
-    "3 strips (A to C) of 3 holes (1 to 3), 0 cuts, 1 jumper",
-    complete,
-  ]))
+  expect lay_out(text).result
+    == complete("Back to back", "3 strips (A to C) of 3 holes (1 to 3), 0 cuts, 1 jumper")
 }
 
 test "all four kinds of line work together" with scenarios {
-  set_time_limit(120s)
-
   text = """
     title Panel
     board 6x9
@@ -378,19 +338,12 @@ test "all four kinds of line work together" with scenarios {
     net A J1.A D1.A D2.A
     net K J1.K D1.K D2.K
     """
-  with_tool(() => {
-    expect_layout(text, 0, [
-      "Panel",
-      "6 strips (A to F) of 9 holes (1 to 9), 0 cuts, 0 jumpers",
-      complete,
-    ])
-    expect saved("board/checklist.txt").contains("(header): A=B9 K=C9\n[ ] D1 (led): A=B2 K=C2\n")
-  })
+  run = lay_out(text)
+  expect run.result == complete("Panel", "6 strips (A to F) of 9 holes (1 to 9), 0 cuts, 0 jumpers")
+  expect run.checklist.contains("(header): A=B9 K=C9\n[ ] D1 (led): A=B2 K=C2\n")
 }
 
 test "fixes are obeyed even if nothing else can be" with scenarios {
-  set_time_limit(120s)
-
   text = """
     title Can't be done
     board 2x5
@@ -401,20 +354,16 @@ test "fixes are obeyed even if nothing else can be" with scenarios {
     edge J1 left
     net X J1.2 T.1
     """
-  with_tool(() => expect_layout(text, 1, [
-    "Can't be done",
-    "3 strips (A to C) of 4 holes (1 to 4), 2 cuts, 0 jumpers",
-    incomplete,
-    "- Net X is in 2 pieces: J1.2 at A3 | T.1 at C1",
-    "- Part J1 isn't on the left edge.",
-    too_large,
-    "- Part J1 has a pin shut in at the turn it was given, so no seed or effort will help.",
-  ]))
+  expect lay_out(text).result
+    == incomplete("Can't be done", "3 strips (A to C) of 4 holes (1 to 4), 2 cuts, 0 jumpers", [
+      "- Net X is in 2 pieces: J1.2 at A3 | T.1 at C1",
+      "- Part J1 isn't on the left edge.",
+      too_large,
+      "- Part J1 has a pin shut in at the turn it was given, so no seed or effort will help.",
+    ])
 }
 
 test "clear areas are shaded on both sides, and a cut in one can be seen" with scenarios {
-  set_time_limit(120s)
-
   text = """
     title Shaded
     board 1x7
@@ -423,19 +372,12 @@ test "clear areas are shaded on both sides, and a cut in one can be seen" with s
     clear A2 A4
     clear A3 A6
     """
-  with_tool(() => {
-    expect_layout(text, 0, [
-      "Shaded",
-      "1 strip (A to A) of 7 holes (1 to 7), 1 cut, 0 jumpers",
-      complete,
-    ])
-    expect saved("board/checklist.txt").contains("] Drill out A4")
-  })
+  run = lay_out(text)
+  expect run.result == complete("Shaded", "1 strip (A to A) of 7 holes (1 to 7), 1 cut, 0 jumpers")
+  expect run.checklist.contains("] Drill out A4")
 }
 
 test "a screw keeps A1 as the corner" with scenarios {
-  set_time_limit(120s)
-
   text = """
     title Night light on a screw
     screw B2
@@ -449,16 +391,13 @@ test "a screw keeps A1 as the corner" with scenarios {
     net LED R1.2 D1.A
     net GND D1.K J1.GND
     """
-  with_tool(() => expect_layout(text, 0, [
+  expect lay_out(text).result == complete(
     "Night light on a screw",
     "6 strips (A to F) of 11 holes (1 to 11), 1 cut, 0 jumpers",
-    complete,
-  ]))
+  )
 }
 
 test "the board reaches out to a washer" with scenarios {
-  set_time_limit(120s)
-
   text = """
     title Out to the washer
     part J1 header pins=A,B
@@ -469,16 +408,11 @@ test "the board reaches out to a washer" with scenarios {
     net B J1.B J2.B
     screw E9
     """
-  with_tool(() => expect_layout(text, 0, [
-    "Out to the washer",
-    "6 strips (A to F) of 10 holes (1 to 10), 0 cuts, 0 jumpers",
-    complete,
-  ]))
+  expect lay_out(text).result
+    == complete("Out to the washer", "6 strips (A to F) of 10 holes (1 to 10), 0 cuts, 0 jumpers")
 }
 
 test "four screws go with a fix, an edge and a clear area" with scenarios {
-  set_time_limit(120s)
-
   text = """
     title Four corners
     board 9x12
@@ -494,16 +428,11 @@ test "four screws go with a fix, an edge and a clear area" with scenarios {
     net A J1.A J2.A
     net B J1.B J2.B
     """
-  with_tool(() => expect_layout(text, 0, [
-    "Four corners",
-    "9 strips (A to I) of 12 holes (1 to 12), 0 cuts, 0 jumpers",
-    complete,
-  ]))
+  expect lay_out(text).result
+    == complete("Four corners", "9 strips (A to I) of 12 holes (1 to 12), 0 cuts, 0 jumpers")
 }
 
 test "a jumper goes round two washers" with scenarios {
-  set_time_limit(120s)
-
   text = """
     title Round two screws
     part T1 header pins=1
@@ -514,16 +443,11 @@ test "a jumper goes round two washers" with scenarios {
     screw C5
     net X T1.1 T2.1
     """
-  with_tool(() => expect_layout(text, 0, [
-    "Round two screws",
-    "5 strips (A to E) of 7 holes (1 to 7), 0 cuts, 1 jumper",
-    complete,
-  ]))
+  expect lay_out(text).result
+    == complete("Round two screws", "5 strips (A to E) of 7 holes (1 to 7), 0 cuts, 1 jumper")
 }
 
 test "a washer can make the board too large" with scenarios {
-  set_time_limit(120s)
-
   text = """
     title One strip too many
     board 5x6
@@ -535,17 +459,15 @@ test "a washer can make the board too large" with scenarios {
     net A J1.A J2.A
     net B J1.B J2.B
     """
-  with_tool(() => expect_layout(text, 1, [
-    "One strip too many",
-    "6 strips (A to F) of 6 holes (1 to 6), 0 cuts, 0 jumpers",
-    incomplete,
-    too_large,
-  ]))
+  expect lay_out(text).result
+    == incomplete(
+      "One strip too many",
+      "6 strips (A to F) of 6 holes (1 to 6), 0 cuts, 0 jumpers",
+      [too_large],
+    )
 }
 
 test "screws are drawn on both sides, and hide no cut, joint, name or shading" with scenarios {
-  set_time_limit(120s)
-
   text = """
     title Crowded screws
     part J1 header pins=A,B
@@ -558,14 +480,10 @@ test "screws are drawn on both sides, and hide no cut, joint, name or shading" w
     fix T1 1=C7
     fix T2 1=D4
     """
-  with_tool(() => {
-    expect_layout(text, 0, [
-      "Crowded screws",
-      "29 strips (A to AC) of 11 holes (1 to 11), 3 cuts, 0 jumpers",
-      complete,
-    ])
-    expect saved("board/checklist.txt").contains("[ ] B4, 3.2 mm\n[ ] AB10, 3.2 mm\n")
-  })
+  run = lay_out(text)
+  expect run.result
+    == complete("Crowded screws", "29 strips (A to AC) of 11 holes (1 to 11), 3 cuts, 0 jumpers")
+  expect run.checklist.contains("[ ] B4, 3.2 mm\n[ ] AB10, 3.2 mm\n")
 }
 
 test "a screw that has no room exits with 2" with scenarios {
@@ -588,19 +506,10 @@ test "a screw that has no room exits with 2" with scenarios {
     ),
     ("{lamps}", "line 5: D2 would be on a screw's washer"),
   )
-  with_tool(() => {
-    expect lay_out(text) == CommandResult { exit_code: 2, stderr: "stripboard: {problem}\n" }
-  })
+  expect lay_out(text).result == refused(problem)
 }
 
-const check_spares = "Check that these pins are meant to be spare"
-const fit_screws = "Fit the screws, and check that none is joined to these holes"
-
-fn has_section(heading: Str) -> Bool { saved("board/checklist.txt").lines().has(heading) }
-
 test "resistors that are given their true size lie flat" with scenarios {
-  set_time_limit(120s)
-
   text = """
     title Lying flat
     part R1 resistor body=4x1
@@ -608,20 +517,14 @@ test "resistors that are given their true size lie flat" with scenarios {
     net A R1.1 R2.1
     net B R1.2 R2.2
     """
-  with_tool(() => {
-    expect_layout(text, 0, [
-      "Lying flat",
-      "5 strips (A to E) of 2 holes (1 to 2), 0 cuts, 0 jumpers",
-      complete,
-    ])
-    expect not saved("board/checklist.txt").contains("standing")
-    expect not has_section(check_spares) and not has_section(fit_screws)
-  })
+  run = lay_out(text)
+  expect run.result
+    == complete("Lying flat", "5 strips (A to E) of 2 holes (1 to 2), 0 cuts, 0 jumpers")
+  expect not run.checklist.contains("standing")
+  expect not run.has_section(check_spares) and not run.has_section(fit_screws)
 }
 
 test "they stand if their own spans allow it" with scenarios {
-  set_time_limit(120s)
-
   text = """
     title Allowed to stand
     part R1 resistor body=4x1 span=3..8
@@ -629,20 +532,14 @@ test "they stand if their own spans allow it" with scenarios {
     net A R1.1 R2.1
     net B R1.2 R2.2
     """
-  with_tool(() => {
-    expect_layout(text, 0, [
-      "Allowed to stand",
-      "4 strips (A to D) of 2 holes (1 to 2), 0 cuts, 0 jumpers",
-      complete,
-    ])
-    expect saved("board/checklist.txt").count("standing") == 2
-    expect not has_section(check_spares) and not has_section(fit_screws)
-  })
+  run = lay_out(text)
+  expect run.result
+    == complete("Allowed to stand", "4 strips (A to D) of 2 holes (1 to 2), 0 cuts, 0 jumpers")
+  expect run.checklist.count("standing") == 2
+  expect not run.has_section(check_spares) and not run.has_section(fit_screws)
 }
 
 test "a long diode reaches five holes more than its body, in a fix and a row" with scenarios {
-  set_time_limit(120s)
-
   text = """
     title Five more than the body
     part D1 diode body=12x1
@@ -652,15 +549,13 @@ test "a long diode reaches five holes more than its body, in a fix and a row" wi
     net A D1.A D2.A
     net K D1.K D2.K
     """
-  with_tool(() => {
-    expect_layout(text, 0, [
-      "Five more than the body",
-      "18 strips (A to R) of 2 holes (1 to 2), 0 cuts, 0 jumpers",
-      complete,
-    ])
-    expect not saved("board/checklist.txt").contains("standing")
-    expect not has_section(check_spares) and not has_section(fit_screws)
-  })
+  run = lay_out(text)
+  expect run.result == complete(
+    "Five more than the body",
+    "18 strips (A to R) of 2 holes (1 to 2), 0 cuts, 0 jumpers",
+  )
+  expect not run.checklist.contains("standing")
+  expect not run.has_section(check_spares) and not run.has_section(fit_screws)
 }
 
 test "a fix can't stand a resistor on end, or stretch a short one further" with scenarios {
@@ -675,17 +570,12 @@ test "a fix can't stand a resistor on end, or stretch a short one further" with 
     net A R1.1 R2.1
     net B R1.2 R2.2
     """
-  with_tool(() => {
-    expect lay_out(text) == CommandResult {
-      exit_code: 2,
-      stderr: "stripboard: line {line}: {part} won't go in those holes, since its leads have to be in line, with a span of {span}\n",
-    }
-  })
+  expect lay_out(text).result == refused(
+    "line {line}: {part} won't go in those holes, since its leads have to be in line, with a span of {span}"
+  )
 }
 
 test "the checklist ends by checking each screw that has a lead on its strips" with scenarios {
-  set_time_limit(120s)
-
   text = """
     title At the rim
     screw C10
@@ -701,21 +591,14 @@ test "the checklist ends by checking each screw that has a lead on its strips" w
     net B J.B K.B
     net C K.C T.1
     """
-  with_tool(() => {
-    expect_layout(text, 0, [
-      "At the rim",
-      "8 strips (A to H) of 11 holes (1 to 11), 6 cuts, 0 jumpers",
-      complete,
-    ])
-    expect saved("board/checklist.txt")
-      .ends_with("\n\n{fit_screws}\n[ ] C10: B7 C7 D7\n[ ] C2: B4 C4 D6\n")
-    expect not has_section(check_spares)
-  })
+  run = lay_out(text)
+  expect run.result
+    == complete("At the rim", "8 strips (A to H) of 11 holes (1 to 11), 6 cuts, 0 jumpers")
+  expect run.checklist.ends_with("\n\n{fit_screws}\n[ ] C10: B7 C7 D7\n[ ] C2: B4 C4 D6\n")
+  expect not run.has_section(check_spares)
 }
 
 test "a screw is checked against the nearest lead on either side" with scenarios {
-  set_time_limit(120s)
-
   text = """
     title Either side
     screw C5
@@ -733,21 +616,14 @@ test "a screw is checked against the nearest lead on either side" with scenarios
     net C J3.A J4.A
     net D J3.B J4.B
     """
-  with_tool(() => {
-    expect_layout(text, 0, [
-      "Either side",
-      "4 strips (A to D) of 13 holes (1 to 13), 6 cuts, 0 jumpers",
-      complete,
-    ])
-    expect saved("board/checklist.txt")
-      .ends_with("\n\n{fit_screws}\n[ ] C5: B2 B8 C2 C8\n[ ] C12: B9 C9\n")
-    expect not has_section(check_spares)
-  })
+  run = lay_out(text)
+  expect run.result
+    == complete("Either side", "4 strips (A to D) of 13 holes (1 to 13), 6 cuts, 0 jumpers")
+  expect run.checklist.ends_with("\n\n{fit_screws}\n[ ] C5: B2 B8 C2 C8\n[ ] C12: B9 C9\n")
+  expect not run.has_section(check_spares)
 }
 
 test "the checklist starts with the spare pins, in their parts' own order" with scenarios {
-  set_time_limit(120s)
-
   text = """
     title Spare pins
     clear E1
@@ -760,25 +636,17 @@ test "the checklist starts with the spare pins, in their parts' own order" with 
     net V U1.V C1.V J1.V
     net G U1.G C1.G J1.G
     """
-  with_tool(() => {
-    expect_layout(text, 0, [
-      "Spare pins",
-      "5 strips (A to E) of 3 holes (1 to 3), 1 cut, 0 jumpers",
-      complete,
-    ])
-    expect saved("board/checklist.txt").split_text("\n\n").get(1)
-      == "{check_spares}\n[ ] U1.OUT U1.NC\n[ ] J1.SENSE"
-    expect not has_section(fit_screws)
-  })
+  run = lay_out(text)
+  expect run.result
+    == complete("Spare pins", "5 strips (A to E) of 3 holes (1 to 3), 1 cut, 0 jumpers")
+  expect run.checklist.split_text("\n\n").get(1) == "{check_spares}\n[ ] U1.OUT U1.NC\n[ ] J1.SENSE"
+  expect not run.has_section(fit_screws)
 }
 
 test "the circuit is never overwritten" with scenarios {
   with_tool(() => {
-    expect run_command("own/checklist.txt --out own") == CommandResult {
-      exit_code: 2,
-      stderr: "stripboard: the output would overwrite the circuit\n",
-    }
-
+    expect run_command("own/checklist.txt --out own")
+      == refused("the output would overwrite the circuit")
     expect saved("own/checklist.txt") == pair
   })
 }
