@@ -1,4 +1,14 @@
-// These tests run the real main on a simulated machine.
+// These tests run the real main on a simulated machine. The helpers come first, and then the tests
+// by topic:
+// - Exit codes
+// - Saving
+// - Reading a circuit
+// - Lying flat or standing on end
+// - Fixes, rows, edges and clear areas
+// - Screws
+// - Pins that are shut in
+// - The checklist
+// - The pictures
 import server/scenarios { CommandResult, check_concurrent, read_file, run_command, write_file }
 import ./pictures/proofreading { Picture, expect_same_board }
 
@@ -78,6 +88,8 @@ fn refused(message: Str) -> CommandResult {
   CommandResult { exit_code: 2, stderr: "stripboard: {message}\n" }
 }
 
+// ---- Exit codes ----
+
 test "a complete layout is saved, and exits with 0" with scenarios {
   with_tool(() => {
     result = run_command("pair --out made/here --effort 1")
@@ -106,6 +118,18 @@ test "a board that's larger than was allowed exits with 1" with scenarios {
   })
 }
 
+test "bad input exits with 2, and saves nothing" with scenarios {
+  with_tool(() => {
+    expect run_command("typo --out o") == refused("line 3: there's no part R2")
+    expect run_command("x --out o") == refused("\"x\": no such file or folder")
+    expect run_command("pair").exit_code == 2
+    expect run_command("pair --out o --effort=-1").exit_code == 2
+    expect read_file("o/checklist.txt") is none
+  })
+}
+
+// ---- Saving ----
+
 test "each file has its own side of one board, whatever was in the folder" with scenarios {
   with_tool(() => {
     var lists = Set<Text>()
@@ -118,14 +142,48 @@ test "each file has its own side of one board, whatever was in the folder" with 
   })
 }
 
-test "bad input exits with 2, and saves nothing" with scenarios {
+test "the circuit is never overwritten" with scenarios {
   with_tool(() => {
-    expect run_command("typo --out o") == refused("line 3: there's no part R2")
-    expect run_command("x --out o") == refused("\"x\": no such file or folder")
-    expect run_command("pair").exit_code == 2
-    expect run_command("pair --out o --effort=-1").exit_code == 2
-    expect read_file("o/checklist.txt") is none
+    expect run_command("own/checklist.txt --out own")
+      == refused("the output would overwrite the circuit")
+    expect saved("own/checklist.txt") == pair
   })
+}
+
+test "a folder that can't be made exits with 3" with scenarios {
+  with_tool(() => {
+    result = run_command("pair --out typo --effort 0")
+    expect result.exit_code == 3 and result.stdout == ""
+  })
+}
+
+test "two runs into one folder leave the files of just one" with scenarios {
+  with_tool(() => check_concurrent("old --out o --effort 0", "new --out o --effort 0"))
+}
+
+test "whatever fails, a folder never has files from two layouts" with scenarios {
+  with_tool(() => {
+    expect run_command("old --out o --effort 0").exit_code == 0
+    result = simulate(() => run_command("new --out o --effort 0"))
+    files = Output.all.filter_map(output => read_file("o/{output.file_name}"))
+    expect files.all(file => file.contains("Old")) or files.all(file => file.contains("New"))
+    if result.exit_code == 0 { expect files.count(file => file.contains("New")) == 3 }
+  })
+}
+
+// ---- Reading a circuit ----
+
+test "a net may have one pin on each of two lines" with scenarios {
+  text = """
+    title Over two lines
+    part J1 header pins=A,B
+    part J2 header pins=A,B
+    net X J1.A
+    net X J2.A
+    net Y J1.B J2.B
+    """
+  expect lay_out(text).result
+    == complete("Over two lines", "2 strips (A to B) of 2 holes (1 to 2), 0 cuts, 0 jumpers")
 }
 
 test "a net with one pin exits with 2, and nothing is saved or removed" with scenarios {
@@ -164,86 +222,75 @@ test "a net with one pin exits with 2, and nothing is saved or removed" with sce
   })
 }
 
-test "a net may have one pin on each of two lines" with scenarios {
+// ---- Lying flat or standing on end ----
+
+test "resistors that are given their true size lie flat" with scenarios {
   text = """
-    title Over two lines
-    part J1 header pins=A,B
-    part J2 header pins=A,B
-    net X J1.A
-    net X J2.A
-    net Y J1.B J2.B
-    """
-  expect lay_out(text).result
-    == complete("Over two lines", "2 strips (A to B) of 2 holes (1 to 2), 0 cuts, 0 jumpers")
-}
-
-test "a header for four servos is reported as shut in" with scenarios {
-  text = """
-    title Four servos
-    part S header pins=S1,V1,G1;S2,V2,G2;S3,V3,G3;S4,V4,G4
-    part J header pins=V,G,A,B,C,D
-    net V J.V S.V1 S.V2 S.V3 S.V4
-    net G J.G S.G1 S.G2 S.G3 S.G4
-    net A J.A S.S1
-    net B J.B S.S2
-    net C J.C S.S3
-    net D J.D S.S4
-    """
-  expect lay_out(text).result
-    == incomplete("Four servos", "7 strips (A to G) of 7 holes (1 to 7), 3 cuts, 2 jumpers", [
-      "- Net B is in 2 pieces: S.S2 at G3 | J.B at C6",
-      "- Net C is in 2 pieces: S.S3 at G4 | J.C at B6",
-      "- Part S {shut_in}",
-    ])
-}
-
-test "parts that are shut in follow the other problems, in the file's order" with scenarios {
-  text = """
-    title Two blocks
-    board 2x2
-    part Z header pins=1,2,3;4,5,6;7,8,9
-    part A header pins=1,2,3;4,5,6;7,8,9
-    net X Z.5 A.5
-    """
-  expect lay_out(text).result
-    == incomplete("Two blocks", "6 strips (A to F) of 3 holes (1 to 3), 12 cuts, 0 jumpers", [
-      "- Net X is in 2 pieces: Z.5 at E2 | A.5 at B2",
-      too_large,
-      "- Part Z {shut_in}",
-      "- Part A {shut_in}",
-    ])
-}
-
-test "pins with nothing to reach aren't shut in" with scenarios {
-  text = "title Nothing to reach\npart K header pins=1,2,3,4;5,6,7,8;9,10,11,12\nnet X K.6 K.7"
-  expect lay_out(text).result
-    == complete("Nothing to reach", "3 strips (A to C) of 4 holes (1 to 4), 8 cuts, 0 jumpers")
-}
-
-test "a part isn't shut in just because the board is too narrow to turn it" with scenarios {
-  text =
-    "title Open when turned\nboard 1x9\npart J1 header pins=3\npart T header pins=1\nnet X J1.2 T.1"
-  expect lay_out(text).result
-    == incomplete("Open when turned", "3 strips (A to C) of 2 holes (1 to 2), 0 cuts, 0 jumpers", [
-      too_large,
-    ])
-}
-
-test "every kind of cut, joint, jumper and lead can be seen" with scenarios {
-  text = """
-    title Every mark
-    part J1 header pins=A,B;C,D
-    part U1 dip pins=4
-    net P J1.A U1.3
-    net Q J1.B U1.2
-    net R J1.C U1.4
-    net S J1.D U1.1
+    title Lying flat
+    part R1 resistor body=4x1
+    part R2 resistor body=4x1
+    net A R1.1 R2.1
+    net B R1.2 R2.2
     """
   run = lay_out(text)
   expect run.result
-    == complete("Every mark", "4 strips (A to D) of 8 holes (1 to 8), 4 cuts, 4 jumpers")
-  expect run.checklist.contains("] Drill out ") and run.checklist.contains("] Knife between ")
+    == complete("Lying flat", "5 strips (A to E) of 2 holes (1 to 2), 0 cuts, 0 jumpers")
+  expect not run.checklist.contains("standing")
+  expect not run.has_section(check_spares) and not run.has_section(fit_screws)
 }
+
+test "resistors stand if their own spans allow it" with scenarios {
+  text = """
+    title Allowed to stand
+    part R1 resistor body=4x1 span=3..8
+    part R2 resistor span=3..8 body=4x1
+    net A R1.1 R2.1
+    net B R1.2 R2.2
+    """
+  run = lay_out(text)
+  expect run.result
+    == complete("Allowed to stand", "4 strips (A to D) of 2 holes (1 to 2), 0 cuts, 0 jumpers")
+  expect run.checklist.count("standing") == 2
+  expect not run.has_section(check_spares) and not run.has_section(fit_screws)
+}
+
+test "a long diode reaches five holes more than its body, in a fix and a row" with scenarios {
+  text = """
+    title Five more than the body
+    part D1 diode body=12x1
+    part D2 diode body=12x1 span=12..17
+    fix D1 A=A1 K=R1
+    row right 1 D1 D2
+    net A D1.A D2.A
+    net K D1.K D2.K
+    """
+  run = lay_out(text)
+  expect run.result == complete(
+    "Five more than the body",
+    "18 strips (A to R) of 2 holes (1 to 2), 0 cuts, 0 jumpers",
+  )
+  expect not run.checklist.contains("standing")
+  expect not run.has_section(check_spares) and not run.has_section(fit_screws)
+}
+
+test "a fix can't stand a resistor on end, or stretch a short one further" with scenarios {
+  (first_body, fixes, line, part, span) = each(
+    ("4x1", "fix R2 1=A1 2=D1", 3, "R2", "4..9"),
+    ("2x1", "fix R2 1=A1 2=J1\nfix R1 1=A2 2=J2", 4, "R1", "3..8"),
+  )
+  text = """
+    part R1 resistor body={first_body}
+    part R2 resistor body=4x1
+    {fixes}
+    net A R1.1 R2.1
+    net B R1.2 R2.2
+    """
+  expect lay_out(text).result == refused(
+    "line {line}: {part} won't go in those holes, since its leads have to be in line, with a span of {span}"
+  )
+}
+
+// ---- Fixes, rows, edges and clear areas ----
 
 test "fixed parts go in their holes, and A1 stays the corner" with scenarios {
   text = """
@@ -264,23 +311,29 @@ test "fixed parts go in their holes, and A1 stays the corner" with scenarios {
   expect run.checklist.contains("[ ] D1 (led): A=B10 K=C10\n")
 }
 
-test "a jumper goes round a clear area" with scenarios {
-  text = """
-    title Past a clear area
-    part T1 header pins=1
-    part T2 header pins=1
-    fix T1 1=A1
-    fix T2 1=C1
-    clear B4 B2
-    net X T1.1 T2.1
-    """
-  expect lay_out(text).result
-    == complete("Past a clear area", "3 strips (A to C) of 5 holes (1 to 5), 0 cuts, 1 jumper")
-}
-
 test "a fix that would mirror a chip exits with 2" with scenarios {
   expect lay_out("part U1 dip pins=8\nfix U1 1=E8 2=F8 8=E5\nnet X U1.1 U1.8\n").result
     == refused("line 2: U1 won't go in those holes, since its pins would be mirrored or bent")
+}
+
+test "fixes are obeyed even if nothing else can be" with scenarios {
+  text = """
+    title Can't be done
+    board 2x5
+    part J1 header pins=3
+    part T header pins=1
+    fix J1 1=A2 3=A4
+    fix T 1=C1
+    edge J1 left
+    net X J1.2 T.1
+    """
+  expect lay_out(text).result
+    == incomplete("Can't be done", "3 strips (A to C) of 4 holes (1 to 4), 2 cuts, 0 jumpers", [
+      "- Net X is in 2 pieces: J1.2 at A3 | T.1 at C1",
+      "- Part J1 isn't on the left edge.",
+      too_large,
+      "- Part J1 has a pin shut in at the turn it was given, so no seed or effort will help.",
+    ])
 }
 
 test "a row's parts are a pitch apart" with scenarios {
@@ -324,7 +377,21 @@ test "two connectors face out through opposite edges" with scenarios {
     == complete("Back to back", "3 strips (A to C) of 3 holes (1 to 3), 0 cuts, 1 jumper")
 }
 
-test "all four kinds of line work together" with scenarios {
+test "a jumper goes round a clear area" with scenarios {
+  text = """
+    title Past a clear area
+    part T1 header pins=1
+    part T2 header pins=1
+    fix T1 1=A1
+    fix T2 1=C1
+    clear B4 B2
+    net X T1.1 T2.1
+    """
+  expect lay_out(text).result
+    == complete("Past a clear area", "3 strips (A to C) of 5 holes (1 to 5), 0 cuts, 1 jumper")
+}
+
+test "a fix, a row, an edge and a clear area work together" with scenarios {
   text = """
     title Panel
     board 6x9
@@ -343,39 +410,7 @@ test "all four kinds of line work together" with scenarios {
   expect run.checklist.contains("(header): A=B9 K=C9\n[ ] D1 (led): A=B2 K=C2\n")
 }
 
-test "fixes are obeyed even if nothing else can be" with scenarios {
-  text = """
-    title Can't be done
-    board 2x5
-    part J1 header pins=3
-    part T header pins=1
-    fix J1 1=A2 3=A4
-    fix T 1=C1
-    edge J1 left
-    net X J1.2 T.1
-    """
-  expect lay_out(text).result
-    == incomplete("Can't be done", "3 strips (A to C) of 4 holes (1 to 4), 2 cuts, 0 jumpers", [
-      "- Net X is in 2 pieces: J1.2 at A3 | T.1 at C1",
-      "- Part J1 isn't on the left edge.",
-      too_large,
-      "- Part J1 has a pin shut in at the turn it was given, so no seed or effort will help.",
-    ])
-}
-
-test "clear areas are shaded on both sides, and a cut in one can be seen" with scenarios {
-  text = """
-    title Shaded
-    board 1x7
-    part A header pins=1
-    part B header pins=1
-    clear A2 A4
-    clear A3 A6
-    """
-  run = lay_out(text)
-  expect run.result == complete("Shaded", "1 strip (A to A) of 7 holes (1 to 7), 1 cut, 0 jumpers")
-  expect run.checklist.contains("] Drill out A4")
-}
+// ---- Screws ----
 
 test "a screw keeps A1 as the corner" with scenarios {
   text = """
@@ -467,25 +502,6 @@ test "a washer can make the board too large" with scenarios {
     )
 }
 
-test "screws are drawn on both sides, and hide no cut, joint, name or shading" with scenarios {
-  text = """
-    title Crowded screws
-    part J1 header pins=A,B
-    part T1 header pins=1
-    part T2 header pins=1
-    screw B4
-    screw AB10
-    clear B4
-    fix J1 A=A2 B=B2
-    fix T1 1=C7
-    fix T2 1=D4
-    """
-  run = lay_out(text)
-  expect run.result
-    == complete("Crowded screws", "29 strips (A to AC) of 11 holes (1 to 11), 3 cuts, 0 jumpers")
-  expect run.checklist.contains("[ ] B4, 3.2 mm\n[ ] AB10, 3.2 mm\n")
-}
-
 test "a screw that has no room exits with 2" with scenarios {
   (headers, nets) =
     ("part J1 header pins=A,B\npart J2 header pins=A,B\n", "net A J1.A J2.A\nnet B J1.B J2.B\n")
@@ -509,70 +525,80 @@ test "a screw that has no room exits with 2" with scenarios {
   expect lay_out(text).result == refused(problem)
 }
 
-test "resistors that are given their true size lie flat" with scenarios {
+// ---- Pins that are shut in ----
+
+test "a header for four servos is reported as shut in" with scenarios {
   text = """
-    title Lying flat
-    part R1 resistor body=4x1
-    part R2 resistor body=4x1
-    net A R1.1 R2.1
-    net B R1.2 R2.2
+    title Four servos
+    part S header pins=S1,V1,G1;S2,V2,G2;S3,V3,G3;S4,V4,G4
+    part J header pins=V,G,A,B,C,D
+    net V J.V S.V1 S.V2 S.V3 S.V4
+    net G J.G S.G1 S.G2 S.G3 S.G4
+    net A J.A S.S1
+    net B J.B S.S2
+    net C J.C S.S3
+    net D J.D S.S4
+    """
+  expect lay_out(text).result
+    == incomplete("Four servos", "7 strips (A to G) of 7 holes (1 to 7), 3 cuts, 2 jumpers", [
+      "- Net B is in 2 pieces: S.S2 at G3 | J.B at C6",
+      "- Net C is in 2 pieces: S.S3 at G4 | J.C at B6",
+      "- Part S {shut_in}",
+    ])
+}
+
+test "parts that are shut in follow the other problems, in the file's order" with scenarios {
+  text = """
+    title Two blocks
+    board 2x2
+    part Z header pins=1,2,3;4,5,6;7,8,9
+    part A header pins=1,2,3;4,5,6;7,8,9
+    net X Z.5 A.5
+    """
+  expect lay_out(text).result
+    == incomplete("Two blocks", "6 strips (A to F) of 3 holes (1 to 3), 12 cuts, 0 jumpers", [
+      "- Net X is in 2 pieces: Z.5 at E2 | A.5 at B2",
+      too_large,
+      "- Part Z {shut_in}",
+      "- Part A {shut_in}",
+    ])
+}
+
+test "pins with nothing to reach aren't shut in" with scenarios {
+  text = "title Nothing to reach\npart K header pins=1,2,3,4;5,6,7,8;9,10,11,12\nnet X K.6 K.7"
+  expect lay_out(text).result
+    == complete("Nothing to reach", "3 strips (A to C) of 4 holes (1 to 4), 8 cuts, 0 jumpers")
+}
+
+test "a part isn't shut in just because the board is too narrow to turn it" with scenarios {
+  text =
+    "title Open when turned\nboard 1x9\npart J1 header pins=3\npart T header pins=1\nnet X J1.2 T.1"
+  expect lay_out(text).result
+    == incomplete("Open when turned", "3 strips (A to C) of 2 holes (1 to 2), 0 cuts, 0 jumpers", [
+      too_large,
+    ])
+}
+
+// ---- The checklist ----
+
+test "the checklist starts with the spare pins, in their parts' own order" with scenarios {
+  text = """
+    title Spare pins
+    clear E1
+    part U1 header pins=OUT,V,G,NC
+    part C1 header pins=V,G
+    part J1 header pins=V,G,SENSE
+    fix U1 OUT=A1 NC=D1
+    fix C1 V=B2 G=C2
+    fix J1 V=B3 G=C3
+    net V U1.V C1.V J1.V
+    net G U1.G C1.G J1.G
     """
   run = lay_out(text)
   expect run.result
-    == complete("Lying flat", "5 strips (A to E) of 2 holes (1 to 2), 0 cuts, 0 jumpers")
-  expect not run.checklist.contains("standing")
-  expect not run.has_section(check_spares) and not run.has_section(fit_screws)
-}
-
-test "they stand if their own spans allow it" with scenarios {
-  text = """
-    title Allowed to stand
-    part R1 resistor body=4x1 span=3..8
-    part R2 resistor span=3..8 body=4x1
-    net A R1.1 R2.1
-    net B R1.2 R2.2
-    """
-  run = lay_out(text)
-  expect run.result
-    == complete("Allowed to stand", "4 strips (A to D) of 2 holes (1 to 2), 0 cuts, 0 jumpers")
-  expect run.checklist.count("standing") == 2
-  expect not run.has_section(check_spares) and not run.has_section(fit_screws)
-}
-
-test "a long diode reaches five holes more than its body, in a fix and a row" with scenarios {
-  text = """
-    title Five more than the body
-    part D1 diode body=12x1
-    part D2 diode body=12x1 span=12..17
-    fix D1 A=A1 K=R1
-    row right 1 D1 D2
-    net A D1.A D2.A
-    net K D1.K D2.K
-    """
-  run = lay_out(text)
-  expect run.result == complete(
-    "Five more than the body",
-    "18 strips (A to R) of 2 holes (1 to 2), 0 cuts, 0 jumpers",
-  )
-  expect not run.checklist.contains("standing")
-  expect not run.has_section(check_spares) and not run.has_section(fit_screws)
-}
-
-test "a fix can't stand a resistor on end, or stretch a short one further" with scenarios {
-  (first_body, fixes, line, part, span) = each(
-    ("4x1", "fix R2 1=A1 2=D1", 3, "R2", "4..9"),
-    ("2x1", "fix R2 1=A1 2=J1\nfix R1 1=A2 2=J2", 4, "R1", "3..8"),
-  )
-  text = """
-    part R1 resistor body={first_body}
-    part R2 resistor body=4x1
-    {fixes}
-    net A R1.1 R2.1
-    net B R1.2 R2.2
-    """
-  expect lay_out(text).result == refused(
-    "line {line}: {part} won't go in those holes, since its leads have to be in line, with a span of {span}"
-  )
+    == complete("Spare pins", "5 strips (A to E) of 3 holes (1 to 3), 1 cut, 0 jumpers")
+  expect run.checklist.split_text("\n\n").get(1) == "{check_spares}\n[ ] U1.OUT U1.NC\n[ ] J1.SENSE"
+  expect not run.has_section(fit_screws)
 }
 
 test "the checklist ends by checking each screw that has a lead on its strips" with scenarios {
@@ -623,51 +649,53 @@ test "a screw is checked against the nearest lead on either side" with scenarios
   expect not run.has_section(check_spares)
 }
 
-test "the checklist starts with the spare pins, in their parts' own order" with scenarios {
+// ---- The pictures ----
+
+test "every kind of cut, joint, jumper and lead can be seen" with scenarios {
   text = """
-    title Spare pins
-    clear E1
-    part U1 header pins=OUT,V,G,NC
-    part C1 header pins=V,G
-    part J1 header pins=V,G,SENSE
-    fix U1 OUT=A1 NC=D1
-    fix C1 V=B2 G=C2
-    fix J1 V=B3 G=C3
-    net V U1.V C1.V J1.V
-    net G U1.G C1.G J1.G
+    title Every mark
+    part J1 header pins=A,B;C,D
+    part U1 dip pins=4
+    net P J1.A U1.3
+    net Q J1.B U1.2
+    net R J1.C U1.4
+    net S J1.D U1.1
     """
   run = lay_out(text)
   expect run.result
-    == complete("Spare pins", "5 strips (A to E) of 3 holes (1 to 3), 1 cut, 0 jumpers")
-  expect run.checklist.split_text("\n\n").get(1) == "{check_spares}\n[ ] U1.OUT U1.NC\n[ ] J1.SENSE"
-  expect not run.has_section(fit_screws)
+    == complete("Every mark", "4 strips (A to D) of 8 holes (1 to 8), 4 cuts, 4 jumpers")
+  expect run.checklist.contains("] Drill out ") and run.checklist.contains("] Knife between ")
 }
 
-test "the circuit is never overwritten" with scenarios {
-  with_tool(() => {
-    expect run_command("own/checklist.txt --out own")
-      == refused("the output would overwrite the circuit")
-    expect saved("own/checklist.txt") == pair
-  })
+test "clear areas are shaded on both sides, and a cut in one can be seen" with scenarios {
+  text = """
+    title Shaded
+    board 1x7
+    part A header pins=1
+    part B header pins=1
+    clear A2 A4
+    clear A3 A6
+    """
+  run = lay_out(text)
+  expect run.result == complete("Shaded", "1 strip (A to A) of 7 holes (1 to 7), 1 cut, 0 jumpers")
+  expect run.checklist.contains("] Drill out A4")
 }
 
-test "a folder that can't be made exits with 3" with scenarios {
-  with_tool(() => {
-    result = run_command("pair --out typo --effort 0")
-    expect result.exit_code == 3 and result.stdout == ""
-  })
-}
-
-test "two runs into one folder leave the files of just one" with scenarios {
-  with_tool(() => check_concurrent("old --out o --effort 0", "new --out o --effort 0"))
-}
-
-test "whatever fails, a folder never has files from two layouts" with scenarios {
-  with_tool(() => {
-    expect run_command("old --out o --effort 0").exit_code == 0
-    result = simulate(() => run_command("new --out o --effort 0"))
-    files = Output.all.filter_map(output => read_file("o/{output.file_name}"))
-    expect files.all(file => file.contains("Old")) or files.all(file => file.contains("New"))
-    if result.exit_code == 0 { expect files.count(file => file.contains("New")) == 3 }
-  })
+test "screws are drawn on both sides, and hide no cut, joint, name or shading" with scenarios {
+  text = """
+    title Crowded screws
+    part J1 header pins=A,B
+    part T1 header pins=1
+    part T2 header pins=1
+    screw B4
+    screw AB10
+    clear B4
+    fix J1 A=A2 B=B2
+    fix T1 1=C7
+    fix T2 1=D4
+    """
+  run = lay_out(text)
+  expect run.result
+    == complete("Crowded screws", "29 strips (A to AC) of 11 holes (1 to 11), 3 cuts, 0 jumpers")
+  expect run.checklist.contains("[ ] B4, 3.2 mm\n[ ] AB10, 3.2 mm\n")
 }
