@@ -1,6 +1,6 @@
 // These tests run the real main on a simulated machine. The helpers come first, and then the tests
 // by topic:
-// - Exit codes
+// - Options and exit codes
 // - Saving
 // - Reading a circuit
 // - Lying flat or standing on end
@@ -14,8 +14,13 @@ import ./pictures/proofreading { Picture, expect_same_board }
 
 const relay: Str = embed "../examples/relay.txt"
 const pair = "part J1 header pins=2\npart C1 capacitor\nnet A J1.1 C1.1\nnet B J1.2 C1.2\n"
+
+const two_headers =
+  "part J1 header pins=A,B\npart J2 header pins=A,B\nnet A J1.A J2.A\nnet B J1.B J2.B\n"
+
 const boxed_in = "part K1 custom pins=1,2,3;4,5,6;7,8,9\npart J1 header pins=1\nnet M K1.5 J1.1\n"
 
+const usual_arguments = "c.txt --out board"
 const too_large = "- No layout was found that fits the board size given. This one is larger."
 const shut_in = "has a pin shut in whichever way it's turned, so no seed or effort will help."
 const check_spares = "Check that these pins are meant to be spare"
@@ -46,10 +51,10 @@ fn expect_pictures_match(folder: Str) {
   )
 }
 
-// Runs the command on a circuit as a user would, and saves in board/.
-fn run_on(text: Str) -> CommandResult {
+// Puts a circuit in c.txt, and runs the command as a user would.
+fn run_on(text: Str, arguments: Str = usual_arguments) -> CommandResult {
   write_file("c.txt", text)
-  run_command("c.txt --out board")
+  run_command(arguments)
 }
 
 data Run { result: CommandResult, checklist: Text = "" }
@@ -58,10 +63,10 @@ fn Run.has_section(self, heading: Str) -> Bool { @checklist.lines().has(heading)
 
 // Does that on a new machine. A refusal has to save nothing, and otherwise all three files have to
 // show the one board that was reported.
-fn lay_out(text: Str) -> Run {
+fn lay_out(text: Str, arguments: Str = usual_arguments) -> Run {
   var run = Run { result: CommandResult {} }
   with_tool(() => {
-    run.result = run_on(text)
+    run.result = run_on(text, arguments)
     if run.result.exit_code == 2 {
       expect Output.all.all(output => read_file("board/{output.file_name}") is none)
     } else {
@@ -88,7 +93,7 @@ fn refused(message: Str) -> CommandResult {
   CommandResult { exit_code: 2, stderr: "stripboard: {message}\n" }
 }
 
-// ---- Exit codes ----
+// ---- Options and exit codes ----
 
 test "a complete layout is saved, and exits with 0" with scenarios {
   with_tool(() => {
@@ -116,6 +121,22 @@ test "a board that's larger than was allowed exits with 1" with scenarios {
     result = run_command("cramped --out o --effort 0")
     expect result.exit_code == 1 and result.stdout.contains("- No layout was found that fits")
   })
+}
+
+test "options may come before the circuit, and --out may be written -o" with scenarios {
+  text = """
+    title Decoupling
+    part C1 electrolytic value=100u
+    part C2 capacitor value=100n
+    part J1 header pins=V,G
+    fix C1 +=A2 -=B2
+    fix C2 1=A4 2=B4
+    fix J1 V=A5 G=B5
+    net V J1.V C1.+ C2.1
+    net G J1.G C1.- C2.2
+    """
+  expect lay_out(text, "--effort 0 --seed 7 -o board c.txt").result
+    == complete("Decoupling", "2 strips (A to B) of 5 holes (1 to 5), 0 cuts, 0 jumpers")
 }
 
 test "bad input exits with 2, and saves nothing" with scenarios {
@@ -150,6 +171,25 @@ test "the circuit is never overwritten" with scenarios {
   })
 }
 
+test "nothing is saved beside a circuit that would be overwritten" with scenarios {
+  with_tool(() => {
+    write_file("board/checklist.txt", two_headers)
+    expect run_command("board/checklist.txt --out board")
+      == refused("the output would overwrite the circuit")
+    expect saved("board/checklist.txt") == two_headers
+    expect read_file("board/component-side.svg") is none
+    expect read_file("board/copper-side.svg") is none
+  })
+}
+
+test "a circuit that's named as the folder exits with 3, and stays as it was" with scenarios {
+  with_tool(() => {
+    expect run_on(two_headers, "c.txt --out c.txt")
+      == CommandResult { exit_code: 3, stderr: "stripboard: \"c.txt\": it isn't a folder\n" }
+    expect saved("c.txt") == two_headers
+  })
+}
+
 test "a folder that can't be made exits with 3" with scenarios {
   with_tool(() => {
     result = run_command("pair --out typo --effort 0")
@@ -172,6 +212,23 @@ test "whatever fails, a folder never has files from two layouts" with scenarios 
 }
 
 // ---- Reading a circuit ----
+
+test "a file from Windows, with comments and no title, is laid out" with scenarios {
+  text = """
+    \u{feff}# No title, and saved on Windows
+    part Q1 transistor pins=E,B,C
+    part J1 header pins=E,B,RESET#
+
+    fix Q1 E=A1 C=C1  # its round back is over column 2
+    fix J1 E=A3 B=B3
+    net E Q1.E J1.E
+    net B Q1.B J1.B
+    net C Q1.C J1.RESET#
+
+    """
+  expect lay_out(text.replace("\n", "\r\n")).result
+    == complete("Stripboard layout", "3 strips (A to C) of 3 holes (1 to 3), 0 cuts, 0 jumpers")
+}
 
 test "a net may have one pin on each of two lines" with scenarios {
   text = """
@@ -220,6 +277,36 @@ test "a net with one pin exits with 2, and nothing is saved or removed" with sce
     expect run_on(text) == refused("{problem}, so check its spelling or leave it out")
     expect Output.all.map(output => saved("board/{output.file_name}")) == earlier
   })
+}
+
+test "the first conflict is reported before a lone pin, and blank lines count" with scenarios {
+  text = """
+    net LONE J1.E
+
+    # The transistor's back is in the header's way.
+    fix Q1 E=A1 C=C1
+    part Q1 transistor pins=E,B,C
+    clear H8
+
+    fix J1 E=A2 B=B2
+    part J1 header pins=E,B,C
+    screw A5
+    """
+  expect lay_out(text).result == refused("line 8: Q1, J1 would be on top of each other")
+}
+
+test "names that look alike are reported before a lone pin, with both lines" with scenarios {
+  text = """
+    net LONE J1.B
+    part J1 header pins=A,B
+    part J2 header pins=A,B
+
+    net V-IN J1.A
+    # The next name has an en dash.
+    net V\u{2013}IN J2.A J2.B
+    """
+  expect lay_out(text).result
+    == refused("line 7: this net's name looks like the one on line 5, but has other characters")
 }
 
 // ---- Lying flat or standing on end ----
@@ -348,6 +435,32 @@ test "a row's parts are a pitch apart" with scenarios {
     """
   expect lay_out(text).result
     == complete("Three lamps", "2 strips (A to B) of 11 holes (1 to 11), 0 cuts, 0 jumpers")
+}
+
+test "a row runs down from a fixed part" with scenarios {
+  text = """
+    title Two terminals
+    part T1 custom pins=.,.,.;A,.,B
+    part T2 custom pins=.,.,.;A,.,B
+    fix T1 A=B2 B=B4
+    row down 3 T1 T2
+    net A T1.A T2.A
+    net B T1.B T2.B
+    """
+  expect lay_out(text).result
+    == complete("Two terminals", "5 strips (A to E) of 5 holes (1 to 5), 2 cuts, 2 jumpers")
+}
+
+test "a row of parts that aren't alike exits with 2" with scenarios {
+  text = """
+    row down 4 D1 D2 D3
+    part D1 led
+    part D2 led value=green pins=K,A
+    part D3 led body=3x3
+    """
+  expect lay_out(text).result == refused(
+    "line 1: D3 can't be in a row with D1, which has another kind, pin positions, span or body"
+  )
 }
 
 test "a row that runs into a clear area exits with 2" with scenarios {
