@@ -1,9 +1,10 @@
 // What it means for a pin to be shut in, and the proof that no board connects one: rule 8 of
 // NOTES.md. Nothing here is built.
 import ./board { Cut, Jumper, are_joined, joining_goes_both_ways, on_one_piece }
+import ./fitting { is_moved }
 import ./holes { Hole, Turn }
 import ./layout { Layout, joins_as_requested }
-import ./parts { Footprint, Part, Pose }
+import ./parts { Footprint, Part }
 import ./rules { is_in, jumper_is_over, part_is_over, things_over }
 import ./siting
 
@@ -19,18 +20,6 @@ pub spec fn is_shut_in_at(parts: [Part], index: Int, turn: Turn) -> Bool {
 }
 
 spec fn turned(hole: Hole, turn: Turn) -> Hole { hole.turned(turn) }
-
-// A fixed pattern goes on the board at one of those turns.
-pub spec fn is_turned_and_moved(part: Part, pose: Pose, leads: [Hole]) -> Bool {
-  :rigid(rigid) = part.shape else return true
-  is_moved(rigid.pins.map(hole => turned(hole, pose.turn)), leads, pose.origin)
-}
-
-pub spec fn is_moved(from: [Hole], to: [Hole], offset: Hole) -> Bool {
-  from.size == to.size and every i, hole in from {
-    to[i].row == hole.row + offset.row and to[i].column == hole.column + offset.column
-  }
-}
 
 // `leads` has the hole of each of the part's pins.
 pub spec fn has_enclosed_pin(parts: [Part], index: Int, leads: [Hole]) -> Bool {

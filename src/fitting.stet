@@ -1,7 +1,7 @@
-// What it takes for a part to go in as it is: rule 4 of NOTES.md. This judges a footprint by where
-// its leads are, and calls none of the code that turns a part or works out its holes.
+// What it takes for a part to go in as it is, which is rule 4 of NOTES.md, and where a pose puts
+// its leads. This calls none of the code that turns a part or works out its holes.
 import ./holes { Area, Hole }
-import ./parts { Flexible, Footprint, Part, Rigid, Shape }
+import ./parts { Flexible, Footprint, Part, Pose, Rigid, Shape }
 import ./rules { is_in }
 
 pub spec fn goes_in_as_it_is(part: Part, footprint: Footprint) -> Bool {
@@ -14,6 +14,42 @@ pub spec fn goes_in_as_it_is(part: Part, footprint: Footprint) -> Bool {
             == is_under_body(hole, flexible, footprint.leads[0], footprint.leads[1])
       }
     :rigid(rigid) => is_same_pattern(rigid.pins, footprint.leads) and is_same_body(rigid, footprint)
+  }
+}
+
+// There's a lead for each pin of the unturned part, and it's where the pose takes that pin.
+pub spec fn follows_pose(part: Part, pose: Pose, leads: [Hole]) -> Bool {
+  leads.size == lead_count(part.shape)
+    and every pin, lead in leads { is_taken_to(pose, unturned_pin(part, pose.span, pin), lead) }
+}
+
+spec fn lead_count(shape: Shape) -> Int {
+  match shape {
+    :rigid(rigid) => rigid.pins.size
+    :flexible(_) => 2
+  }
+}
+
+pub spec fn unturned_pin(part: Part, span: Int, pin: Int) -> Hole {
+  match part.shape {
+    :rigid(rigid) => rigid.pins.get(pin) else Hole { row: 0, column: 0 }
+    :flexible(_) => Hole { row: 0, column: if pin == 0 { 0 } else { span } }
+  }
+}
+
+pub spec fn is_taken_to(pose: Pose, pin: Hole, lead: Hole) -> Bool {
+  (down, right) = (lead.row - pose.origin.row, lead.column - pose.origin.column)
+  match pose.turn {
+    :unturned => down == pin.row and right == pin.column
+    :quarter => down == pin.column and right == -pin.row
+    :half => down == -pin.row and right == -pin.column
+    :three_quarters => down == -pin.column and right == pin.row
+  }
+}
+
+pub spec fn is_moved(from: [Hole], to: [Hole], offset: Hole) -> Bool {
+  from.size == to.size and every i, hole in from {
+    to[i].row == hole.row + offset.row and to[i].column == hole.column + offset.column
   }
 }
 

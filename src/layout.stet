@@ -4,14 +4,14 @@ import ./board { Board, are_joined, joining_goes_both_ways, trace_copper }
 import ./circuit { Circuit, has_no_lone_pin }
 import ./clearance { is_buildable, takes_room }
 import ./current { is_path, route }
-import ./enclosure { is_shut_in_at, is_shut_in_at_every_turn, is_turned_and_moved }
-import ./fitting { goes_in_as_it_is }
+import ./enclosure { is_shut_in_at, is_shut_in_at_every_turn }
+import ./fitting { follows_pose, goes_in_as_it_is }
 import ./holes { Hole }
 import ./parts { Footprint, Part, Pin }
 import ./placements { Edge, is_turn_given }
 import ./rules { can_be_built }
 import ./shut_in { is_always_shut_in, is_shut_in_when_turned }
-import ./siting { follows_pose, has_every_edge, obeys, settles_turn }
+import ./siting { has_every_edge, obeys, settles_turn }
 
 // A pin, and the hole that it's in.
 pub data Terminal { part: Text, pin: Pin, hole: Hole }
@@ -35,10 +35,9 @@ pub type Layout {
   claim every i, part in @circuit.parts {
     part.can_take(@board.poses[i]) and @footprints[i] == part.footprint(@board.poses[i])
   }
+  // Turning them didn't overflow, which lets enclosure.stet turn their pins too.
+  claim every i, part in @circuit.parts { part.footprint(@board.poses[i]) returns _ }
   claim every i, part in @circuit.parts { goes_in_as_it_is(part, @footprints[i]) }
-  claim every i, part in @circuit.parts {
-    is_turned_and_moved(part, @board.poses[i], @footprints[i].leads)
-  }
   claim every i, part in @circuit.parts {
     follows_pose(part, @board.poses[i], @footprints[i].leads)
   }

@@ -1,8 +1,6 @@
 // Parts, and the holes that one takes up in each position that it can have.
 import ./holes { Area, Hole, Turn }
-import ./enclosure { is_turned_and_moved }
-import ./fitting { goes_in_as_it_is, is_span_allowed }
-import ./siting { follows_pose }
+import ./fitting { follows_pose, goes_in_as_it_is, is_span_allowed }
 
 pub const max_length = 200
 
@@ -74,7 +72,6 @@ fn Flexible.footprint(self, span: Int) -> Footprint {
 
 pub fn Part.footprint(self, pose: Pose) -> Footprint {
   claim if is_span_allowed(self, pose.span) { goes_in_as_it_is(self, result) }
-  claim is_turned_and_moved(self, pose, result.leads)
   claim follows_pose(self, pose, result.leads)
 
   unturned = match @shape {

@@ -4,9 +4,10 @@
 import ./board { Board, Cut, Jumper, are_joined, on_one_piece }
 import ./current { is_path }
 import ./enclosure
+import ./fitting { is_moved, is_taken_to, unturned_pin }
 import ./holes { Area, Hole, Side, Turn }
 import ./layout { Layout }
-import ./parts { Footprint, Part, Pose }
+import ./parts { Footprint, Pose }
 import ./placements { Edge, Fix, Placement, Row }
 import ./rules { is_drilled, is_in, is_on, jumper_is_over, part_is_over }
 
@@ -173,7 +174,7 @@ pub proof fn a_row_has_even_leads(layout: Layout, row: Row, at: Size) {
   spec (before, next) = (row.parts[at - 1], row.parts[at])
   claim before < layout.footprints.size and next < layout.footprints.size
   claim if layout.circuit.parts[before].shape == layout.circuit.parts[next].shape {
-    enclosure.is_moved(layout.footprints[before].leads, layout.footprints[next].leads, row.step)
+    is_moved(layout.footprints[before].leads, layout.footprints[next].leads, row.step)
   }
 }
 
@@ -223,28 +224,6 @@ proof fn only_its_own_piece_reaches(cuts: [Cut], jumpers: [Jumper], hole: Hole) 
 
   if jumpers.size > 0 {
     only_its_own_piece_reaches(cuts, jumpers[..jumpers.size - 1], hole)
-  }
-}
-
-spec fn unturned_pin(part: Part, span: Int, pin: Int) -> Hole {
-  match part.shape {
-    :rigid(rigid) => rigid.pins.get(pin) else Hole { row: 0, column: 0 }
-    :flexible(_) => Hole { row: 0, column: if pin == 0 { 0 } else { span } }
-  }
-}
-
-// Each lead is where the pose takes that pin of the unturned part.
-pub spec fn follows_pose(part: Part, pose: Pose, leads: [Hole]) -> Bool {
-  every pin, lead in leads { is_taken_to(pose, unturned_pin(part, pose.span, pin), lead) }
-}
-
-spec fn is_taken_to(pose: Pose, pin: Hole, lead: Hole) -> Bool {
-  (down, right) = (lead.row - pose.origin.row, lead.column - pose.origin.column)
-  match pose.turn {
-    :unturned => down == pin.row and right == pin.column
-    :quarter => down == pin.column and right == -pin.row
-    :half => down == -pin.row and right == -pin.column
-    :three_quarters => down == -pin.column and right == pin.row
   }
 }
 
