@@ -1,12 +1,14 @@
-// What it means for a pin to be shut in, and the proof that no board connects one: rule 8 of
-// NOTES.md. Nothing here is built.
+// What it means for a pin to be shut in and for a part's turn to be settled, and the proof that no
+// board connects a part that's reported as shut in: rule 8 of NOTES.md. shut_in.stet finds those
+// parts. Nothing here is built.
 import ./board { Cut, Jumper, are_joined, joining_goes_both_ways, on_one_piece }
-import ./fitting { is_moved }
+import ./fitting { is_moved, is_taken_to, unturned_pin }
 import ./holes { Hole, Turn }
-import ./layout { Layout, joins_as_requested }
-import ./parts { Footprint, Part }
-import ./rules { is_in, jumper_is_over, part_is_over, things_over }
-import ./siting
+import ./layout { Layout, leads_are_under_their_part }
+import ./parts { Footprint, Part, Pose }
+import ./placements { Fix, Placement, Row }
+import ./rules { jumper_is_over, part_is_over, things_over }
+import ./siting { has_pins_in_their_holes, is_lined_up }
 
 pub spec fn is_shut_in_at_every_turn(parts: [Part], index: Int) -> Bool {
   every turn: Turn { is_shut_in_at(parts, index, turn) }
@@ -64,6 +66,22 @@ spec fn is_between(hole: Hole, left: Hole, right: Hole) -> Bool {
   left.row == hole.row == right.row and left.column < hole.column < right.column
 }
 
+// Whether a fix or a front names the part, or another part of its row.
+pub spec fn settles_turn(placements: [Placement], part: Int) -> Bool {
+  names_turn(placements, part) or any placement in placements {
+    placement is :row(row)
+      and (any member in row.parts { member == part })
+      and any other in row.parts { names_turn(placements, other) }
+  }
+}
+
+pub spec fn names_turn(placements: [Placement], part: Int) -> Bool {
+  any placement in placements {
+    (placement is :fix(fix) and fix.part == part)
+      or (placement is :edge(edge) and edge.part == part and edge.front is not none)
+  }
+}
+
 // Each pin of the part is joined to the other pins of its net, and to no others.
 spec fn is_connected(layout: Layout, index: Int) -> Bool {
   0 <= index < layout.footprints.size and every pin in 0..layout.footprints[index].leads.size {
@@ -102,7 +120,7 @@ pub proof fn no_obedient_layout_connects_it(reported: Layout, layout: Layout, in
   require index < reported.is_shut_in_as_given.size, reported.is_shut_in_as_given[index]
   claim not is_connected(layout, index)
 
-  siting.a_settled_turn_never_differs(reported, layout, index)
+  a_settled_turn_never_differs(reported, layout, index)
   this_turn_cannot_connect_it(layout, index)
 }
 
@@ -182,11 +200,6 @@ proof fn an_enclosed_pin_is_wrong(layout: Layout, index: Size, pin: Int, left: I
       prove things_over(lead, layout.footprints, board.jumpers) <= 1
     }
   }
-}
-
-pub proof fn leads_are_under_their_part(layout: Layout, index: Size) {
-  require index < layout.footprints.size
-  claim every lead in layout.footprints[index].leads { is_in(layout.footprints[index].reach, lead) }
 }
 
 // With no jumper between two holes, current that reaches neither of them stays between them.
@@ -279,5 +292,81 @@ proof fn terminals_are_in_order(parts: [Part], footprints: [Footprint]) {
     every j in 0..i {
       pins_before(parts, j) + parts[j].pins.size <= pins_before(parts, i)
     }
+  }
+}
+
+// No seed or effort can turn a part another way once a fix or a front has settled its turn.
+proof fn a_settled_turn_never_differs(a: Layout, b: Layout, part: Size) {
+  require a.circuit == b.circuit,
+    part < a.circuit.parts.size,
+    settles_turn(a.circuit.placements, part)
+  claim a.board.poses[part].turn == b.board.poses[part].turn
+
+  prove every other in 0..a.circuit.parts.size {
+    if names_turn(a.circuit.placements, other) {
+      a.board.poses[other].turn == b.board.poses[other].turn
+    }
+  } by {
+    a_named_turn_never_differs(a, b, other)
+  }
+
+  prove every placement in a.circuit.placements {
+    if placement is :row(row) {
+      has_one_turn(a.board.poses, row, row.parts.size)
+        and has_one_turn(b.board.poses, row, row.parts.size)
+    }
+  } by {
+    // On both boards, the part has the turn of whichever one in its row was named.
+    if placement is :row(row) {
+      a_row_has_one_turn(a.board.poses, row, row.parts.size)
+      a_row_has_one_turn(b.board.poses, row, row.parts.size)
+    }
+  }
+}
+
+spec fn has_one_turn(poses: [Pose], row: Row, count: Int) -> Bool {
+  count <= row.parts.size and row.parts[0] < poses.size and every at in 0..count {
+    row.parts[at] < poses.size and poses[row.parts[at]].turn == poses[row.parts[0]].turn
+  }
+}
+
+proof fn a_row_has_one_turn(poses: [Pose], row: Row, count: Int) {
+  require is_lined_up(poses, row), 1 <= count <= row.parts.size
+  claim has_one_turn(poses, row, count)
+  decreases count
+
+  if count > 1 { a_row_has_one_turn(poses, row, count - 1) }
+}
+
+proof fn a_named_turn_never_differs(a: Layout, b: Layout, part: Size) {
+  require a.circuit == b.circuit, part < a.circuit.parts.size
+  claim if names_turn(a.circuit.placements, part) {
+    a.board.poses[part].turn == b.board.poses[part].turn
+  }
+
+  prove every placement in a.circuit.placements {
+    if placement is :fix(fix) and fix.part == part {
+      a.board.poses[part].turn == b.board.poses[part].turn
+    }
+  } by {
+    if placement is :fix(fix) and fix.part == part { a_fix_has_one_turn(a, b, fix) }
+  }
+}
+
+// Two leads are never in one hole, so the way from one to the other gives the turn.
+proof fn a_fix_has_one_turn(a: Layout, b: Layout, fix: Fix) {
+  require a.circuit == b.circuit
+  require has_pins_in_their_holes(a.board, a.footprints, fix),
+    has_pins_in_their_holes(b.board, b.footprints, fix)
+  claim a.board.poses[fix.part].turn == b.board.poses[fix.part].turn
+
+  if fix.pins.size >= 2 {
+    spec (first, second) = (fix.pins[0], fix.pins[1])
+    prove rules.leads_in(first.hole, a.footprints, a.board.jumpers)
+      <= rules.room_in(first.hole, a.board)
+    prove first.hole != second.hole
+    spec (part, pose) = (a.circuit.parts[fix.part], a.board.poses[fix.part])
+    prove is_taken_to(pose, unturned_pin(part, pose.span, first.pin), first.hole)
+    prove is_taken_to(pose, unturned_pin(part, pose.span, second.pin), second.hole)
   }
 }

@@ -4,14 +4,14 @@ import ./board { Board, are_joined, joining_goes_both_ways, trace_copper }
 import ./circuit { Circuit, has_no_lone_pin }
 import ./clearance { is_buildable, takes_room }
 import ./current { is_path, route }
-import ./enclosure { is_shut_in_at, is_shut_in_at_every_turn }
+import ./enclosure { is_shut_in_at, is_shut_in_at_every_turn, settles_turn }
 import ./fitting { follows_pose, goes_in_as_it_is }
 import ./holes { Hole }
 import ./parts { Footprint, Part, Pin }
-import ./placements { Edge, is_turn_given }
-import ./rules { can_be_built }
-import ./shut_in { is_always_shut_in, is_shut_in_when_turned }
-import ./siting { has_every_edge, obeys, settles_turn }
+import ./placements { Edge }
+import ./rules { can_be_built, is_in }
+import ./shut_in { is_always_shut_in, is_shut_in_when_turned, is_turn_given }
+import ./siting { has_every_edge, obeys }
 
 // A pin, and the hole that it's in.
 pub data Terminal { part: Text, pin: Pin, hole: Hole }
@@ -159,6 +159,11 @@ fn wiring_faults(board: Board, terminals: [Terminal]) -> List<Fault> {
   }
 
   faults
+}
+
+pub proof fn leads_are_under_their_part(layout: Layout, index: Size) {
+  require index < layout.footprints.size
+  claim every lead in layout.footprints[index].leads { is_in(layout.footprints[index].reach, lead) }
 }
 
 // The harms that `can_be_built` is there to prevent, said of two things at a time.

@@ -4,7 +4,7 @@ import ./holes { Area, Hole, Side, Turn, outward }
 import ./clearance { takes_room }
 import ./parts { Footprint }
 import ./rules { can_be_built, part_is_over }
-import ./siting { faces_out, is_on_its_edge, names_turn, obeys, settles_turn }
+import ./siting { faces_out, is_on_its_edge, obeys }
 
 // Parts and pins are given by their indexes.
 pub data FixedPin { pin: Size, hole: Hole }
@@ -34,28 +34,6 @@ pub fn washer_of(screw: Hole) -> Area { Area.between(screw, screw).grown(1, 1) }
 
 pub fn edges(placements: [Placement]) -> List<Edge> {
   placements.filter_map(placement => if placement is :edge(edge) { edge } else { none })
-}
-
-// Whether a fix or a front settles the part's turn, which may be on another part of its row.
-pub fn is_turn_given(placements: [Placement], part: Size) -> Bool {
-  claim result == settles_turn(placements, part)
-
-  is_turned_directly(placements, part)
-    or placements.any(
-      placement => placement is :row(row)
-        and row.parts.has(part)
-        and row.parts.any(other => is_turned_directly(placements, other))
-    )
-}
-
-fn is_turned_directly(placements: [Placement], part: Size) -> Bool {
-  claim result == names_turn(placements, part)
-
-  placements.any(placement => match placement {
-    :fix(fix) => fix.part == part
-    :edge(edge) => edge.part == part and edge.front is not none
-    :row(_) | :clear(_) | :screw(_) => false
-  })
 }
 
 pub fn Edge.allows(self, turn: Turn) -> Bool {

@@ -1,8 +1,11 @@
 // Finds the parts that no search can connect. Nothing fits under a part's body, so a pin there is
 // only reached along its strip, and never past a pin that it mustn't touch.
-import ./enclosure { has_enclosed_pin, is_enclosed, is_shut_in_at, is_shut_in_at_every_turn }
+import ./enclosure {
+  has_enclosed_pin, is_enclosed, is_shut_in_at, is_shut_in_at_every_turn, names_turn, settles_turn,
+}
 import ./holes { Hole, Turn }
 import ./parts { Part, Pin }
+import ./placements { Placement }
 
 // Whether the part at `index` has some pin shut in, whichever way it's turned.
 pub fn is_always_shut_in(parts: [Part], index: Size) -> Bool {
@@ -72,4 +75,26 @@ fn nearest_strangers(pins: [Pin], leads: [Hole], net: Str, hole: Hole) -> (Int?,
   }
 
   (left, right)
+}
+
+// Whether a fix or a front settles the part's turn, which may be on another part of its row.
+pub fn is_turn_given(placements: [Placement], part: Size) -> Bool {
+  claim result == settles_turn(placements, part)
+
+  is_turned_directly(placements, part)
+    or placements.any(
+      placement => placement is :row(row)
+        and row.parts.has(part)
+        and row.parts.any(other => is_turned_directly(placements, other))
+    )
+}
+
+fn is_turned_directly(placements: [Placement], part: Size) -> Bool {
+  claim result == names_turn(placements, part)
+
+  placements.any(placement => match placement {
+    :fix(fix) => fix.part == part
+    :edge(edge) => edge.part == part and edge.front is not none
+    :row(_) | :clear(_) | :screw(_) => false
+  })
 }

@@ -1,12 +1,12 @@
-// What it means for a board to obey the lines that say where things go: rules 9, 10 and 11 of
-// NOTES.md. The checks in placements.stet are proved against these, so they share no helpers.
-// Nothing here is built.
+// What it means for a board to obey the lines that say where things go (rules 9 to 11 of NOTES.md),
+// which leads a screw is checked against (rule 12), and the harms that obeying is proved to
+// prevent. placements.stet and checklist.stet are proved against these, so they share no helpers
+// with them. Nothing here is built.
 import ./board { Board, Cut, Jumper, are_joined, on_one_piece }
 import ./current { is_path }
-import ./enclosure
-import ./fitting { is_moved, is_taken_to, unturned_pin }
+import ./fitting { is_moved, unturned_pin }
 import ./holes { Area, Hole, Side, Turn }
-import ./layout { Layout }
+import ./layout { Layout, leads_are_under_their_part }
 import ./parts { Footprint, Pose }
 import ./placements { Edge, Fix, Placement, Row }
 import ./rules { is_drilled, is_in, is_on, jumper_is_over, part_is_over }
@@ -32,29 +32,7 @@ pub spec fn is_under_washer(screw: Hole, hole: Hole) -> Bool {
   -1 <= hole.row - screw.row <= 1 and -1 <= hole.column - screw.column <= 1
 }
 
-// A pin or a jumper's end is in the hole.
-pub spec fn has_lead(layout: Layout, hole: Hole) -> Bool {
-  (any footprint in layout.footprints { footprint.leads.has(hole) })
-    or any jumper in layout.board.jumpers {
-      jumper.upper_end() == hole or jumper.lower_end() == hole
-    }
-}
-
-// Rule 12 of NOTES.md: the hole has the first lead along one of the washer's strips, either way.
-pub spec fn is_nearest_lead(layout: Layout, screw: Hole, hole: Hole) -> Bool {
-  has_lead(layout, hole)
-    and -1 <= hole.row - screw.row <= 1
-    and hole.column != screw.column
-    and every other: Hole {
-      if other.row == hole.row
-          and (hole.column < other.column < screw.column
-            or screw.column < other.column < hole.column) {
-        not has_lead(layout, other)
-      }
-    }
-}
-
-spec fn has_pins_in_their_holes(board: Board, footprints: [Footprint], fix: Fix) -> Bool {
+pub spec fn has_pins_in_their_holes(board: Board, footprints: [Footprint], fix: Fix) -> Bool {
   fix.part < footprints.size
     and fix.part < board.poses.size
     and (fix.pins.size >= 2 or board.poses[fix.part].turn == :unturned)
@@ -76,7 +54,7 @@ spec fn bearing(side: Side) -> Int {
   }
 }
 
-spec fn is_lined_up(poses: [Pose], row: Row) -> Bool {
+pub spec fn is_lined_up(poses: [Pose], row: Row) -> Bool {
   every at in 1..row.parts.size {
     row.parts[at - 1] < poses.size
       and row.parts[at] < poses.size
@@ -130,6 +108,28 @@ pub spec fn is_outermost(board: Board, hole: Hole, side: Side) -> Bool {
   }
 }
 
+// A pin or a jumper's end is in the hole.
+pub spec fn has_lead(layout: Layout, hole: Hole) -> Bool {
+  (any footprint in layout.footprints { footprint.leads.has(hole) })
+    or any jumper in layout.board.jumpers {
+      jumper.upper_end() == hole or jumper.lower_end() == hole
+    }
+}
+
+// Rule 12 of NOTES.md: the hole has the first lead along one of the washer's strips, either way.
+pub spec fn is_nearest_lead(layout: Layout, screw: Hole, hole: Hole) -> Bool {
+  has_lead(layout, hole)
+    and -1 <= hole.row - screw.row <= 1
+    and hole.column != screw.column
+    and every other: Hole {
+      if other.row == hole.row
+          and (hole.column < other.column < screw.column
+            or screw.column < other.column < hole.column) {
+        not has_lead(layout, other)
+      }
+    }
+}
+
 // The harms that `obeys` is there to prevent, said of the holes that leads go in. First, a screw
 // through a clear area hits no lead.
 pub proof fn no_lead_is_in_a_clear_area(layout: Layout, area: Area, index: Size) {
@@ -140,7 +140,7 @@ pub proof fn no_lead_is_in_a_clear_area(layout: Layout, area: Area, index: Size)
     not is_in(area, jumper.upper_end()) and not is_in(area, jumper.lower_end())
   }
 
-  enclosure.leads_are_under_their_part(layout, index)
+  leads_are_under_their_part(layout, index)
 }
 
 // Second, a part doesn't face into the board: a pin that's nearer its front is that much nearer the
@@ -188,7 +188,7 @@ pub proof fn no_lead_is_under_a_washer(layout: Layout, screw: Hole, index: Size)
       and not is_under_washer(screw, jumper.lower_end())
   }
 
-  enclosure.leads_are_under_their_part(layout, index)
+  leads_are_under_their_part(layout, index)
 }
 
 // Fifth, no path from a pin comes under a washer, even on an incomplete board. So the washers and
@@ -224,97 +224,5 @@ proof fn only_its_own_piece_reaches(cuts: [Cut], jumpers: [Jumper], hole: Hole) 
 
   if jumpers.size > 0 {
     only_its_own_piece_reaches(cuts, jumpers[..jumpers.size - 1], hole)
-  }
-}
-
-// Whether a fix or a front names the part, or another part of its row.
-pub spec fn settles_turn(placements: [Placement], part: Int) -> Bool {
-  names_turn(placements, part) or any placement in placements {
-    placement is :row(row)
-      and (any member in row.parts { member == part })
-      and any other in row.parts { names_turn(placements, other) }
-  }
-}
-
-pub spec fn names_turn(placements: [Placement], part: Int) -> Bool {
-  any placement in placements {
-    (placement is :fix(fix) and fix.part == part)
-      or (placement is :edge(edge) and edge.part == part and edge.front is not none)
-  }
-}
-
-// So no seed or effort can turn such a part another way.
-pub proof fn a_settled_turn_never_differs(a: Layout, b: Layout, part: Size) {
-  require a.circuit == b.circuit,
-    part < a.circuit.parts.size,
-    settles_turn(a.circuit.placements, part)
-  claim a.board.poses[part].turn == b.board.poses[part].turn
-
-  prove every other in 0..a.circuit.parts.size {
-    if names_turn(a.circuit.placements, other) {
-      a.board.poses[other].turn == b.board.poses[other].turn
-    }
-  } by {
-    a_named_turn_never_differs(a, b, other)
-  }
-
-  prove every placement in a.circuit.placements {
-    if placement is :row(row) {
-      has_one_turn(a.board.poses, row, row.parts.size)
-        and has_one_turn(b.board.poses, row, row.parts.size)
-    }
-  } by {
-    // On both boards, the part has the turn of whichever one in its row was named.
-    if placement is :row(row) {
-      a_row_has_one_turn(a.board.poses, row, row.parts.size)
-      a_row_has_one_turn(b.board.poses, row, row.parts.size)
-    }
-  }
-}
-
-spec fn has_one_turn(poses: [Pose], row: Row, count: Int) -> Bool {
-  count <= row.parts.size and row.parts[0] < poses.size and every at in 0..count {
-    row.parts[at] < poses.size and poses[row.parts[at]].turn == poses[row.parts[0]].turn
-  }
-}
-
-proof fn a_row_has_one_turn(poses: [Pose], row: Row, count: Int) {
-  require is_lined_up(poses, row), 1 <= count <= row.parts.size
-  claim has_one_turn(poses, row, count)
-  decreases count
-
-  if count > 1 { a_row_has_one_turn(poses, row, count - 1) }
-}
-
-proof fn a_named_turn_never_differs(a: Layout, b: Layout, part: Size) {
-  require a.circuit == b.circuit, part < a.circuit.parts.size
-  claim if names_turn(a.circuit.placements, part) {
-    a.board.poses[part].turn == b.board.poses[part].turn
-  }
-
-  prove every placement in a.circuit.placements {
-    if placement is :fix(fix) and fix.part == part {
-      a.board.poses[part].turn == b.board.poses[part].turn
-    }
-  } by {
-    if placement is :fix(fix) and fix.part == part { a_fix_has_one_turn(a, b, fix) }
-  }
-}
-
-// Two leads are never in one hole, so the way from one to the other gives the turn.
-proof fn a_fix_has_one_turn(a: Layout, b: Layout, fix: Fix) {
-  require a.circuit == b.circuit
-  require has_pins_in_their_holes(a.board, a.footprints, fix),
-    has_pins_in_their_holes(b.board, b.footprints, fix)
-  claim a.board.poses[fix.part].turn == b.board.poses[fix.part].turn
-
-  if fix.pins.size >= 2 {
-    spec (first, second) = (fix.pins[0], fix.pins[1])
-    prove rules.leads_in(first.hole, a.footprints, a.board.jumpers)
-      <= rules.room_in(first.hole, a.board)
-    prove first.hole != second.hole
-    spec (part, pose) = (a.circuit.parts[fix.part], a.board.poses[fix.part])
-    prove is_taken_to(pose, unturned_pin(part, pose.span, first.pin), first.hole)
-    prove is_taken_to(pose, unturned_pin(part, pose.span, second.pin), second.hole)
   }
 }
