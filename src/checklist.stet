@@ -4,6 +4,7 @@ import ./enclosure
 import ./holes { Area, Hole, column_label, row_label }
 import ./layout { Fault, Layout, Terminal }
 import ./placements { clear_areas, screws, washer_of }
+import ./shut_in { ShutIn }
 import ./siting { has_lead, is_nearest_lead }
 
 pub data Section { heading: Text, steps: List<Text> }
@@ -30,25 +31,22 @@ pub fn board_summary(layout: Layout) -> Text {
 pub fn problems(layout: Layout) -> List<Text> {
   claim result.is_empty() == layout.is_complete()
 
-  prove every index, flag in layout.is_shut_in {
-    not ((flag or layout.is_shut_in_as_given[index]) and layout.is_complete())
-  } by {
+  prove every index, how in layout.how_shut_in { how is none or not layout.is_complete() } by {
     if layout.is_complete() { enclosure.never_on_a_complete_board(layout, index) }
   }
 
   var lines = layout.faults.map(fault => describe(layout, fault))
   for index, part in layout.circuit.parts {
-    if not (layout.is_shut_in[index] or layout.is_shut_in_as_given[index]) { continue }
-    how = if layout.is_shut_in[index] {
-      "whichever way it's turned"
-    } else {
-      "at the turn it was given"
-    }
-
-    lines.push("Part {part.name} has a pin shut in {how}, so no seed or effort will help.")
+    how = layout.how_shut_in[index] else continue
+    lines.push("Part {part.name} has a pin shut in {wording(how)}, so no seed or effort will help.")
   }
 
   lines
+}
+
+table wording(how: ShutIn) -> Str {
+  :at_every_turn => "whichever way it's turned"
+  :at_given_turn => "at the turn it was given"
 }
 
 fn describe(layout: Layout, fault: Fault) -> Text {

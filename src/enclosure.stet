@@ -8,7 +8,24 @@ import ./layout { Layout, leads_are_under_their_part }
 import ./parts { Footprint, Part, Pose }
 import ./placements { Fix, Placement, Row }
 import ./rules { jumper_is_over, part_is_over, things_over }
+import ./shut_in { ShutIn }
 import ./siting { has_pins_in_their_holes, is_lined_up }
+
+// What's to be reported of a part that has this turn on the board.
+pub spec fn reason_shut_in(
+  parts: [Part],
+  placements: [Placement],
+  index: Int,
+  turn: Turn,
+) -> ShutIn? {
+  if is_shut_in_at_every_turn(parts, index) {
+    :at_every_turn
+  } else if settles_turn(placements, index) and is_shut_in_at(parts, index, turn) {
+    :at_given_turn
+  } else {
+    none
+  }
+}
 
 pub spec fn is_shut_in_at_every_turn(parts: [Part], index: Int) -> Bool {
   every turn: Turn { is_shut_in_at(parts, index, turn) }
@@ -114,13 +131,16 @@ pub proof fn no_layout_connects_it(layout: Layout, index: Size) {
   this_turn_cannot_connect_it(layout, index)
 }
 
-// The same goes for a part that's reported as shut in at the turn it was given.
+// The same goes for any part that's reported as shut in, even if only at the turn it was given.
 pub proof fn no_obedient_layout_connects_it(reported: Layout, layout: Layout, index: Size) {
   require layout.circuit == reported.circuit
-  require index < reported.is_shut_in_as_given.size, reported.is_shut_in_as_given[index]
+  require index < reported.how_shut_in.size, reported.how_shut_in[index] is not none
   claim not is_connected(layout, index)
 
-  a_settled_turn_never_differs(reported, layout, index)
+  if reported.how_shut_in[index] == :at_given_turn {
+    a_settled_turn_never_differs(reported, layout, index)
+  }
+
   this_turn_cannot_connect_it(layout, index)
 }
 
@@ -230,7 +250,7 @@ proof fn current_stays_between(
 pub proof fn never_on_a_complete_board(layout: Layout, index: Size) {
   require layout.is_complete()
   claim not is_shut_in_at_every_turn(layout.circuit.parts, index)
-  claim layout.is_shut_in_as_given.get(index) != true
+  claim if index < layout.how_shut_in.size { layout.how_shut_in[index] is none }
 
   if layout.board.poses.get(index) is some(pose)
       and is_shut_in_at(layout.circuit.parts, index, pose.turn) {

@@ -4,13 +4,13 @@ import ./board { Board, are_joined, joining_goes_both_ways, trace_copper }
 import ./circuit { Circuit, has_no_lone_pin }
 import ./clearance { is_buildable, takes_room }
 import ./current { is_path, route }
-import ./enclosure { is_shut_in_at, is_shut_in_at_every_turn, settles_turn }
+import ./enclosure { reason_shut_in }
 import ./fitting { follows_pose, goes_in_as_it_is }
 import ./holes { Hole }
 import ./parts { Footprint, Part, Pin }
 import ./placements { Edge }
 import ./rules { can_be_built, is_in }
-import ./shut_in { is_always_shut_in, is_shut_in_when_turned, is_turn_given }
+import ./shut_in { ShutIn, find_shut_in }
 import ./siting { has_every_edge, obeys }
 
 // A pin, and the hole that it's in.
@@ -25,10 +25,8 @@ pub type Layout {
   pub readonly footprints: List<Footprint>,
   pub readonly terminals: List<Terminal>,
   pub readonly faults: List<Fault>,
-  // For each part, whether it has a pin shut in at every turn.
-  pub readonly is_shut_in: List<Bool>,
-  // For each part, whether a fix or a front has settled its turn, and it has a pin shut in at that.
-  pub readonly is_shut_in_as_given: List<Bool>,
+  // For each part, how it has a pin shut in, or none if it doesn't.
+  pub readonly how_shut_in: List<ShutIn?>,
 }
   // The footprints are those of the circuit's own parts, at spans that those parts allow.
   claim @footprints.size == @circuit.parts.size == @board.poses.size
@@ -52,13 +50,9 @@ pub type Layout {
     == (joins_as_requested(@board, @terminals)
       and is_within_limit(@circuit, @board)
       and has_every_edge(@board, @footprints, @circuit.placements))
-  claim @is_shut_in.size == @circuit.parts.size
-  claim every i, flag in @is_shut_in { flag == is_shut_in_at_every_turn(@circuit.parts, i) }
-  claim @is_shut_in_as_given.size == @circuit.parts.size
-  claim every i, flag in @is_shut_in_as_given {
-    flag
-      == (settles_turn(@circuit.placements, i)
-        and is_shut_in_at(@circuit.parts, i, @board.poses[i].turn))
+  claim @how_shut_in.size == @circuit.parts.size
+  claim every i, how in @how_shut_in {
+    how == reason_shut_in(@circuit.parts, @circuit.placements, i, @board.poses[i].turn)
   }
 
 pub fn Layout.is_complete(self) -> Bool { @faults.is_empty() }
@@ -104,13 +98,11 @@ pub fn inspect(take circuit: Circuit, take board: Board) -> Layout? {
   var faults = wiring_faults(board, terminals)
   faults.append(missed_edges(circuit, board, footprints).map(edge => Fault.off_edge(edge)))
   if not fits(circuit, board) { faults.push(:too_large) }
-  is_shut_in = List.filled_by(circuit.parts.size, i => is_always_shut_in(circuit.parts, i))
-  is_shut_in_as_given = List.filled_by(
+  how_shut_in = List.filled_by(
     circuit.parts.size,
-    i => is_turn_given(circuit.placements, i)
-      and is_shut_in_when_turned(circuit.parts, i, board.poses[i].turn),
+    i => find_shut_in(circuit.parts, circuit.placements, i, board.poses[i].turn),
   )
-  Layout { circuit, board, footprints, terminals, faults, is_shut_in, is_shut_in_as_given }
+  Layout { circuit, board, footprints, terminals, faults, how_shut_in }
 }
 
 // In the order of the parts.

@@ -1,14 +1,32 @@
 // Finds the parts that no search can connect. Nothing fits under a part's body, so a pin there is
 // only reached along its strip, and never past a pin that it mustn't touch.
 import ./enclosure {
-  has_enclosed_pin, is_enclosed, is_shut_in_at, is_shut_in_at_every_turn, names_turn, settles_turn,
+  has_enclosed_pin, is_enclosed, is_shut_in_at, is_shut_in_at_every_turn, names_turn,
+  reason_shut_in, settles_turn,
 }
 import ./holes { Hole, Turn }
 import ./parts { Part, Pin }
 import ./placements { Placement }
 
-// Whether the part at `index` has some pin shut in, whichever way it's turned.
-pub fn is_always_shut_in(parts: [Part], index: Size) -> Bool {
+// A given turn is one that a fix or a front has settled.
+pub type ShutIn = at_every_turn | at_given_turn
+
+// Returns none unless the part at `index` has some pin shut in. `turn` is the one it has on the
+// board.
+pub fn find_shut_in(parts: [Part], placements: [Placement], index: Size, turn: Turn) -> ShutIn? {
+  require index < parts.size
+  require if parts[index].shape is :rigid(pattern) { pattern.pins.size == parts[index].pins.size }
+  claim result == reason_shut_in(parts, placements, index, turn)
+
+  if is_always_shut_in(parts, index) { return :at_every_turn }
+  if is_turn_given(placements, index) and is_shut_in_when_turned(parts, index, turn) {
+    return :at_given_turn
+  }
+
+  none
+}
+
+fn is_always_shut_in(parts: [Part], index: Size) -> Bool {
   require index < parts.size
   require if parts[index].shape is :rigid(pattern) { pattern.pins.size == parts[index].pins.size }
   claim result == is_shut_in_at_every_turn(parts, index)
@@ -16,7 +34,7 @@ pub fn is_always_shut_in(parts: [Part], index: Size) -> Bool {
   Turn.all.all(turn => is_shut_in_when_turned(parts, index, turn))
 }
 
-pub fn is_shut_in_when_turned(parts: [Part], index: Size, turn: Turn) -> Bool {
+fn is_shut_in_when_turned(parts: [Part], index: Size, turn: Turn) -> Bool {
   require index < parts.size
   require if parts[index].shape is :rigid(pattern) { pattern.pins.size == parts[index].pins.size }
   claim result == is_shut_in_at(parts, index, turn)
@@ -78,7 +96,7 @@ fn nearest_strangers(pins: [Pin], leads: [Hole], net: Str, hole: Hole) -> (Int?,
 }
 
 // Whether a fix or a front settles the part's turn, which may be on another part of its row.
-pub fn is_turn_given(placements: [Placement], part: Size) -> Bool {
+fn is_turn_given(placements: [Placement], part: Size) -> Bool {
   claim result == settles_turn(placements, part)
 
   is_turned_directly(placements, part)
