@@ -7,6 +7,7 @@ import ./groups { groups_of }
 import ./holes { Area, Hole, Side, row_label }
 import ./parts { Flexible, Kind, Length, Part, Pin, Rigid, Shape }
 import ./placements { Edge, Fix, FixedPin, Placement, Row }
+import ./source_lines { Line, lines_of }
 
 pub data BoardSize { rows: Int, columns: Int }
 
@@ -33,22 +34,21 @@ data Mistake { reason: Text }
 
 fn mistake(reason: Str) -> Mistake { Mistake { reason } }
 
+fn invalid(line: Line, reason: Str) -> InvalidCircuit {
+  InvalidCircuit { line: line.number, reason }
+}
+
 pub fn parse(text: Str) -> Circuit {
   claim if succeeds { has_no_lone_pin(result) }
 
-  plain = text.trim_prefix("\u{feff}").replace("\r\n", "\n")
-  lines = unicode.split_where(plain, is_line_break)
+  lines = lines_of(text)
   var circuit = Circuit {}
 
   // Nets and placements are read last, so that they can name parts further down the file.
   for is_second_pass in [false, true] {
-    for index, line in lines {
-      words = words_before_comment(line)
-      keyword = words.first() else continue
-      if (keyword == "net" or is_placement(keyword)) != is_second_pass { continue }
-      circuit.read_line(keyword, words[1..]) catch e {
-        fail InvalidCircuit { line: index + 1, reason: e.reason }
-      }
+    for line in lines {
+      if (line.first_word == "net" or is_placement(line.first_word)) != is_second_pass { continue }
+      circuit.read_line(line.first_word, line.words) catch e { fail invalid(line, e.reason) }
     }
   }
 
@@ -56,26 +56,26 @@ pub fn parse(text: Str) -> Circuit {
     fail InvalidCircuit { line: none, reason: "there are no parts" }
   }
 
-  circuit.check_net_names(lines)
-  circuit.check_placements(lines)
-  circuit.check_net_sizes(lines)
+  net_lines = lines.filter(line => line.first_word == "net")
+  circuit.check_net_names(net_lines)
+  circuit.check_placements(lines.filter(line => is_placement(line.first_word)))
+  circuit.check_net_sizes(net_lines)
   circuit
 }
 
 // A net with one pin is most likely a misspelling, and its pin would go nowhere. This check comes
 // last, since another mistake may be why the net has lost a pin.
-fn Circuit.check_net_sizes(self, lines: [Str]) {
+fn Circuit.check_net_sizes(self, net_lines: [Line]) {
   claim succeeds == has_no_lone_pin(self)
 
   sizes = net_sizes(@parts.flat_map(part => part.pins))
   if sizes.all((_, size) => size > 1) { return }
-  for index, line in lines {
-    words = words_before_comment(line)
-    if words is ["net", name, pin] and sizes.get(name) == 1 {
-      fail InvalidCircuit {
-        line: index + 1,
-        reason: "net {name} has only one pin, {pin}, so check its spelling or leave it out",
-      }
+  for line in net_lines {
+    if line.words is [name, pin] and sizes.get(name) == 1 {
+      fail invalid(
+        line,
+        "net {name} has only one pin, {pin}, so check its spelling or leave it out",
+      )
     }
   }
 
@@ -105,25 +105,21 @@ fn net_sizes(pins: [Pin]) -> Map<Text, Int> {
 }
 
 // Any word can name a net, so a slip there would change the wiring and not be refused.
-fn Circuit.check_net_names(self, lines: [Str]) {
+fn Circuit.check_net_names(self, net_lines: [Line]) {
   spare_pins = @parts.flat_map(part => part.spare_pins())
   var first_uses = Map<Text, (Text, Int)>()
-  for index, line in lines {
-    words = words_before_comment(line)
-    ["net", name, ..] = words else continue
+  for line in net_lines {
+    name = line.words[0]
     if spare_pins.first_where(pin => mentions(name, pin)) is some(pin) {
-      fail InvalidCircuit {
-        line: index + 1,
-        reason: "{pin} is in no net, since {name} is read as this net's name",
-      }
+      fail invalid(line, "{pin} is in no net, since {name} is read as this net's name")
     }
 
-    (spelling, first_line) = first_uses.get_or_insert(appearance(name), ("{name}", index + 1))
+    (spelling, first_line) = first_uses.get_or_insert(appearance(name), (name, line.number))
     if spelling != name {
-      fail InvalidCircuit {
-        line: index + 1,
-        reason: "this net's name looks like the one on line {first_line}, but has other characters",
-      }
+      fail invalid(
+        line,
+        "this net's name looks like the one on line {first_line}, but has other characters",
+      )
     }
   }
 }
@@ -147,22 +143,6 @@ fn appearance(name: Str) -> Text {
   }
 
   unicode.nfkc(visible)
-}
-
-// A comment mustn't run on into what an editor shows as the next line.
-fn is_line_break(char: Char) -> Bool {
-  char is '\n' | '\r' | '\u{b}' | '\u{c}' | '\u{85}' | '\u{2028}' | '\u{2029}'
-}
-
-// A comment starts with a word, so that a pin can be called RESET#.
-fn words_before_comment(line: Str) -> List<Str> {
-  var words = List<Str>()
-  for word in unicode.words(line) {
-    if word.starts_with("#") { break }
-    words.push(word)
-  }
-
-  words
 }
 
 // An SVG file has no way to hold a control character, or either of these two.

@@ -4,17 +4,16 @@ part of circuit
 fn is_placement(keyword: Str) -> Bool { keyword is "fix" | "edge" | "row" | "clear" | "screw" }
 
 // A line can only add to a conflict, so the first that can't be obeyed along with those above it is
-// the latest one of its conflict.
-fn Circuit.check_placements(self, lines: [Str]) {
+// the latest one of its conflict. `lines` has the line of each placement.
+fn Circuit.check_placements(self, lines: [Line]) {
+  require lines.size == @placements.size
+
   if @conflict_up_to(@placements.size) is none { return }
-  numbers = List
-    .filled_by(lines.size, index => index + 1)
-    .filter(number => is_placement(words_before_comment(lines[number - 1]).first() else ""))
   latest = List
     .filled_by(@placements.size, index => index + 1)
     .partition_point(count => @conflict_up_to(count) is none)
   reason = @conflict_up_to(latest + 1) else panic("the conflict starts at some line")
-  fail InvalidCircuit { line: numbers[latest], reason }
+  fail invalid(lines[latest], reason)
 }
 
 fn Circuit.conflict_up_to(self, count: Size) -> Text? {
