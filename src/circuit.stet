@@ -38,6 +38,23 @@ fn invalid(line: Line, reason: Str) -> InvalidCircuit {
   InvalidCircuit { line: line.number, reason }
 }
 
+// The word that starts a line.
+table Keyword | is_placement: Bool {
+  title       | false
+  board       | false
+  part        | false
+  net         | false
+  fix         | true
+  edge        | true
+  row         | true
+  clear       | true
+  screw       | true
+}
+
+fn keyword_of(line: Line) -> Keyword? { Keyword.from_name(line.first_word) }
+fn is_net(line: Line) -> Bool { keyword_of(line) == :net }
+fn is_placement(line: Line) -> Bool { keyword_of(line)?.is_placement == true }
+
 pub fn parse(text: Str) -> Circuit {
   claim if succeeds { has_no_lone_pin(result) }
 
@@ -47,8 +64,8 @@ pub fn parse(text: Str) -> Circuit {
   // Nets and placements are read last, so that they can name parts further down the file.
   for is_second_pass in [false, true] {
     for line in lines {
-      if (line.first_word == "net" or is_placement(line.first_word)) != is_second_pass { continue }
-      circuit.read_line(line.first_word, line.words) catch e { fail invalid(line, e.reason) }
+      if (is_net(line) or is_placement(line)) != is_second_pass { continue }
+      circuit.read_line(line) catch e { fail invalid(line, e.reason) }
     }
   }
 
@@ -56,9 +73,9 @@ pub fn parse(text: Str) -> Circuit {
     fail InvalidCircuit { line: none, reason: "there are no parts" }
   }
 
-  net_lines = lines.filter(line => line.first_word == "net")
+  net_lines = lines.filter(is_net)
   circuit.check_net_names(net_lines)
-  circuit.check_placements(lines.filter(line => is_placement(line.first_word)))
+  circuit.check_placements(lines.filter(is_placement))
   circuit.check_net_sizes(net_lines)
   circuit
 }
@@ -150,32 +167,37 @@ fn is_drawable(char: Char) -> Bool {
   not char.is_unsafe_to_print() and Int(char) is not 0xfffe | 0xffff
 }
 
-fn Circuit.read_line(edit self, keyword: Str, words: [Str]) {
+fn Circuit.read_line(edit self, line: Line) {
+  words = line.words
   if not words.all(word => word.char_list().all(is_drawable)) {
     fail mistake("there's a character here that can't be printed")
   }
 
+  keyword = keyword_of(line) else fail unknown_keyword(line.first_word)
   match keyword {
-    "title" => {
+    :title => {
       if not @title.is_empty() { fail mistake("there's a title already") }
       @title = words.join(" ")
     }
-    "board" => {
+    :board => {
       if @largest_board is not none { fail mistake("there's a board size already") }
       @largest_board = parse_board_size(words)
         else fail mistake("expected board STRIPSxHOLES, such as board 24x37")
     }
-    "part" => @add_part(words)
-    "net" => @add_net(words)
-    "fix" => @add_fix(words)
-    "edge" => @add_edge(words)
-    "row" => @add_row(words)
-    "clear" => @add_clear(words)
-    "screw" => @add_screw(words)
-    else => fail mistake(
-      "expected title, board, part, net, fix, edge, row, clear or screw, but found {keyword}"
-    )
+    :part => @add_part(words)
+    :net => @add_net(words)
+    :fix => @add_fix(words)
+    :edge => @add_edge(words)
+    :row => @add_row(words)
+    :clear => @add_clear(words)
+    :screw => @add_screw(words)
   }
+}
+
+fn unknown_keyword(word: Str) -> Mistake {
+  names = Keyword.all.map(keyword => keyword.name)
+  last = names.size - 1
+  mistake("expected {names[..last].join(", ")} or {names[last]}, but found {word}")
 }
 
 fn parse_board_size(words: [Str]) -> BoardSize? {

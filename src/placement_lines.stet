@@ -1,8 +1,6 @@
 // Reads the lines that say where things go.
 part of circuit
 
-fn is_placement(keyword: Str) -> Bool { keyword is "fix" | "edge" | "row" | "clear" | "screw" }
-
 // A line can only add to a conflict, so the first that can't be obeyed along with those above it is
 // the latest one of its conflict. `lines` has the line of each placement.
 fn Circuit.check_placements(self, lines: [Line]) {
