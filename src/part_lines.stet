@@ -1,6 +1,22 @@
 // Reads the lines that describe parts: each kind's settings, and what applies without them.
 part of circuit
 
+// The least and the greatest span.
+type Spans = (Length, Length)
+
+// The length along the leads, and the width.
+type BodySize = (Length, Length)
+
+// The settings that a part with two leads has unless its line gives its own.
+data TwoLeads { pins: List<Text>, spans: Spans, body: BodySize, is_axial: Bool = false }
+
+const usual_resistor = TwoLeads { pins: ["1", "2"], spans: (3, 8), body: (3, 1), is_axial: true }
+const usual_diode = TwoLeads { pins: ["A", "K"], spans: (3, 8), body: (2, 1), is_axial: true }
+const usual_capacitor = TwoLeads { pins: ["1", "2"], spans: (1, 3), body: (2, 1) }
+const usual_electrolytic = TwoLeads { pins: ["+", "-"], spans: (1, 2), body: (2, 2) }
+const usual_led = TwoLeads { pins: ["A", "K"], spans: (1, 2), body: (2, 2) }
+const usual_dip_span: Length = 3
+
 fn Circuit.add_part(edit self, words: [Str]) {
   [name, kind_name, ..] = words else fail mistake("expected part NAME KIND SETTING=VALUE ...")
   if name.has('.') { fail mistake("a part's name can't have a dot in it") }
@@ -41,11 +57,11 @@ fn parse_pattern(kind: Kind, edit settings: Settings) -> (List<Text>, Shape) {
   claim if succeeds and can_stand(result.1) { (old settings).has("span") }
 
   match kind {
-    :resistor => parse_flexible(edit settings, "1,2", (3, 8), "3x1", is_axial: true)
-    :diode => parse_flexible(edit settings, "A,K", (3, 8), "2x1", is_axial: true)
-    :capacitor => parse_flexible(edit settings, "1,2", (1, 3), "2x1", is_axial: false)
-    :electrolytic => parse_flexible(edit settings, "+,-", (1, 2), "2x2", is_axial: false)
-    :led => parse_flexible(edit settings, "A,K", (1, 2), "2x2", is_axial: false)
+    :resistor => parse_flexible(edit settings, usual_resistor)
+    :diode => parse_flexible(edit settings, usual_diode)
+    :capacitor => parse_flexible(edit settings, usual_capacitor)
+    :electrolytic => parse_flexible(edit settings, usual_electrolytic)
+    :led => parse_flexible(edit settings, usual_led)
     :transistor => {
       names = parse_pin_names(required_pins(edit settings))
       if names.size != 3 { fail mistake("a transistor has 3 pins") }
@@ -54,7 +70,12 @@ fn parse_pattern(kind: Kind, edit settings: Settings) -> (List<Text>, Shape) {
     :dip => {
       names = parse_pin_names(required_pins(edit settings))
       if names.size % 2 != 0 { fail mistake("a dip has an even number of pins") }
-      span = parse_length(settings.swap_remove("span") else "3")
+      span = if settings.swap_remove("span") is some(own) {
+        parse_length(own)
+      } else {
+        usual_dip_span
+      }
+
       (names, :rigid(parts.dip_pattern(to_length(names.size / 2), span)))
     }
     :header | :custom => parse_grid(required_pins(edit settings))
@@ -65,29 +86,24 @@ fn required_pins(edit settings: Settings) -> Text {
   settings.swap_remove("pins") else fail mistake("this kind of part needs a setting pins=")
 }
 
-// The least and the greatest span.
-type Spans = (Length, Length)
-
-// `pins`, `spans` and `body` are the settings that apply unless the file has its own.
-fn parse_flexible(
-  edit settings: Settings,
-  pins: Str,
-  spans: Spans,
-  body: Str,
-  is_axial: Bool,
-) -> (List<Text>, Shape) {
-  names = parse_pin_names(settings.swap_remove("pins") else pins)
+fn parse_flexible(edit settings: Settings, usual: TwoLeads) -> (List<Text>, Shape) {
+  names = if settings.swap_remove("pins") is some(own) { parse_pin_names(own) } else { usual.pins }
   if names.size != 2 { fail mistake("this kind of part has 2 pins") }
 
-  own_spans: Spans? = if settings.swap_remove("span") is some(range) {
-    parse_spans(range)
+  own_spans: Spans? = if settings.swap_remove("span") is some(own) {
+    parse_spans(own)
   } else {
     none
   }
 
-  (length, width) = parse_body(settings.swap_remove("body") else body)
-  (min_span, max_span) = own_spans else if is_axial { lying_flat(spans, length) } else { spans }
-  flexible = Flexible { min_span, max_span, length, width, is_axial }
+  (length, width) = if settings.swap_remove("body") is some(own) {
+    parse_body(own)
+  } else {
+    usual.body
+  }
+
+  (min_span, max_span) = own_spans else usual.spans_for(length)
+  flexible = Flexible { min_span, max_span, length, width, is_axial: usual.is_axial }
   if flexible.stands_at(min_span) and min_span <= flexible.width / 2 {
     fail mistake("at a span of {min_span} this part would stand on both of its holes")
   }
@@ -95,9 +111,9 @@ fn parse_flexible(
   (names, :flexible(flexible))
 }
 
-// The usual spans, unless the body is too long to lie between the closest of them.
-fn lying_flat(usual: Spans, length: Length) -> Spans {
-  if length <= usual.0 { usual } else { (length, min(length + 5, parts.max_length)) }
+// The usual spans, unless an axial body is too long to lie between the closest of them.
+fn TwoLeads.spans_for(self, length: Length) -> Spans {
+  if @is_axial and length > @spans.0 { (length, min(length + 5, parts.max_length)) } else { @spans }
 }
 
 fn parse_spans(range: Str) -> Spans {
@@ -107,7 +123,7 @@ fn parse_spans(range: Str) -> Spans {
   (min_span, max_span)
 }
 
-fn parse_body(size: Str) -> (Length, Length) {
+fn parse_body(size: Str) -> BodySize {
   (length, some(width)) =
     size.cut('x') else fail mistake("expected body=LENGTHxWIDTH, such as body=3x1")
   (parse_length(length), parse_length(width))
