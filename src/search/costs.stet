@@ -2,7 +2,7 @@
 
 pub const hole = 12          // for each hole of the board
 pub const excess_line = 300  // for each net, for each strip or column more than is allowed
-pub const edge = 12          // for each strip and each column, which favours a square board
+pub const board_line = 12    // for each strip and each column, which favours a square board
 pub const jumper = 50
 pub const wire = 3  // for each hole that a jumper or a stretched lead passes over
 pub const drilled_cut = 12

@@ -124,10 +124,10 @@ pub fn Draft.survey(self, netlist: Netlist) -> Survey {
     }
   }
 
-  var groups = UnionFind.new()
+  var islands = UnionFind.new()
   var is_idle = List<Bool>()
-  for (upper, lower) in ends { is_idle.push(not groups.union(upper, lower)) }
-  split_nets = find_split_nets(runs, edit groups, netlist.members.size)
+  for (upper, lower) in ends { is_idle.push(not islands.union(upper, lower)) }
+  split_nets = find_split_nets(runs, edit islands, netlist.members.size)
   mark_dead_ends(edit is_idle, ends, runs)
   Survey { cuts, copper_length, split_nets, is_idle }
 }
@@ -140,15 +140,15 @@ fn cut_between(left: Hole, right: Hole) -> Cut {
   }
 }
 
-fn find_split_nets(runs: [Run], edit groups: UnionFind, net_count: Size) -> List<Int> {
-  var has_group = List.filled(net_count, false), is_counted = List.filled(runs.size, false)
+fn find_split_nets(runs: [Run], edit islands: UnionFind, net_count: Size) -> List<Int> {
+  var has_island = List.filled(net_count, false), is_counted = List.filled(runs.size, false)
   var split_nets = List<Int>()
   for index, run in runs {
-    group = groups.find(index)
-    if not run.has_pin or is_counted[group] { continue }
-    if has_group[run.net] { split_nets.push(run.net) }
-    is_counted[group] = true
-    has_group[run.net] = true
+    island = islands.find(index)
+    if not run.has_pin or is_counted[island] { continue }
+    if has_island[run.net] { split_nets.push(run.net) }
+    is_counted[island] = true
+    has_island[run.net] = true
   }
 
   split_nets

@@ -32,7 +32,8 @@ pub type Grid {
   pub readonly used: Area? = none,
   // The cells of each net's leads.
   pub readonly leads: List<List<Int>>,
-  groups: UnionFind,
+  // An island is a set of leads that copper and jumpers have joined.
+  islands: UnionFind,
 }
 
 // Leaves out whatever is off the canvas, or clashes. A large part wins over a small one, and any
@@ -47,7 +48,7 @@ pub fn Grid.new(netlist: Netlist, draft: Draft, wanted_canvas: Area) -> Grid {
     draft: Draft.empty(netlist),
     used: netlist.frame,
     leads: List.filled(netlist.members.size, []),
-    groups: UnionFind.new(),
+    islands: UnionFind.new(),
   }
 
   for row in 1..=canvas.rows() {
@@ -90,7 +91,7 @@ pub fn Grid.hole_at(self, cell: Int) -> Hole {
 }
 
 // The same number for two leads' cells if they're joined.
-pub fn Grid.group_of(edit self, cell: Int) -> Int { @groups.find(cell) }
+pub fn Grid.island_of(edit self, cell: Int) -> Int { @islands.find(cell) }
 
 pub fn Grid.has_room(self, netlist: Netlist, component: Int, spot: Spot) -> Bool {
   stance = spot.stance_in(netlist, component)
@@ -162,7 +163,7 @@ fn Grid.put_link(edit self, link: Link) {
   @cover(link.jumper.area())
   @put_lead(upper, link.net)
   @put_lead(lower, link.net)
-  _ = @groups.union(upper, lower)
+  _ = @islands.union(upper, lower)
   @draft.links.push(link)
 }
 
@@ -214,7 +215,7 @@ fn Grid.claim_copper(edit self, lead: Int, step: Int) {
   while @cells[next].admits(net) and not @cells[next].has_lead { next += step }
   if not @cells[next].admits(net) { return }
 
-  _ = @groups.union(lead, next)
+  _ = @islands.union(lead, next)
   for edit cell in @cells[min(lead, next)..max(lead, next)] {
     cell.owner = net
     cell.is_live = true

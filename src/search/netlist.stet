@@ -182,7 +182,7 @@ pub fn Netlist.excess(self, board: Area) -> (Int, Int) {
 pub fn Netlist.board_cost(self, board: Area) -> Int {
   (extra_rows, extra_columns) = @excess(board)
   board.rows() * board.columns() * costs.hole
-    + (board.rows() + board.columns()) * costs.edge
+    + (board.rows() + board.columns()) * costs.board_line
     + (extra_rows + extra_columns) * @members.size * costs.excess_line
 }
 

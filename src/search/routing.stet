@@ -22,8 +22,8 @@ pub type Router {
   buckets: [i32; bucket_count] = [-1; bucket_count],
   entries: List<Entry> = [],
   waiting: Int = 0,
-  // For counting leads, by the cell that names their group. It's all zeros between uses.
-  group_sizes: List<Int> = [],
+  // For counting leads, by the cell that names their island. It's all zeros between uses.
+  island_sizes: List<Int> = [],
   nodes_visited: Int = 0,
   leads_scanned: Int = 0,
 }
@@ -45,25 +45,25 @@ pub fn Router.cost_map(edit self, grid: Grid, net: Int, limit: Int) -> List<i32>
 // are.
 pub fn Router.connect(edit self, edit grid: Grid, net: Int) -> Bool {
   var stuck = Set<Int>()
-  while @join_two_groups(edit grid, net, edit stuck) {}
+  while @join_two_islands(edit grid, net, edit stuck) {}
   stuck.is_empty()
 }
 
-// Returns false if no two can be joined. A group that has no way out is added to `stuck`.
-fn Router.join_two_groups(edit self, edit grid: Grid, net: Int, edit stuck: Set<Int>) -> Bool {
-  groups = (copy grid.leads[net]).map(lead => grid.group_of(lead))
-  @leads_scanned += groups.size
-  if groups.all(group => group == groups[0]) { return false }
+// Returns false if no two can be joined. An island that has no way out is added to `stuck`.
+fn Router.join_two_islands(edit self, edit grid: Grid, net: Int, edit stuck: Set<Int>) -> Bool {
+  islands = (copy grid.leads[net]).map(lead => grid.island_of(lead))
+  @leads_scanned += islands.size
+  if islands.all(island => island == islands[0]) { return false }
 
-  // The smallest group is the likeliest to be shut in, and that's quick to find out from inside.
-  open = @smallest_first(grid, groups).filter(group => not stuck.has(group))
+  // The smallest island is the likeliest to be shut in, and that's quick to find out from inside.
+  open = @smallest_first(grid, islands).filter(island => not stuck.has(island))
 
   // The last one would have no other left to reach.
   for at in 0..open.size - 1 {
-    @leads_scanned += groups.size
+    @leads_scanned += islands.size
     var leads = List<Int>()
     for index, lead in grid.leads[net] {
-      if groups[index] == open[at] { leads.push(lead) }
+      if islands[index] == open[at] { leads.push(lead) }
     }
 
     @start(grid, net, leads)
@@ -78,17 +78,17 @@ fn Router.join_two_groups(edit self, edit grid: Grid, net: Int, edit stuck: Set<
   false
 }
 
-// Takes the group of each lead, and lists each group once.
-fn Router.smallest_first(edit self, grid: Grid, groups: [Int]) -> List<Int> {
-  @group_sizes.grow_to(grid.cells.size, 0)
+// Takes the island of each lead, and lists each island once.
+fn Router.smallest_first(edit self, grid: Grid, islands: [Int]) -> List<Int> {
+  @island_sizes.grow_to(grid.cells.size, 0)
   var distinct = List<Int>()
-  for group in groups {
-    if @group_sizes[group] == 0 { distinct.push(group) }
-    @group_sizes[group] += 1
+  for island in islands {
+    if @island_sizes[island] == 0 { distinct.push(island) }
+    @island_sizes[island] += 1
   }
 
-  distinct.sort_by_int(group => @group_sizes[group])
-  for group in distinct { @group_sizes[group] = 0 }
+  distinct.sort_by_int(island => @island_sizes[island])
+  for island in distinct { @island_sizes[island] = 0 }
   distinct
 }
 
