@@ -83,7 +83,7 @@ pub fn Builder.complete(edit self, netlist: Netlist, draft: Draft, canvas: Area)
 fn Builder.connect_all(edit self, edit grid: Grid, netlist: Netlist) {
   var nets = List.filled_by(netlist.members.size, net => net)
   @rng.shuffle(edit nets)
-  for net in nets { _ = @router.connect(edit grid, net) }
+  for net in nets { @router.connect(edit grid, net) }
 }
 
 // Prefers a part that has many pins, and many of them in nets that are on the board already.
@@ -114,7 +114,7 @@ fn Builder.place(edit self, edit grid: Grid, netlist: Netlist, component: Int) -
   }
 
   @rng.shuffle(edit nets)
-  for net in nets { _ = @router.connect(edit grid, net) }
+  for net in nets { @router.connect(edit grid, net) }
   true
 }
 

@@ -41,12 +41,10 @@ pub fn Router.cost_map(edit self, grid: Grid, net: Int, limit: Int) -> List<i32>
   copy @costs[..grid.cells.size]
 }
 
-// Adds jumpers until all of the net's leads are joined, or no more can be. Returns true if they
-// are.
-pub fn Router.connect(edit self, edit grid: Grid, net: Int) -> Bool {
+// Adds jumpers until all of the net's leads are joined, or no more can be.
+pub fn Router.connect(edit self, edit grid: Grid, net: Int) {
   var stuck = Set<Int>()
   while @join_two_islands(edit grid, net, edit stuck) {}
-  stuck.is_empty()
 }
 
 // Returns false if no two can be joined. An island that has no way out is added to `stuck`.
@@ -180,6 +178,8 @@ fn Router.lay_jumpers(self, edit grid: Grid, net: Int, goal: Int) {
     if previous >= grid.cells.size {
       while previous >= grid.cells.size { previous = Int(@came_from[previous]) }
       (upper, lower) = (grid.hole_at(min(cell, previous)), grid.hole_at(max(cell, previous)))
+
+      // allow(slow-guard): the check only walks the jumper's own holes, as adding it does anyway.
       grid.add_link(Link {
         jumper: Jumper { column: upper.column, top: upper.row, bottom: lower.row },
         net,

@@ -8,15 +8,18 @@ fn grid_of(drawn: Sketch, margin: Int) -> Grid {
 }
 
 test "two strips are joined by one jumper beside their pins" {
-  var grid = grid_of(sketch(["a...b", "c....", "a...."]), 0), router = Router()
-  expect router.connect(edit grid, 0)
+  drawn = sketch(["a...b", "c....", "a...."])
+  var grid = grid_of(drawn, 0), router = Router()
+  router.connect(edit grid, 0)
+  expect grid.draft.survey(drawn.netlist).split_nets == []
   expect grid.draft.links == [link(0, 1, 0, 2)]
 }
 
 test "a net goes round another's pin by way of a spare strip" {
   drawn = sketch(["a..b..a", ".......", "c......"])
   var grid = grid_of(drawn, 0), router = Router()
-  expect router.connect(edit grid, 0)
+  router.connect(edit grid, 0)
+  expect grid.draft.survey(drawn.netlist).split_nets == []
   expect grid.draft.links.size == 2
   expect inspect(drawn.circuit, grid.draft.to_board(drawn.netlist))?.is_complete() == true
 }
@@ -24,7 +27,7 @@ test "a net goes round another's pin by way of a spare strip" {
 test "a pin that's shut in is left out, and the rest of its net is joined" {
   drawn = sketch(["b.a.c", "a....", "a...."])
   var grid = grid_of(drawn, 2), router = Router()
-  expect not router.connect(edit grid, 1)
+  router.connect(edit grid, 1)
   expect grid.draft.survey(drawn.netlist).split_nets == [1]
 }
 
@@ -42,7 +45,8 @@ test "a router's earlier searches don't change its next, on a larger grid or a s
   drawn = sketch(["a...b", "c....", "a...."])
   (first, second) = each((0, 3), (3, 0))
   var earlier = grid_of(drawn, first), used = Router(), fresh = Router()
-  expect used.connect(edit earlier, 0)
+  used.connect(edit earlier, 0)
+  expect earlier.draft.survey(drawn.netlist).split_nets == []
   _ = used.cost_map(earlier, 1, 60)
 
   grid = grid_of(drawn, second)
