@@ -20,6 +20,19 @@ const max_work_per_step = 250_000
 const first_temperature = 200.0
 const last_temperature = 8.0
 
+// A chain's weight for a fault is multiplied by one of these at each step.
+const tightening = 1.004
+const easing = 0.998
+
+// The cost of each missing connection, in the units of costs.stet.
+const first_split_cost = 500.0
+const min_split_cost = 100.0
+const max_split_cost = 100_000.0
+
+// The range of `Builder.gap_weight`.
+const min_gap_weight = 0.25
+const max_gap_weight = 2000.0
+
 data Candidate {
   draft: Draft,
   split_nets: List<Int>,
@@ -55,7 +68,7 @@ type Chain {
   current: Candidate,
   best: Candidate,
   work_limit: Int,
-  split_cost: F64 = 500.0,
+  split_cost: F64 = first_split_cost,
 }
 
 fn Chain.new(netlist: Netlist, seed: Int, index: Int) -> Chain {
@@ -67,16 +80,16 @@ fn Chain.new(netlist: Netlist, seed: Int, index: Int) -> Chain {
 // A missing connection costs more and more until the chain has mended it. Then it slowly gets
 // cheaper, so that the chain can pass through broken drafts on its way to a smaller board.
 fn Chain.adjust_split_cost(edit self) {
-  factor = if @current.split_nets.is_empty() { 0.998 } else { 1.004 }
-  @split_cost = (@split_cost * factor).clamp(100.0, 100_000.0)
+  factor = if @current.split_nets.is_empty() { easing } else { tightening }
+  @split_cost = (@split_cost * factor).clamp(min_split_cost, max_split_cost)
 }
 
 // So does a missed edge, except that it gives way while a connection is missing.
 fn Chain.adjust_gap_weight(edit self) {
   is_due =
     not @current.missed_goals.is_empty() and @current.split_nets.size <= @best.split_nets.size
-  @builder.gap_weight =
-    (@builder.gap_weight * if is_due { 1.004 } else { 0.998 }).clamp(0.25, 2000.0)
+  factor = if is_due { tightening } else { easing }
+  @builder.gap_weight = (@builder.gap_weight * factor).clamp(min_gap_weight, max_gap_weight)
 }
 
 fn Chain.step(edit self, netlist: Netlist, temperature: F64) {
