@@ -179,11 +179,16 @@ pub fn Netlist.excess(self, board: Area) -> (Int, Int) {
   (max(board.rows() - largest.rows, 0), max(board.columns() - largest.columns, 0))
 }
 
+// The cost of each of those. It's 0 if the board may be any size.
+pub fn Netlist.excess_line_cost(self) -> Int {
+  if @largest_board is none { 0 } else { @members.size * costs.excess_line }
+}
+
 pub fn Netlist.board_cost(self, board: Area) -> Int {
   (extra_rows, extra_columns) = @excess(board)
   board.rows() * board.columns() * costs.hole
     + (board.rows() + board.columns()) * costs.board_line
-    + (extra_rows + extra_columns) * @members.size * costs.excess_line
+    + (extra_rows + extra_columns) * @excess_line_cost()
 }
 
 // The cost of a part that has this many strips or columns between it and its edge.

@@ -17,6 +17,9 @@ const noise = 12
 // How many spare strips and columns a first draft has around it, for jumpers.
 const wiring_room = 4
 
+// What `gap_weight` starts at, if the board may be any size.
+const first_gap_weight = 8.0
+
 pub type Builder {
   pub rng: Rng,
   // What the cost of missed edges is multiplied by.
@@ -28,13 +31,10 @@ pub type Builder {
 
 // Edges come before fitting, so at first a line short of an edge costs more than one over the size.
 pub fn Builder.new(netlist: Netlist, take rng: Rng) -> Builder {
-  excess_line = if netlist.largest_board is none {
-    0
-  } else {
-    netlist.members.size * costs.excess_line
+  Builder {
+    rng,
+    gap_weight: first_gap_weight + F64(netlist.excess_line_cost()) / F64(costs.edge_gap),
   }
-
-  Builder { rng, gap_weight: 8.0 + F64(excess_line) / F64(costs.edge_gap) }
 }
 
 // A measure of the work done so far, which is the same on every machine.
