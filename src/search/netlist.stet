@@ -25,6 +25,14 @@ pub data Stance {
 // pin.
 pub data Component { group: Group, nets: List<Int>, stances: List<Stance> }
 
+pub fn Component.is_row(self) -> Bool { @group.parts.size > 1 }
+
+// The nets to connect once it's placed. Most of a row's pins share a net, so it lists each just
+// once. A single part lists one for each pin.
+pub fn Component.nets_to_connect(self) -> List<Int> {
+  if @is_row() { Set.of(@nets).keys() } else { @nets }
+}
+
 // A component that's fixed has just one stance.
 pub fn Component.fixed_origin(self) -> Hole? {
   if @group.is_fixed { @group.poses[0].origin } else { none }

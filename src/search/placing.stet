@@ -27,6 +27,7 @@ pub type Builder {
   router: Router = Router(),
   cells_scanned: Int = 0,
   spots_tried: Int = 0,
+  estimated_work: Int = 0,
 }
 
 // Edges come before fitting, so at first a line short of an edge costs more than one over the size.
@@ -38,7 +39,9 @@ pub fn Builder.new(netlist: Netlist, take rng: Rng) -> Builder {
 }
 
 // A measure of the work done so far, which is the same on every machine.
-pub fn Builder.work(self) -> Int { @router.work() + @cells_scanned + @spots_tried }
+pub fn Builder.work(self) -> Int {
+  @router.work() + @cells_scanned + @spots_tried + @estimated_work
+}
 
 // Places every part of the circuit. Each one gets a canvas with room for it on every side.
 pub fn Builder.first_draft(edit self, netlist: Netlist) -> Draft {
@@ -81,7 +84,11 @@ pub fn Builder.complete(edit self, netlist: Netlist, draft: Draft, canvas: Area)
 }
 
 fn Builder.connect_all(edit self, edit grid: Grid, netlist: Netlist) {
-  var nets = List.filled_by(netlist.members.size, net => net)
+  @connect(edit grid, List.filled_by(netlist.members.size, net => net))
+}
+
+// Takes the nets in a random order.
+fn Builder.connect(edit self, edit grid: Grid, take nets: List<Int>) {
   @rng.shuffle(edit nets)
   for net in nets { @router.connect(edit grid, net) }
 }
@@ -106,16 +113,15 @@ fn Builder.next_component(edit self, netlist: Netlist, draft: Draft) -> Int? {
 fn Builder.place(edit self, edit grid: Grid, netlist: Netlist, component: Int) -> Bool {
   spot = @best_spot(grid, netlist, component) else return false
   grid.add_part(netlist, component, spot)
-  var nets = netlist.components[component].nets
-  if netlist.components[component].group.parts.size > 1 {
-    // A long row has a great many pins. Each took a map of the whole grid, and most share a net.
-    @cells_scanned += nets.size * grid.cells.size
-    nets = Set.of(nets).keys()
-  }
-
-  @rng.shuffle(edit nets)
-  for net in nets { @router.connect(edit grid, net) }
+  @estimated_work += map_work(netlist.components[component], grid)
+  @connect(edit grid, netlist.components[component].nets_to_connect())
   true
+}
+
+// An estimate of the work of copying a cost map of the whole grid for each pin, which the router
+// doesn't count. It only matters for a row, which may have a great many pins.
+fn map_work(component: Component, grid: Grid) -> Int {
+  if component.is_row() { component.nets.size * grid.cells.size } else { 0 }
 }
 
 // What a pin has to reach: nothing, or free copper for a part that comes later, or its net.
