@@ -152,12 +152,22 @@ fn cost_to_edges(aims: [Aim], used: Area, bounds: Area) -> Int {
   })
 }
 
+// All that's the same for each spot where a component is tried. `needs` has one for each pin.
+data Appraiser {
+  grid: read Grid,
+  netlist: read Netlist,
+  component: read Component,
+  needs: [Need],
+  aims: [Aim],
+  gap_weight: Int,
+}
+
 fn Builder.best_spot(edit self, grid: Grid, netlist: Netlist, index: Int) -> Spot? {
   component = netlist.components[index]
   needs = component.nets.map(net => @need_of(grid, netlist, net))
-
   aims = aims_of(grid.draft, netlist, index)
-  weight = @gap_weight.ceil().to_int() else panic("the weight is bounded")
+  gap_weight = @gap_weight.ceil().to_int() else panic("the weight is bounded")
+  appraiser = Appraiser { grid, netlist, component, needs, aims, gap_weight }
 
   // Each hole is tried for one pin, the anchor, whose own cost rules most holes out at once.
   anchor = needs.find_where(need => need is :net(_)) else 0
@@ -170,8 +180,7 @@ fn Builder.best_spot(edit self, grid: Grid, netlist: Netlist, index: Int) -> Spo
     @spots_tried += component.stances.size
     for number, stance in component.stances {
       origin = hole.minus(stance.leads[anchor])
-      var cost = estimate(grid, netlist, component, stance, origin, needs, aims, weight, best_cost)
-        else continue
+      var cost = appraiser.estimate(stance, origin, best_cost) else continue
       spot = Spot { stance: number, origin }
       if not grid.has_room(netlist, index, spot) { continue }
       cost += @rng.below(noise)
@@ -183,33 +192,23 @@ fn Builder.best_spot(edit self, grid: Grid, netlist: Netlist, index: Int) -> Spo
 }
 
 // Returns none if the part would be off the canvas, or would cost `limit` or more.
-inline fn estimate(
-  grid: Grid,
-  netlist: Netlist,
-  component: Component,
-  stance: Stance,
-  origin: Hole,
-  needs: [Need],
-  aims: [Aim],
-  gap_weight: Int,
-  limit: Int,
-) -> Int? {
+inline fn Appraiser.estimate(self, stance: Stance, origin: Hole, limit: Int) -> Int? {
   bounds = stance.bounds.plus(origin)
-  if not grid.canvas.contains(bounds) { return none }
+  if not @grid.canvas.contains(bounds) { return none }
   var cost = stance.cost + stance.knife_cost
-  if grid.used is some(used) and not used.contains(bounds) {
-    cost += netlist.board_cost(used.including(bounds)) - netlist.board_cost(used)
+  if @grid.used is some(used) and not used.contains(bounds) {
+    cost += @netlist.board_cost(used.including(bounds)) - @netlist.board_cost(used)
   }
 
-  if not aims.is_empty() and grid.used is some(used) {
-    cost += gap_weight * cost_to_edges(aims, used, bounds)
+  if not @aims.is_empty() and @grid.used is some(used) {
+    cost += @gap_weight * cost_to_edges(@aims, used, bounds)
   }
 
   for pin, offset in stance.leads {
     if cost >= limit { return none }
-    cell = grid.cell_at(offset.plus(origin))
-    if grid.cells[cell].is_covered { return none }
-    cost += pin_cost(grid, component.nets[pin], needs[pin], cell, stance.exits[pin])
+    cell = @grid.cell_at(offset.plus(origin))
+    if @grid.cells[cell].is_covered { return none }
+    cost += pin_cost(@grid, @component.nets[pin], @needs[pin], cell, stance.exits[pin])
   }
 
   if cost < limit { cost } else { none }
