@@ -19,10 +19,6 @@ const plain_lead = 5
 
 pub fn svg(layout: Layout) -> Text {
   view = View(:component, layout)
-  strips: List<Html> = List.filled_by(
-    view.rows,
-    row => "<rect y='{view.y(row) - 13}' width='{view.width()}' height='26'/>\n",
-  )
   cuts = layout.board.cuts.map(cut => cut_mark(view, cut))
   jumpers = layout.board.jumpers.map(jumper => wire(view, jumper))
   var bodies = List<Html>(), leads = List<Html>(), names = List<Html>()
@@ -35,7 +31,7 @@ pub fn svg(layout: Layout) -> Text {
 
   board: Html = """
     <rect width="{view.width()}" height="{view.height()}" fill="#f0e2bd" stroke="#a8935e"/>
-    <g id="strips" fill="#e9d2a4">{strips}</g>{view.shading(layout)}{view.screws(layout)}
+    <g id="strips" fill="#e9d2a4">{view.strips()}</g>{view.shading(layout)}{view.screws(layout)}
     <g id="holes" fill="#a8935e">{view.holes()}</g>
     <g id="cuts" stroke="#d0574a" stroke-width="2.5" stroke-linecap="round">{cuts}</g>
     <g id="jumpers" fill="#1c5fc4" stroke="#1c5fc4">{jumpers}</g>

@@ -39,7 +39,7 @@ test "a diode's band is at its cathode, whichever pin that is" {
   (pins, is_near_first_lead) = each(("A,K", false), ("K,A", true))
   length = each(1, 2, 3)
   diode = parse("part D1 diode pins={pins} body={length}x1").parts[0]
-  drawing = body(View { side: :component, rows: 1, columns: 5 }, diode, Pose {
+  drawing = body(View { face: :component, rows: 1, columns: 5 }, diode, Pose {
     origin: Hole { row: 0, column: 0 },
     span: 4,
   })

@@ -10,10 +10,6 @@ const board_color = "#4a3820"
 
 pub fn svg(layout: Layout) -> Text {
   view = View(:copper, layout)
-  strips: List<Html> = List.filled_by(
-    view.rows,
-    row => "<rect y='{view.y(row) - 13}' width='{view.width()}' height='26'/>\n",
-  )
   cuts = layout.board.cuts.map(cut => cut_mark(view, cut))
   pins = layout.terminals.map(terminal => joint(view, terminal.hole))
   jumper_ends = layout.board.jumpers.flat_map(jumper => [
@@ -22,7 +18,7 @@ pub fn svg(layout: Layout) -> Text {
   ])
   board: Html = """
     <rect width="{view.width()}" height="{view.height()}" fill="{board_color}"/>
-    <g id="strips" fill="#dc9558">{strips}</g>{view.shading(layout)}{view.screws(layout)}
+    <g id="strips" fill="#dc9558">{view.strips()}</g>{view.shading(layout)}{view.screws(layout)}
     <g id="holes" fill="{board_color}">{view.holes()}</g>
     <g font-size="9" font-weight="bold" text-anchor="middle">
     <g id="cuts">{cuts}</g>

@@ -16,16 +16,16 @@ const char_width = 8
 const max_line_chars = 58
 const min_column_lines = 48
 
-pub table Side | title: Str       | hint: Str {
+pub table Face | title: Str       | hint: Str {
   component    | "Component side" | "Seen from above. Blue lines are jumpers, and red marks are cuts on the other side."
   copper       | "Copper side"    | "Mirrored: turn the board over left to right, keeping strip A at the top. Cut at red, solder at silver."
 }
 
-// One side of a board, whose top left corner is at 0, 0.
-pub data View { side: Side, rows: Int, columns: Int }
+// One face of a board, whose top left corner is at 0, 0.
+pub data View { face: Face, rows: Int, columns: Int }
 
-pub fn View.new(side: Side, layout: Layout) -> View {
-  View { side, rows: layout.board.rows, columns: layout.board.columns }
+pub fn View.new(face: Face, layout: Layout) -> View {
+  View { face, rows: layout.board.rows, columns: layout.board.columns }
 }
 
 pub fn View.width(self) -> Int { @columns * pitch }
@@ -33,7 +33,7 @@ pub fn View.height(self) -> Int { @rows * pitch }
 
 // The centre of a column.
 pub fn View.x(self, column: Int) -> Int {
-  match @side {
+  match @face {
     :component => column * pitch + pitch / 2
     :copper => (@columns - 1 - column) * pitch + pitch / 2
   }
@@ -44,10 +44,14 @@ pub fn View.y(self, row: Int) -> Int { row * pitch + pitch / 2 }
 
 // Turning the board over left to right takes each hole to where the other picture has it.
 pub proof fn views_are_mirrored(rows: Int, columns: Int, hole: Hole) {
-  spec above = View { side: :component, rows, columns }
-  spec below = View { side: :copper, rows, columns }
+  spec above = View { face: :component, rows, columns }
+  spec below = View { face: :copper, rows, columns }
   claim below.x(hole.column) == above.width() - above.x(hole.column)
   claim below.y(hole.row) == above.y(hole.row)
+}
+
+pub fn View.strips(self) -> List<Html> {
+  List.filled_by(@rows, row => "<rect y='{@y(row) - 13}' width='{@width()}' height='26'/>\n")
 }
 
 // Each hole shows its label when it's pointed at.
@@ -121,8 +125,8 @@ fn wrapped(text: Str, max_width: Int) -> List<Text> {
   wrapping.at_spaces(text, F64(max_width), line => F64(text_width(line)))
 }
 
-fn heading(layout: Layout, side: Side) -> Block {
-  title = "{checklist.title(layout)}: {side.title}"
+fn heading(layout: Layout, face: Face) -> Block {
+  title = "{checklist.title(layout)}: {face.title}"
   var legend = ""
   if not clear_areas(layout.circuit.placements).is_empty() {
     legend.add(" Keep shaded holes clear.")
@@ -132,7 +136,7 @@ fn heading(layout: Layout, side: Side) -> Block {
     legend.add(" Purple rings are the screws' washers.")
   }
 
-  var lines: List<Text> = ["{side.hint}{legend}", checklist.board_summary(layout)]
+  var lines: List<Text> = ["{face.hint}{legend}", checklist.board_summary(layout)]
   first_verdict_line = lines.size
   lines.push(checklist.verdict(layout))
   for problem in checklist.problems(layout) { lines.append(wrapped(problem, 100 * char_width)) }
@@ -209,7 +213,7 @@ fn checklist_block(sections: [Section], board_height: Int) -> Block {
 
 // A whole SVG file: a heading, the board with its rulers, and the checklist beside it.
 pub fn page(layout: Layout, view: View, board: Html, sections: [Section]) -> Text {
-  top = heading(layout, view.side)
+  top = heading(layout, view.face)
   list = checklist_block(sections, view.height())
   body_y = margin + top.height
   list_x = 2 * margin + 2 * ruler + view.width()
