@@ -7,27 +7,26 @@ import ../search/planner
 import ../stock { Stock }
 import ./copper_side
 import ./proofreading { Picture }
-import ./reading { circle_labels, content, elements, group, label_at, number }
+import ./shapes { shapes_of }
 import ./sight { hidden_marks }
 
 test "leads and jumpers are where the checklist has them" {
-  picture = svg(sample_layout(has_jumpers: true))
-  expect label_at(picture, 16, 16) == "A1"
-  expect circle_labels(picture, "leads").join(" ") == "A1 B1 C1 A2 A6 C4 C3"
-  expect circle_labels(picture, "jumpers").join(" ") == "A7 D7 C2 D2"
-  expect elements(group(picture, "leads"), "text").map(text => content(text))
-    == ["IN", "SPARE", "OUT", "A", "K"]
+  picture = Picture(svg(sample_layout(has_jumpers: true)))
+  expect picture.label_at(picture.on_board(16, 16)) == "A1"
+  expect picture.circle_labels("leads").join(" ") == "A1 B1 C1 A2 A6 C4 C3"
+  expect picture.circle_labels("jumpers").join(" ") == "A7 D7 C2 D2"
+  expect picture.all("leads", "text").map(name => name.text) == ["IN", "SPARE", "OUT", "A", "K"]
 }
 
 test "a hole has the same label on both sides of the board" {
   layout = sample_layout(has_jumpers: true)
-  (above, below) = (svg(layout), copper_side.svg(layout))
-  circles = elements(group(above, "holes"), "circle")
+  (above, below) = (Picture(svg(layout)), Picture(copper_side.svg(layout)))
+  (circles, corner) = (above.all("holes", "circle"), above.on_board(0, 0))
   expect circles.size == 4 * 7
   for circle in circles {
-    (x, y) = (number(circle, "cx"), number(circle, "cy"))
-    expect label_at(above, x, y) == content(circle)
-    expect label_at(below, 7 * pitch - x, y) == content(circle)
+    (x, y) = (circle.centre().x - corner.x, circle.centre().y - corner.y)
+    expect above.label_at(circle.centre()) == circle.text
+    expect below.label_at(below.on_board(7 * pitch - x, y)) == circle.text
   }
 }
 
@@ -39,17 +38,10 @@ test "a diode's band is at its cathode, whichever pin that is" {
   (pins, is_near_first_lead) = each(("A,K", false), ("K,A", true))
   length = each(1, 2, 3)
   diode = parse("part D1 diode pins={pins} body={length}x1").parts[0]
-  drawing = body(View { face: :component, rows: 1, columns: 5 }, diode, Pose {
-    origin: Hole { row: 0, column: 0 },
-    span: 4,
-  })
-
-  band = drawing.xml()
-      .replace("'", "\"")
-      .cut_text("class=\"band\"").1
-      .map(rest => number(rest, "x"))
-    else panic("there's a band")
-  expect (band < 2 * pitch) == is_near_first_lead
+  view = View { face: :component, rows: 1, columns: 5 }
+  drawing = body(view, diode, Pose { origin: Hole { row: 0, column: 0 }, span: 4 })
+  band = shapes_of(drawing.xml()).first_where(shape => shape.is_band) else panic("there's a band")
+  expect (band.bounds().0.x < view.x(2)) == is_near_first_lead
 }
 
 test "a part's name doesn't hide a pin's name, its neighbour's name or a ruler" {

@@ -1,25 +1,30 @@
 import ../samples { sample_layout }
-import ./reading { circle_labels, content, elements, group, label_at, number }
+import ./proofreading { Picture }
+import ./shapes { Pixel }
+
+fn sample_picture() -> Picture { Picture(svg(sample_layout(has_jumpers: true))) }
 
 test "the picture is mirrored, with column 1 on the right" {
-  picture = svg(sample_layout(has_jumpers: true))
-  expect label_at(picture, 16, 16) == "A7"
-  expect label_at(picture, 16 + 6 * 32, 16 + 3 * 32) == "D1"
+  picture = sample_picture()
+  expect picture.label_at(picture.on_board(16, 16)) == "A7"
+  expect picture.label_at(picture.on_board(16 + 6 * 32, 16 + 3 * 32)) == "D1"
 }
 
 test "joints and cuts are where the checklist has them" {
-  picture = svg(sample_layout(has_jumpers: true))
-  expect circle_labels(picture, "joints").join(" ") == "A1 B1 C1 A2 A6 C4 C3 A7 D7 C2 D2"
-  expect circle_labels(picture, "cuts") == ["A4"]
-  middle = number(elements(group(picture, "cuts"), "rect")[0], "x") + 3
-  expect (label_at(picture, middle - 16, 80), label_at(picture, middle + 16, 80)) == ("C4", "C3")
+  picture = sample_picture()
+  expect picture.circle_labels("joints").join(" ") == "A1 B1 C1 A2 A6 C4 C3 A7 D7 C2 D2"
+  expect picture.circle_labels("cuts") == ["A4"]
+  score = picture.all("cuts", "rect")[0].centre()
+  beside = [-16, 16].map(offset => picture.label_at(Pixel { ..score, x: score.x + offset }))
+  expect beside == ["C4", "C3"]
 }
 
 test "a label that's written on the board agrees with the rulers" {
-  picture = svg(sample_layout(has_jumpers: true))
-  id = each("holes", "joints", "cuts")
-  expect elements(group(picture, id), "circle").map(circle => content(circle))
-    == circle_labels(picture, id)
+  picture = sample_picture()
+
+  // A hole's label is the title of its circle.
+  (layer, tag) = each(("holes", "circle"), ("joints", "text"), ("cuts", "text"))
+  expect picture.all(layer, tag).map(label => label.text) == picture.circle_labels(layer)
 }
 
 test "the picture has the checklist, the verdict and an escaped title" {

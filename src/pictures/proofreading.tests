@@ -1,4 +1,5 @@
-// Reads both pictures by their rulers, and compares them with the checklist.
+// Reads a picture as a person would, by its rulers, and compares both pictures with the checklist.
+// A test of what's drawn where starts with `Picture(svg)`.
 import ../bench { Bench, Point, build, holes_between, point }
 import ./shapes { Pixel, Shape, midway, shapes_of }
 import ./sheet { pitch }
@@ -39,6 +40,27 @@ pub fn Picture.at(self, hole: Point) -> Pixel {
     x: @columns.get(hole.1) else panic("the rulers lack column {hole.1}"),
     y: @rows.get(hole.0) else panic("the rulers lack strip {hole.0}"),
   }
+}
+
+// The pixel that's this far right of and below the board's top left corner.
+pub fn Picture.on_board(self, x: Int, y: Int) -> Pixel {
+  [_, board] = @all("", "rect") else panic("there's a page and a board")
+  Pixel { x: board.bounds().0.x + x, y: board.bounds().0.y + y }
+}
+
+// The label that the rulers give to the hole that's centred there. All four have to show it.
+pub fn Picture.label_at(self, centre: Pixel) -> Text {
+  marks = @all("rulers", "text")
+  letters = marks.filter(mark => mark.points[0].y == centre.y + baseline).map(mark => mark.text)
+  digits = marks.filter(mark => mark.points[0].x == centre.x).map(mark => mark.text)
+  expect letters.size == 2 and letters[0] == letters[1]
+  expect digits.size == 2 and digits[0] == digits[1]
+  letters[0] + digits[0]
+}
+
+// The labels of a layer's circles, by the rulers.
+pub fn Picture.circle_labels(self, layer: Str) -> List<Text> {
+  @all(layer, "circle").map(circle => @label_at(circle.centre()))
 }
 
 fn Picture.after(self, hole: Point) -> Pixel { midway(@at(hole), @at((hole.0, hole.1 + 1))) }

@@ -1,7 +1,7 @@
 // Works out where a viewer puts each shape of an SVG file, and in what colours. It knows only as
-// much SVG as the pictures use, and fails the test at anything else.
+// much SVG as the pictures use, and fails the test at anything else. This is the tests' only reader
+// of SVG, and those of a whole picture use it through proofreading.tests' Picture.
 import unicode
-import ./reading { number }
 
 pub data Pixel { x: Int, y: Int }
 
@@ -146,6 +146,11 @@ fn Frame.entered(self, element: Str) -> Frame {
 }
 
 fn attribute(element: Str, name: Str) -> Str? { element.cut_text(" {name}=\"").1?.cut('"').0 }
+
+fn number(element: Str, name: Str) -> Int {
+  value = attribute(element, name) else panic("there's no {name} in {element}")
+  value.to_int() else panic("{name} isn't a number")
+}
 
 fn number_or_zero(element: Str, name: Str) -> Int {
   if attribute(element, name) is none { 0 } else { number(element, name) }
