@@ -1,4 +1,4 @@
-// A slow model of the lines that say where things go, from the ticket's words. It tries every turn
+// A slow model of the lines that say where things go, from README.md's words. It tries every turn
 // and span a hole at a time, and calls none of the program's code.
 import ./bench { Bench, Fitted, Point, holes_between, under_washers }
 import ./stock { Stock }
@@ -136,40 +136,61 @@ fn is_on_edge(hole: Point, side: Way, bench: Bench) -> Bool {
   }
 }
 
-// Fails unless the board obeys all but the edges, and returns a line for each edge that it misses.
-pub fn missed_edges(bench: Bench, stock: [Stock], wishes: [Wish]) -> List<Text> {
-  var missed = List<Text>(), covered = bench.wires.flat_map(((from, to)) => holes_between(from, to))
+// Each part goes in as it is, and as its fix, its front and its row ask.
+pub fn expect_parts_as_wished(bench: Bench, stock: [Stock], wishes: [Wish]) {
   for part, fitted in bench.parts {
     pins = row_of(part, wishes).0.map(member => bench.parts[member].pins)
     expect ways_to_fit(part, fitted.pins.values()[0], stock, wishes)
       .any(way => way.map(member => member.pins) == pins)
-
-    room = stock[part].room_at(fitted)
-    covered.extend(room)
-    for wish in wishes {
-      if wish is :edge(named, side, _)
-          and named == part
-          and not room.any(hole => is_on_edge(hole, side, bench)) {
-        missed.push("Part P{part} isn't on the {side.name} edge.")
-      }
-    }
   }
+}
 
-  clear = clear_holes(wishes)
-  expect bench.clear.flat_map(((first, last)) => holes_between(first, last)) == clear
+// The holes that a jumper, a body or a bare lead is over.
+fn covered_holes(bench: Bench, stock: [Stock]) -> List<Point> {
+  var covered = bench.wires.flat_map(((from, to)) => holes_between(from, to))
+  for part, fitted in bench.parts { covered.extend(stock[part].room_at(fitted)) }
+  covered
+}
+
+fn bare_holes(wishes: [Wish]) -> List<Point> {
+  clear_holes(wishes) + under_washers(screw_holes(wishes))
+}
+
+// The checklist has each clear area and screw, and their holes are on the board with nothing over
+// them.
+pub fn expect_bare_as_wished(bench: Bench, stock: [Stock], wishes: [Wish]) {
+  expect bench.clear.flat_map(((first, last)) => holes_between(first, last)) == clear_holes(wishes)
   expect bench.screws == screw_holes(wishes)
 
-  bare = clear + under_washers(bench.screws)
-  expect bare.all(hole => bench.has(hole) and not covered.has(hole))
+  covered = covered_holes(bench, stock)
+  expect bare_holes(wishes).all(hole => bench.has(hole) and not covered.has(hole))
+}
 
-  // The board reaches just far enough, apart from any gap that's left beside A1.
+// The board reaches just far enough, apart from any gap that's left beside A1.
+pub fn expect_no_margin(bench: Bench, stock: [Stock], wishes: [Wish]) {
   sides: List<Way> = if wishes.any(wish => wish is :fix(_, _) | :clear(_, _) | :screw(_)) {
     [:right, :bottom]
   } else {
     Way.all
   }
 
-  expect sides.all(side => (covered + bare).any(hole => is_on_edge(hole, side, bench)))
+  needed = covered_holes(bench, stock) + bare_holes(wishes)
+  expect sides.all(side => needed.any(hole => is_on_edge(hole, side, bench)))
+}
+
+// The checklist's line for each part that misses its edge.
+pub fn missed_edges(bench: Bench, stock: [Stock], wishes: [Wish]) -> List<Text> {
+  var missed = List<Text>()
+  for part, fitted in bench.parts {
+    for wish in wishes {
+      if wish is :edge(named, side, _)
+          and named == part
+          and not stock[part].room_at(fitted).any(hole => is_on_edge(hole, side, bench)) {
+        missed.push("Part P{part} isn't on the {side.name} edge.")
+      }
+    }
+  }
+
   missed
 }
 

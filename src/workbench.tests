@@ -14,13 +14,14 @@ import ./pictures/proofreading { Picture, expect_same_board }
 import ./search/planner
 import ./stock { NetChoice, Order, Stock, circuit_text, without_lone_pins }
 import ./wishes {
-  Way, Wish, are_placed_together, can_be_obeyed, is_fixed, is_turn_given, missed_edges,
+  Way, Wish, are_placed_together, can_be_obeyed, expect_bare_as_wished, expect_no_margin,
+  expect_parts_as_wished, is_fixed, is_turn_given, missed_edges,
 }
 
 type Orders = List<Order> where 1 <= it.size <= 7
 type Limit = Int where 1 <= it <= 20
 
-fn expect_room_for_everything(bench: Bench, orders: [Order], lines: [Wish]) {
+fn expect_room_for_everything(bench: Bench, orders: [Order], wishes: [Wish]) {
   expect bench.parts.map(part => part.name) == List.filled_by(orders.size, index => "P{index}")
 
   leads = bench.pin_holes() + bench.wire_ends()
@@ -45,9 +46,9 @@ fn expect_room_for_everything(bench: Bench, orders: [Order], lines: [Wish]) {
       at => bench.parts.find_where(part => part.pins.values().has((row, at)))
     )
     if steel.has((row, column)) or steel.has((row, column + 1)) {
-      expect owners is [part] and is_fixed(part, lines)
+      expect owners is [part] and is_fixed(part, wishes)
     } else {
-      expect owners is [left, right] and are_placed_together(left, right, lines)
+      expect owners is [left, right] and are_placed_together(left, right, wishes)
     }
   }
 }
@@ -135,14 +136,17 @@ fn expect_every_screw_checked(bench: Bench) {
 }
 
 // `largest` is the most strips and holes that the circuit allowed.
-fn expect_true_checklist(list: Str, orders: [Order], largest: (Int, Int)?, lines: [Wish]) {
-  bench = build(list)
-  expect_room_for_everything(bench, orders, lines)
+fn expect_true_checklist(list: Str, orders: [Order], largest: (Int, Int)?, wishes: [Wish]) {
+  (bench, stock) = (build(list), orders.map(order => order.stock))
+  expect_room_for_everything(bench, orders, wishes)
+  expect_parts_as_wished(bench, stock, wishes)
+  expect_bare_as_wished(bench, stock, wishes)
+  expect_no_margin(bench, stock, wishes)
   expect_spare_pins_listed(bench, orders)
   expect_every_screw_checked(bench)
 
   split_nets = meter(bench, orders)
-  var problems = split_nets.sorted() + missed_edges(bench, orders.map(order => order.stock), lines)
+  var problems = split_nets.sorted() + missed_edges(bench, stock, wishes)
   if largest is some((rows, columns)) and (bench.rows > rows or bench.columns > columns) {
     problems.push("No layout was found that fits the board size given. This one is larger.")
   }
@@ -156,7 +160,7 @@ fn expect_true_checklist(list: Str, orders: [Order], largest: (Int, Int)?, lines
   for index, order in orders {
     how = if order.is_shut_in(orders) {
       "whichever way it's turned"
-    } else if is_turn_given(index, lines) and order.is_shut_in_as(bench.parts[index], orders) {
+    } else if is_turn_given(index, wishes) and order.is_shut_in_as(bench.parts[index], orders) {
       "at the turn it was given"
     } else {
       continue
@@ -172,26 +176,26 @@ fn expect_true_files(
   layout: Layout,
   orders: [Order],
   largest: (Int, Int)? = none,
-  lines: [Wish] = [],
+  wishes: [Wish] = [],
 ) {
   list = checklist.text(layout)
-  expect_true_checklist(list, orders, largest, lines)
+  expect_true_checklist(list, orders, largest, wishes)
   above = Picture(component_side.svg(layout))
   expect_same_board(list, above, Picture(copper_side.svg(layout)))
   expect_true_bodies(above, build(list), orders.map(order => order.stock))
 }
 
 test "a board built from its checklist is as pictured, and complete just when it says so" (
-  wishes: Orders,
+  raw_orders: Orders,
   largest: (Limit, Limit)?,
   seed: u8,
   is_hurried: Bool,
 ) {
   set_time_limit(120s)
 
-  orders = without_lone_pins(wishes)
-  if orders != wishes {
-    expect parse(circuit_text(wishes)) fails InvalidCircuit { .. }
+  orders = without_lone_pins(raw_orders)
+  if orders != raw_orders {
+    expect parse(circuit_text(raw_orders)) fails InvalidCircuit { .. }
   }
 
   size = if largest is some((rows, columns)) { "board {rows}x{columns}\n" } else { "" }
@@ -315,26 +319,26 @@ fn expect_refused_or_obeyed(
   stock = orders.map(order => order.stock)
   size = if largest is some((rows, columns)) { "board {rows}x{columns}\n" } else { "" }
   rest = size + circuit_text(orders)
-  var lines = List<Wish>()
+  var wishes = List<Wish>()
   for wish in ideas.filter_map(idea => idea.wish(stock)) {
-    lines.push(wish)
-    if can_be_obeyed(lines, stock) { continue }
-    _ = parse(text_of(lines) + "clear GR200\n" + rest) catch e {
-      expect e.line == lines.size
-      lines.truncate(lines.size - 1)
+    wishes.push(wish)
+    if can_be_obeyed(wishes, stock) { continue }
+    _ = parse(text_of(wishes) + "clear GR200\n" + rest) catch e {
+      expect e.line == wishes.size
+      wishes.truncate(wishes.size - 1)
       continue
     }
 
     panic("{wish.line()} was accepted")
   }
 
-  layout = planner.plan(parse(text_of(lines) + rest), seed, if is_hurried { 0 } else { 1 })
+  layout = planner.plan(parse(text_of(wishes) + rest), seed, if is_hurried { 0 } else { 1 })
   expect_true_files(
     layout,
     orders,
     largest.map(((rows, columns)) => (Int(rows), Int(columns))),
-    lines,
+    wishes,
   )
 }
 
-fn text_of(lines: [Wish]) -> Text { lines.map(wish => wish.line() + "\n").join("") }
+fn text_of(wishes: [Wish]) -> Text { wishes.map(wish => wish.line() + "\n").join("") }
