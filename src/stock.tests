@@ -23,18 +23,21 @@ pub table Stock | settings: Str                   | pins: Str     | picture: Str
   boxed_in      | "custom pins=.,1,.;2,3,4;.,5,." | "1 2 3 4 5"   | ".1.;234;.5."
 }
 
-// The least and the greatest span, and the body's length and width, all in holes.
-pub data Leaded { spans: (Int, Int), length: Int, width: Int, can_stand: Bool = false }
+// The least and the greatest span, and the body's length and width, all in holes. An axial part has
+// a lead at each end, as a resistor or a diode does.
+pub data Leaded { spans: (Int, Int), length: Int, width: Int, is_axial: Bool = false }
+
+fn Leaded.stands_at(self, span: Int) -> Bool { @is_axial and span < @length }
 
 pub fn Stock.leaded(self) -> Leaded? {
   match self {
-    :resistor => Leaded { spans: (3, 5), length: 3, width: 1, can_stand: true }
-    :upright => Leaded { spans: (1, 2), length: 3, width: 1, can_stand: true }
-    :fat_resistor => Leaded { spans: (2, 6), length: 4, width: 2, can_stand: true }
-    :long_resistor => Leaded { spans: (4, 9), length: 4, width: 2 }
-    :diode => Leaded { spans: (3, 8), length: 2, width: 1, can_stand: true }
-    :back_diode => Leaded { spans: (1, 4), length: 2, width: 1, can_stand: true }
-    :tiny_diode => Leaded { spans: (1, 3), length: 1, width: 1, can_stand: true }
+    :resistor => Leaded { spans: (3, 5), length: 3, width: 1, is_axial: true }
+    :upright => Leaded { spans: (1, 2), length: 3, width: 1, is_axial: true }
+    :fat_resistor => Leaded { spans: (2, 6), length: 4, width: 2, is_axial: true }
+    :long_resistor => Leaded { spans: (4, 9), length: 4, width: 2, is_axial: true }
+    :diode => Leaded { spans: (3, 8), length: 2, width: 1, is_axial: true }
+    :back_diode => Leaded { spans: (1, 4), length: 2, width: 1, is_axial: true }
+    :tiny_diode => Leaded { spans: (1, 3), length: 1, width: 1, is_axial: true }
     :capacitor => Leaded { spans: (1, 3), length: 2, width: 1 }
     :electrolytic => Leaded { spans: (1, 2), length: 3, width: 3 }
     :led => Leaded { spans: (1, 2), length: 2, width: 2 }
@@ -78,9 +81,7 @@ pub fn Stock.fitted(self, turns: Int, span: Int, hole: Point) -> Fitted {
     part.pins[name] = (hole.0 + offset.0, hole.1 + offset.1)
   }
 
-  if @leaded() is some(leaded) and leaded.can_stand and span < leaded.length {
-    part.stands_on = hole
-  }
+  if @leaded() is some(leaded) and leaded.stands_at(span) { part.stands_on = hole }
 
   part
 }
@@ -91,7 +92,7 @@ fn Leaded.body_at(self, part: Fitted) -> List<Point> {
   expect a.0 == b.0 or a.1 == b.1
   expect @spans.0 <= span <= @spans.1
 
-  is_standing = @can_stand and span < @length
+  is_standing = @stands_at(span)
   expect part.stands_on == if is_standing { some(a) } else { none }
   if is_standing { return holes_under(a, a, @width, @width) }
   if a.0 == b.0 { holes_under(a, b, @width, @length) } else { holes_under(a, b, @length, @width) }

@@ -52,7 +52,7 @@ fn expect_leaded_body(picture: Picture, shapes: [Shape], part: Fitted, leaded: L
   }
 
   // Only a diode that's lying down has a band, all of which is on the cathode's half of the body.
-  has_band = leaded.can_stand and part.pins.has("K") and part.stands_on is none
+  has_band = leaded.is_axial and part.pins.has("K") and part.stands_on is none
   expect shapes[2..].map(shape => shape.is_band) == if has_band { [true] } else { [] }
   for band in shapes[2..] {
     (cathode, anode) = (picture.at(part.hole_of("K")), picture.at(part.hole_of("A")))
