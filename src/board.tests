@@ -1,4 +1,4 @@
-fn at(row: Int, column: Int) -> Hole { Hole { row, column } }
+import ./samples { at }
 
 fn beeps(cuts: [Cut], jumpers: [Jumper], a: Hole, b: Hole) -> Bool {
   pieces = trace_copper(cuts, jumpers, [a, b])

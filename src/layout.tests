@@ -2,8 +2,7 @@ import ./board { Cut, Jumper, Tool }
 import ./circuit { BoardSize, parse }
 import ./holes { Side, Turn }
 import ./parts { Pose }
-
-fn at(row: Int, column: Int) -> Hole { Hole { row, column } }
+import ./samples { at }
 
 fn sample_circuit(more_lines: Str = "") -> Circuit {
   parse("""

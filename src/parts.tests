@@ -1,4 +1,4 @@
-fn at(row: Int, column: Int) -> Hole { Hole { row, column } }
+import ./samples { at }
 
 fn part_with(take shape: Shape) -> Part {
   Part { name: "X", kind: :custom, value: "", pins: [], shape }

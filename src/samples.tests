@@ -1,12 +1,13 @@
-// A small board that's laid out by hand, so that tests of the output don't depend on the search.
+// Helpers for the tests that lay a board out by hand.
 import ./board { Board, Cut, Jumper }
 import ./circuit { parse }
 import ./holes { Hole }
 import ./layout { Layout, inspect }
 import ./parts { Pose }
 
-fn at(row: Int, column: Int) -> Hole { Hole { row, column } }
+pub fn at(row: Int, column: Int) -> Hole { Hole { row, column } }
 
+// A small board, so that tests of the output don't depend on the search.
 pub fn sample_layout(has_jumpers: Bool, more_lines: Str = "") -> Layout {
   requested = parse("""
     title Lamp <&> switch

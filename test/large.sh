@@ -83,8 +83,9 @@ CIRCUIT
 grep -q '^200 strips (A to GR) of 200 holes (1 to 200), 0 cuts, 0 jumpers' printed
 
 # As many screws as the lines can name, out to the last hole.
-python3 - > screws.txt <<'SCRIPT'
-strip = lambda row: (strip(row // 26 - 1) if row >= 26 else "") + chr(65 + row % 26)
+PYTHONPATH=$(dirname "$0") python3 - > screws.txt <<'SCRIPT'
+from timing import strip
+
 for row in range(1, 200, 3):
     for column in range(2, 201, 3):
         print(f"screw {strip(row)}{column}")
