@@ -1,12 +1,36 @@
 # Stripboard planner
 
-Lays out a small circuit on stripboard. It places the parts, chooses the cuts and jumpers, tries to
-keep the board small, and draws both sides for soldering.
+This program plans how to build a small circuit on stripboard, which is a grid of holes that are
+joined in rows by strips of copper. You list your parts and say which pins must connect. It places
+the parts, chooses where to cut the strips and add jumper wires, and tries to keep the board small.
+Then it draws both sides of the board, and writes a checklist to solder from.
 
-    stet build -o tmp/stripboard
-    tmp/stripboard examples/blinker.txt --out tmp/blinker
+## A first board
 
-That saves three files in the folder, in place of any earlier ones:
+This circuit lights an LED through a resistor. It's in examples/night_light.txt.
+
+    title Night light
+
+    part J1 header pins=VCC,GND
+    part R1 resistor value=470
+    part D1 led value=white
+
+    net VCC J1.VCC R1.1
+    net LED R1.2 D1.A
+    net GND D1.K J1.GND
+
+From the top of this project, build the program and run it on that file:
+
+    $ stet build -o tmp/stripboard
+    $ tmp/stripboard examples/night_light.txt --out tmp/night_light
+
+It prints the size of the board, and whether it has every connection:
+
+    Night light
+    2 strips (A to B) of 8 holes (1 to 8), 1 cut, 0 jumpers
+    COMPLETE: the traced connections match the requested ones.
+
+It also saves three files in tmp/night_light, in place of any earlier ones:
 
 - `component-side.svg` shows the parts and jumpers from above.
 - `copper-side.svg` is mirrored. It shows the cuts and joints, with the checklist beside them.
@@ -15,31 +39,31 @@ That saves three files in the folder, in place of any earlier ones:
 A hole's label is its strip's letter and its column's number, such as `C12`. `A1` is at the top left
 of the component side, and at the top right of the copper side.
 
+Don't build a layout that says INCOMPLETE. It's still drawn, and all three files say what's wrong.
+Before you solder a complete one, read [What you can rely on](#what-you-can-rely-on).
+
+## Options and exit codes
+
 `--seed N` tries another layout. `--effort N` searches for longer or shorter: at the usual 10, four
 cores take about 2 s for 8 parts, 15 s for 100 and a minute for 300. The board is the smallest that
 was found, which may not be the smallest there is.
 
 The exit code is 0 for a complete layout, 1 for an incomplete one, 2 for bad input, 3 if the files
-couldn't be saved and 101 if the output couldn't be printed. An incomplete layout is still drawn,
-and all three files say what's wrong.
+couldn't be saved and 101 if the output couldn't be printed.
 
 ## Describing a circuit
 
-    title Night light
-    board 10x20    # optional: at most 10 strips of 20 holes
+A circuit is a text file, and each of its lines starts with a word that says what the line is for. A
+word that starts with `#` begins a comment.
 
-    part J1 header pins=VCC,GND
-    part R1 resistor value=470 span=3..6
-    part D1 led value=white
+- `title Night light` names the board. It's optional.
+- `board 10x20` allows at most 10 strips of 20 holes. It's optional too.
+- `part NAME KIND` adds a part. It takes the settings in the table below and a one-word `value=`, as
+  in `part R1 resistor value=470 span=3..6`.
+- `net NAME PART.PIN ...` lists pins that must connect, and a second line with that name adds more.
 
-    net VCC J1.VCC R1.1
-    net LED R1.2 D1.A
-    net GND D1.K J1.GND
-
-`part NAME KIND` takes the settings below, and a one-word `value=`. `net NAME` lists pins that must
-connect, and a second line with that name adds more. A net with only one pin is refused, so leave a
-spare pin out of the nets. That catches most misspelled names, but a misspelled name with two or
-more pins still makes a second net. A word that starts with `#` begins a comment.
+A net with only one pin is refused, so leave a spare pin out of the nets. That catches most
+misspelled names, but a misspelled name with two or more pins still makes a second net.
 
 A pin that's in no net is joined to nothing, and a board with a forgotten net is still complete. So
 the checklist starts with "Check that these pins are meant to be spare", which lists each part's
@@ -120,6 +144,9 @@ examples/chaser_in_a_row.txt is the ten-LED chaser with two more lines:
 It takes about 5 s on four cores:
 
     $ tmp/stripboard examples/chaser_in_a_row.txt --out tmp/chaser
+
+It prints:
+
     Ten-LED chaser, in a row
     14 strips (A to N) of 42 holes (1 to 42), 24 cuts, 20 jumpers
     COMPLETE: the traced connections match the requested ones.
@@ -146,12 +173,19 @@ Too tight a row can leave a net in pieces with no shut-in line. A knife cut does
 jumper, so `row right 2` leaves no way to the middle one of three test points in different nets.
 So can fixing a pin between a washer and another net's pin, with no room for a cut and a jumper.
 
-## What's proved, checked and tested
+## What you can rely on
 
-The search isn't proved or trusted. Its board is inspected on every run, before anything is saved.
+If the program says COMPLETE, the board that it planned joins the pins that your nets join, and no
+others. Every part has room, and no pin is joined to a screw. Those things are proved, or are
+checked on every run by code that's proved. That your file was read as you meant it, and that the
+checklist and the pictures show the planned board, are only tested. So look over the spare pins,
+measure your own parts, and make the checklist's checks with a meter.
 
-**Checked on every run.** A board that broke one of these rules would stop the program. It's proved
-that the checks catch every such board, and can't be skipped (src/rules.stet, src/siting.stet).
+### What's checked on every run
+
+The search for a layout isn't proved or trusted. Its board is inspected before anything is saved, and
+one that broke any of these rules would stop the program. It's proved that the inspection catches
+every such board, and can't be skipped (src/rules.stet, src/siting.stet).
 
 - No hole holds two leads, no lead is in a drilled hole, and no hole has two bodies or bare wires over
   it. Every part, jumper and cut is on the board.
@@ -161,65 +195,61 @@ that the checks catch every such board, and can't be skipped (src/rules.stet, sr
 - Every clear area and washer is on the board, with no body, lead or jumper in or over it.
 - Every lead is cut off from every washer, by a cut that isn't under the washer.
 
-**Proved** of every board that passes those checks:
+### What's proved
 
-- It's complete exactly when all of these hold (src/layout.stet, src/current.stet):
-  - Pins in the same net are joined, by uncut copper and jumpers, and no other pins are.
-  - Each part that was given an edge takes up a hole on that edge.
-  - It fits the size that `board` gives.
-- If it's complete, it has no problems to list, and every pin of a net is joined to at least one other
-  pin. A net with only one pin is never accepted.
-- No pin is joined to any of a `screw`'s nine holes. So drilling for the screw breaks no connection,
-  and a washer that touches only those holes shorts nothing (src/siting.stet).
-- Every part goes in as it is. A pattern of pins is never stretched or mirrored, and its body turns
-  with it. Two bendable leads are in line, and their body takes up just the holes that it reaches
-  into (src/fitting.stet).
-- A part with no `span=` among its settings is given no span that would stand it on end
-  (src/circuit.stet). Splitting its line into settings is only tested.
-- The holes that are found for a screw's check are exactly those of the nearest lead or jumper's end
-  on each side, on each of its three strips (src/checklist.stet). Their order, and that each screw
-  with any gets its step, are only tested.
-- A part is found to be shut in exactly when it has a pin shut in at every turn, or at the turn that a
-  fix or a front gave it. No layout that obeys your lines could then connect it (src/enclosure.stet).
-  A part that isn't shut in may still be impossible to connect.
-- No two holes have the same label, however large the board.
-- The formula that places holes on the copper side mirrors the one for the component side, and each
-  turn's angle matches where it takes the leads. That the pictures use them rightly is only tested.
+These are true of every board that passes the inspection.
 
-**Where the proofs stop:**
+- **The verdict is right.** The board is complete exactly when pins in the same net are joined by
+  uncut copper and jumpers, no other pins are, each part that was given an edge takes up a hole on
+  that edge, and the board fits the size that `board` gives. It then has no problems to list, and
+  every pin of a net is joined to at least one other. A net with only one pin is never accepted
+  (src/layout.stet, src/current.stet, src/net_lines.stet).
+- **The screws short nothing.** No pin is joined to any of a screw's nine holes. So drilling for the
+  screw breaks no connection, and a washer that touches only those holes does no harm. The holes that
+  are found for a screw's check are exactly those of the nearest lead or jumper's end on each side,
+  on each of its three strips (src/siting.stet, src/checklist.stet).
+- **Every part goes in as it is.** A pattern of pins is never stretched or mirrored, and its body
+  turns with it. Two bendable leads are in line, and their body takes up just the holes that it
+  reaches into. A part with no `span=` among its settings is given no span that would stand it on end
+  (src/fitting.stet, src/part_lines.stet).
+- **A part that's reported as shut in can't be connected** by any layout that obeys your lines. A part
+  is found to be shut in exactly when it has a pin shut in at every turn, or at the turn that a fix or
+  a front gave it. One that isn't shut in may still be impossible to connect (src/enclosure.stet).
+- **A label names one hole,** however large the board is. The formula that places holes on the copper
+  side mirrors the one for the component side, and each turn's angle matches where it takes the leads
+  (src/holes.stet, src/pictures/sheet.stet).
 
-- They start from the circuit as it was read, and end at the inspected board. Reading your file and
-  writing the results are only tested, and so is the search's ever finding a board.
-- They count whole holes, with parts of the sizes that were read. They know nothing of height, of a
-  washer that reaches past its nine holes, or of a box that touches the board anywhere else.
+### Where the proofs stop
 
-**Only tested:**
+They start from the circuit as it was read, and end at the inspected board. So the layout is still
+complete if a net was forgotten, or a misspelled name has made a second one.
 
-- Reading the circuit, which includes the default sizes, the patterns of DIPs, transistors and
-  headers, refusing a part that would stand on both of its holes, and which mistake is reported. The
-  board is traced against what was read, so the layout is still complete if a misspelled name has
-  made a second net.
-- That fixes, rows, fronts, clear areas and screws are refused just when no board could obey them, at
-  the right line, and that the search obeys all others. Tests compare random lines with a model that
-  tries every turn and span.
-- That the checklist describes the inspected board, and names the right problems, missed edges and
-  shut-in parts, in order. Tests build random circuits from the checklist alone, fit a separate model
-  of each part, and trace the connections, through the washers and the box too.
-- That the checklist lists as spare exactly the pins that are in no net, and that the screws' checks
-  would find any one forgotten cut that joined a lead to the box. Those tests cover both.
-- That the pictures show that board with the same labels. Tests read both pictures of those circuits
-  by their rulers, and of one with strips past Z, and compare them with the checklist. That covers
-  every hole, cut, wire, lead and joint, each body's place and size, which way round a notch, a flat
-  face or a band is, that each clear area is shaded behind every mark, and that each screw can be
-  seen at its hole and hides nothing.
-- That every cut and joint shows on the copper side, and every jumper and lead on the component
-  side. Tests paint those pictures, and each mark has to stand out in colour from what's behind it,
-  with nothing drawn over it. A part's name may lap over the disc behind a pin's name.
-- That no label on the board runs into another, in a font of the usual monospaced width.
-- That the search finds a small and complete board that reaches no further than it has to, that it
-  puts connections before edges and edges before fitting, and the exit codes.
-- The time that the search takes. A panel of 256 LEDs on two nets has to take no more than a minute,
-  and random circuits with large nets are timed against one with small nets.
-- That a folder never holds files from two layouts, with failing disks and with two runs at once.
+They count whole holes, with parts of the sizes that were read. They know nothing of height, of a
+washer that reaches past its nine holes, or of a box that touches the board anywhere else.
 
-Nothing checks the pictures' other colours.
+### What's only tested
+
+- **Reading your file** is only tested. That includes splitting a line into settings, the default
+  sizes, the patterns of DIPs, transistors and headers, refusing a part that would stand on both of
+  its holes, and which mistake is reported. A model that tries every turn and span confirms that
+  random fixes, rows, fronts, clear areas and screws are refused just when no board could obey them,
+  at the right line, and that the search obeys all others.
+- **The checklist** is tested by building random circuits from it alone, with a separate model of
+  each part, and tracing the connections, through the washers and the box too. It has to name the
+  right problems, missed edges, shut-in parts and spare pins, in order. Each screw with a lead on its
+  strips has to get its check, with the holes in order, and those checks have to find any one
+  forgotten cut that joined a lead to the box.
+- **The pictures** of those circuits, and of one with strips past Z, are read by their rulers and
+  compared with the checklist. That covers every hole, cut, wire, lead and joint, each body's place
+  and size, and which way round a notch, a flat face or a band is. Each clear area has to be shaded
+  behind every mark, and each screw has to be seen at its hole and hide nothing.
+- **That the marks can be seen** is tested by painting the pictures. Every cut and joint on the copper
+  side, and every jumper and lead on the component side, has to stand out in colour with nothing
+  drawn over it, though a part's name may lap over the disc behind a pin's name. No label on the board
+  may run into another, in a font of the usual monospaced width. Nothing checks the other colours.
+- **The search** is only tested, even for finding a board at all. It has to find small and complete
+  boards that reach no further than they have to, and put connections before edges and edges before
+  fitting. A panel of 256 LEDs on two nets has to take no more than a minute, and random circuits with
+  large nets are timed against one with small nets.
+- **The exit codes and the saving** are tested on a simulated machine. A folder must never hold files
+  from two layouts, even with a failing disk or two runs at once.

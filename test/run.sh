@@ -10,8 +10,14 @@ for circuit in "$(dirname "$0")"/../examples/*.txt; do
     board/component-side.svg board/copper-side.svg
 done
 
-# README.md shows what this one prints.
-"$PROGRAM" "$(dirname "$0")/../examples/chaser_in_a_row.txt" --out board > printed
-[ "$(grep -A3 -F '$ tmp/stripboard' "$(dirname "$0")/../README.md" | sed '1d; s/^ *//')" = "$(cat printed)" ]
+# README.md shows the first of these circuits, and the command for each and what it prints.
+top=$(dirname "$0")/..
+shown=$(sed -n '/^    title Night light/,/^    net GND/p' "$top/README.md" | sed 's/^    //')
+[ "$shown" = "$(cat "$top/examples/night_light.txt")" ]
+for circuit in examples/night_light.txt examples/chaser_in_a_row.txt; do
+  "$PROGRAM" "$top/$circuit" --out board > printed
+  shown=$(grep -A6 -F "\$ tmp/stripboard $circuit" "$top/README.md" | sed '1,4d; s/^ *//')
+  [ "$shown" = "$(cat printed)" ]
+done
 
 "$PROGRAM" --help | grep -q usage
