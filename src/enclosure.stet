@@ -316,7 +316,7 @@ proof fn terminals_are_in_order(parts: [Part], footprints: [Footprint]) {
 }
 
 // No seed or effort can turn a part another way once a fix or a front has settled its turn.
-proof fn a_settled_turn_never_differs(a: Layout, b: Layout, part: Size) {
+pub proof fn a_settled_turn_never_differs(a: Layout, b: Layout, part: Size) {
   require a.circuit == b.circuit,
     part < a.circuit.parts.size,
     settles_turn(a.circuit.placements, part)
